@@ -1,0 +1,14 @@
+# Notes
+
+## Open questions
+- **What does it mean to leave out the start or the finish?** SPEC.md asks for the shortest walk, so an end that's left out is free, and the planner puts it wherever is cheapest. The textbook problem would return to the start instead. Here a caller asks for that by giving the same node for both.
+- **How few is "few enough to pair exactly"?** 24 unbalanced nodes, which a caller can change to any number from 0 to 32.
+
+## Rules that must always hold
+1. I can follow the walk. Each step begins where the last one ended, never goes the wrong way along a directed edge, and the walk starts and finishes where I asked.
+2. No edge is missed.
+3. A step is marked as a first visit exactly when the walk hasn't been along its edge before.
+4. The plan costs exactly the edge total plus the listed repeats.
+5. No walk is cheaper than a plan that's called optimal. Every directed plan is optimal, and an undirected one is called so only if its unbalanced nodes were paired exactly.
+6. No walk is cheaper than a plan's lower bound.
+7. If there's a walk, I get a plan, and if there's none, I'm told why.
