@@ -1,0 +1,108 @@
+// Edges, the steps of a walk along them, and the rules that every plan's steps obey.
+
+pub data Edge<Node> { from: Node, to: Node, cost: Int }
+
+pub type Direction = directed | undirected
+
+// What a caller asks of the walk. An end that's none may be anywhere.
+pub data Request<Node> { direction: Direction, start: Node?, finish: Node? }
+
+pub type Visit = first | repeat
+
+// One trip along an edge, where `edge` is its position in the caller's list. `from` and `to` are in
+// the order of travel, which for an undirected edge may be the reverse of how it was given.
+pub data Step<Node> { edge: Size, from: Node, to: Node, cost: Int, visit: Visit }
+
+// Whether the steps are a continuous walk along every edge, with the ends that were asked for.
+pub spec fn is_covering_walk<Node: Equal>(
+  edges: [Edge<Node>],
+  request: Request<Node>,
+  steps: [Step<Node>],
+) -> Bool {
+  (every step in steps { is_along_its_edge(edges, request.direction, step) })
+    and is_continuous(steps)
+    and has_ends(request, steps)
+    and every edge in 0..edges.size { travels(steps, edge) }
+}
+
+pub spec fn is_along_its_edge<Node: Equal>(
+  edges: [Edge<Node>],
+  direction: Direction,
+  step: Step<Node>,
+) -> Bool {
+  edge = edges.get(step.edge) else return false
+  is_forward = step.from == edge.from and step.to == edge.to
+  is_backward = step.from == edge.to and step.to == edge.from
+  step.cost == edge.cost and (is_forward or (is_backward and direction == :undirected))
+}
+
+pub spec fn is_continuous<Node: Equal>(steps: [Step<Node>]) -> Bool {
+  every i in 1..steps.size { steps[i - 1].to == steps[i].from }
+}
+
+pub spec fn has_ends<Node: Equal>(request: Request<Node>, steps: [Step<Node>]) -> Bool {
+  if steps.is_empty() { return true }
+  (request.start is none or request.start == steps[0].from)
+    and (request.finish is none or request.finish == steps[steps.size - 1].to)
+}
+
+pub spec fn travels<Node>(steps: [Step<Node>], edge: Int) -> Bool {
+  any step in steps { step.edge == edge }
+}
+
+// Whether the repeats are exactly the steps whose edge was travelled earlier.
+pub spec fn is_marked_truly<Node>(steps: [Step<Node>]) -> Bool {
+  every i in 0..steps.size {
+    (steps[i].visit == :repeat) == travels(steps[..i], steps[i].edge)
+  }
+}
+
+// Sets out from `origin`, takes the edges in the given order, and returns the marked steps. It
+// returns none unless that's a walk which meets the request. Every plan's steps come from here, so
+// the code that chooses the order doesn't have to be trusted.
+pub fn follow<Node: Equal + Copy + Owned>(
+  edges: [Edge<Node>],
+  request: Request<Node>,
+  origin: Node,
+  order: [Size],
+) -> List<Step<Node>>? {
+  claim if result is some(steps) { is_covering_walk(edges, request, steps) }
+  claim if result is some(steps) { is_marked_truly(steps) and steps.size == order.size }
+
+  if request.start is some(start) and start != origin { return none }
+
+  var steps = List<Step<Node>>(), is_travelled = List.filled(edges.size, false), here = origin
+  for at, number in order {
+    invariant steps.size == at and is_travelled.size == edges.size
+    invariant every step in steps { is_along_its_edge(edges, request.direction, step) }
+    invariant is_continuous(steps) and is_marked_truly(steps)
+    invariant if at == 0 {
+      here == origin
+    } else {
+      steps[0].from == origin and steps[at - 1].to == here
+    }
+
+    invariant every edge in 0..edges.size { is_travelled[edge] == travels(steps, edge) }
+
+    edge = try edges.get(number)
+    there = try leads_to(edge, request.direction, here)
+    visit: Visit = if is_travelled[number] { :repeat } else { :first }
+    steps.push(Step { edge: number, from: here, to: there, cost: edge.cost, visit })
+    is_travelled[number] = true
+    here = there
+  }
+
+  if request.finish is some(finish) and finish != here { return none }
+  if is_travelled.has(false) { return none }
+  steps
+}
+
+fn leads_to<Node: Equal + Copy + Owned>(
+  edge: Edge<Node>,
+  direction: Direction,
+  here: Node,
+) -> Node? {
+  if edge.from == here { return edge.to }
+  if edge.to == here and direction == :undirected { return edge.from }
+  none
+}
