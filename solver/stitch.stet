@@ -1,0 +1,55 @@
+// Joins a network's edges and their repeats into one walk, by Hierholzer's algorithm.
+
+import ../walk { Request }
+import ./network { Network }
+
+// A walk, as the node where it begins and the edges that it takes.
+pub data Route { origin: Size, order: List<Size> }
+
+// Returns a route that takes each edge once, and then `repeats[edge]` more times. The network has
+// to be connected, and the repeats have to balance every node but the walk's ends.
+pub fn stitch(network: Network, request: Request<Int>, repeats: [Int]) -> Route {
+  origin = origin_of(network, request, repeats)
+  var trips_left = repeats.map(count => count + 1)
+  var used_up_at = List.filled(network.node_count(), 0)
+
+  // Walk until there's no way on, and then back up, looking for a side trip that was passed. The
+  // edges that are backed over form the end of the route, last first.
+  var pending = List<Size>(), order = List<Size>(), here: Size = origin
+  loop {
+    if network.edges_at(here).get(used_up_at[here]) is some(edge) {
+      is_wrong_way = request.direction == :directed and network.edges[edge].from != here
+      if is_wrong_way or trips_left[edge] == 0 {
+        used_up_at[here] += 1
+        continue
+      }
+
+      trips_left[edge] -= 1
+      pending.push(edge)
+      here = network.across(edge, here)
+    } else {
+      last = pending.pop() else break
+      order.push(last)
+      here = network.across(last, here)
+    }
+  }
+
+  order.reverse()
+  Route { origin, order }
+}
+
+// A free start is at a node that the repeats leave unbalanced. If there's none, the walk is closed.
+fn origin_of(network: Network, request: Request<Int>, repeats: [Int]) -> Size {
+  if request.start is some(start) { return start }
+
+  for node, surplus in network.surpluses(edge => repeats[edge] + 1) {
+    can_start = match request.direction {
+      :directed => surplus < 0
+      :undirected => surplus % 2 != 0 and request.finish != node
+    }
+
+    if can_start { return node }
+  }
+
+  request.finish else 0
+}
