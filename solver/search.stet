@@ -1,0 +1,50 @@
+// Dijkstra's search for shortest paths. The graph library has one too, but its costs are limited to
+// 32 bits.
+
+import ./network { Network }
+
+// The shortest path to each node from the nearest start. `order` has the nodes that were reached,
+// nearest first, and the other lists are indexed by node. A start has no last edge.
+pub data Paths { order: List<Size>, distances: List<i128?>, last_edges: List<u32?> }
+
+data Arrival { distance: i128, node: Size }
+
+fn is_sooner(a: Arrival, b: Arrival) -> Bool { a.distance < b.distance }
+
+// `length` is given an edge and the node that it would be taken from, and returns none if it can't
+// be taken that way. No length may be negative, and no start may be listed twice.
+pub fn search(network: Network, starts: [Size], length: fn(Size, Size) -> i128?) -> Paths {
+  var distances = List<i128?>.filled(network.node_count(), none)
+  var last_edges = List<u32?>.filled(network.node_count(), none)
+  for start in starts { distances[start] = 0 }
+
+  // A node that's no farther than the current one skips the heap, and goes straight into `order`.
+  // That's quicker, and it makes the search breadth first where edges are free.
+  var order = copy starts, farther = Heap<Arrival>(), visited = 0
+  loop {
+    if visited == order.size {
+      next = farther.pop(is_sooner) else break
+      if distances[next.node] != next.distance { continue }
+      order.push(next.node)
+    }
+
+    here = order[visited]
+    visited += 1
+    so_far = distances[here] else panic("a node is only visited once it has been reached")
+    for edge in network.edges_at(here) {
+      distance = so_far + (length(edge, here) else continue)
+      node = network.across(edge, here)
+      if distances[node] is some(known) and known <= distance { continue }
+
+      distances[node] = distance
+      last_edges[node] = edge
+      if distance == so_far {
+        order.push(node)
+      } else {
+        farther.push(Arrival { distance, node }, is_sooner)
+      }
+    }
+  }
+
+  Paths { order, distances, last_edges }
+}

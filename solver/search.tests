@@ -1,0 +1,32 @@
+import ./helpers { network_of }
+
+type Small = Int where 0 <= it < 6
+
+test "distances agree with trying every edge until nothing improves" (
+  triples: List<(Small, Small, Small)>,
+) {
+  network =
+    network_of([(0, 1, 9)] + triples.map(((from, to, cost)) => (Int(from), Int(to), Int(cost))))
+  edges = network.edges
+  paths = search(network, [0, 1], (edge, node) => {
+    if edges[edge].from == node { i128(edges[edge].cost) } else { none }
+  })
+
+  var expected =
+    List<i128?>.filled_by(network.node_count(), node => if node < 2 { 0 } else { none })
+  for _ in 0..network.node_count() {
+    for edge in edges {
+      distance = (expected[edge.from] else continue) + edge.cost
+      expected[edge.to] = min(expected[edge.to] else distance, distance)
+    }
+  }
+
+  expect paths.distances == expected
+  expect paths.order.size == expected.count(distance => distance is not none)
+  expect paths.order.filter_map(node => expected[node]).is_sorted()
+  for node in paths.order[2..] {
+    edge = edges[paths.last_edges[node] else panic("only a start has no last edge")]
+    expect edge.to == node
+      and expected[edge.from].map(before => before + edge.cost) == expected[node]
+  }
+}
