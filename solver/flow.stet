@@ -1,0 +1,167 @@
+// Chooses the cheapest repeats for a directed network.
+//
+// A walk that arrives at a node more often than it has edges to leave by must repeat some, until it
+// reaches a node that lacks arrivals. So the repeats are a flow from surpluses to shortages, and
+// this module finds the cheapest such flow, by the primal-dual method.
+//
+// Each node has a price, and an edge's *slack* is its cost less the rise in price along it. No
+// slack is ever negative, and only edges without slack are repeated. Each round moves the prices
+// until there are paths without slack, and then sends what it can along them.
+
+import ../walk { Edge, Request }
+import ./network { Network }
+import ./search { search }
+
+// How often to repeat each edge, and the price of each node, which shows that nothing is cheaper.
+pub data Flow { repeats: List<Int>, prices: List<i128> }
+
+// The edge leads into a part of the network that the walk would have to leave, and can't.
+pub data DeadEnd { edge: Size }
+
+// A round either pushes surpluses downstream, or pulls toward shortages from upstream. The second
+// is the mirror image of the first, with surpluses and prices negated and the edges reversed.
+table Heading | sign: Int {
+  downstream  | 1
+  upstream    | -1
+}
+
+// `surpluses` is what each node has yet to send, and is negative for a shortage.
+type Solver { network: Network, surpluses: List<Int>, repeats: List<Int>, prices: List<i128> }
+
+// Where each node came in a round's search, or none if it wasn't reached.
+type Ranks = List<u32?>
+
+// The network has to be connected, if directions are ignored.
+pub fn cheapest_repeats(network: Network, request: Request<Int>) -> Flow {
+  var solver = Solver(network, request)
+
+  // A search from the surpluses only finds paths for those that are the nearest to some shortage.
+  // Taking turns with a search from the shortages keeps the others from waiting in line.
+  while solver.surpluses.any(surplus => surplus != 0) {
+    ranks = solver.move_prices(:downstream)
+    if not solver.send_all(:downstream, ranks) { fail dead_end(network, ranks) }
+    _ = solver.send_all(:upstream, solver.move_prices(:upstream))
+  }
+
+  Flow {
+    repeats: solver.repeats[..network.edges.size],
+    prices: solver.prices[..network.node_count()],
+  }
+}
+
+// The surpluses can't get out of the part that the search reached, so that part has too many ways
+// in.
+fn dead_end(network: Network, ranks: Ranks) -> DeadEnd {
+  edge = network.edges.find_where(edge => ranks[edge.from] is none and ranks[edge.to] is not none)
+  DeadEnd { edge: edge else panic("a connected network has an edge into a part with no way out") }
+}
+
+// The start is one more arrival, and the finish is one more departure. An end that may be anywhere
+// is put at a new node, which is joined to every other by a free edge that needn't be travelled.
+fn Solver.new(network: Network, request: Request<Int>) -> Solver {
+  node_count = network.node_count()
+  start = request.start else node_count
+  finish = request.finish else node_count + 1
+
+  var edges = network.edges
+  for node in 0..node_count {
+    if request.start is none { edges.push(Edge { from: start, to: node, cost: 0 }) }
+    if request.finish is none { edges.push(Edge { from: node, to: finish, cost: 0 }) }
+  }
+
+  var surpluses = network.surpluses(_ => 1) + [0, 0]
+  surpluses[start] += 1
+  surpluses[finish] -= 1
+
+  repeats = List.filled(edges.size, 0)
+  prices = List.filled(surpluses.size, i128(0))
+  Solver { network: Network(surpluses.size, edges), surpluses, repeats, prices }
+}
+
+// What a node has to send in this heading. It's negative if the node has room to receive.
+fn Solver.supply(self, heading: Heading, node: Size) -> Int { heading.sign * @surpluses[node] }
+
+// Whether crossing an edge from this node adds a repeat. If not, it takes one back.
+fn Solver.adds_repeat(self, heading: Heading, edge: Size, node: Size) -> Bool {
+  (@network.edges[edge].from == node) == (heading == :downstream)
+}
+
+// The slack in crossing an edge from this node, or none if there's no repeat to take back.
+inline fn Solver.slack(self, heading: Heading, edge: Size, node: Size) -> i128? {
+  if @repeats[edge] > 0 { return 0 }
+  if not @adds_repeat(heading, edge, node) { return none }
+
+  Edge { from, to, cost } = @network.edges[edge]
+  @prices[from] + cost - @prices[to]
+}
+
+// Moves the prices so that each node that a supply can reach has a path to it without slack.
+fn Solver.move_prices(edit self, heading: Heading) -> Ranks {
+  var sources = List<Size>()
+  for node in 0..@surpluses.size {
+    if @supply(heading, node) > 0 { sources.push(node) }
+  }
+
+  paths = search(@network, sources, (edge, node) => @slack(heading, edge, node))
+
+  // A node that wasn't reached moves as far as any that was, so that its edges keep their slack.
+  var farthest = i128(0)
+  for distance in paths.distances { farthest = max(farthest, distance else continue) }
+  for node, distance in paths.distances { @prices[node] += (distance else farthest) * heading.sign }
+
+  var ranks = Ranks.filled(@surpluses.size, none)
+  for rank, node in paths.order { ranks[node] = u32(rank) }
+  ranks
+}
+
+// Sends supplies along paths without slack until every such path is blocked, and returns whether it
+// sent any. A path only goes up in rank, so it can't run in a circle.
+fn Solver.send_all(edit self, heading: Heading, ranks: Ranks) -> Bool {
+  var blocked_at = List.filled(@surpluses.size, 0), path = List<Size>(), has_sent = false
+  for source in 0..@surpluses.size {
+    var here: Size = source
+    while @supply(heading, source) > 0 {
+      if @supply(heading, here) < 0 {
+        @send(heading, source, path, here)
+        has_sent = true
+        path.clear()
+        here = source
+      } else if @network.edges_at(here).get(blocked_at[here]) is some(edge) {
+        next = @network.across(edge, here)
+        if is_ranked_higher(ranks, next, here) and @slack(heading, edge, here) == 0 {
+          path.push(edge)
+          here = next
+        } else {
+          blocked_at[here] += 1
+        }
+      } else {
+        here = @network.across(path.pop() else break, here)
+        blocked_at[here] += 1
+      }
+    }
+  }
+
+  has_sent
+}
+
+fn is_ranked_higher(ranks: Ranks, node: Size, other: Size) -> Bool {
+  ranks[node] is some(rank) and ranks[other] is some(other_rank) and rank > other_rank
+}
+
+// Sends as much as it can along one path.
+fn Solver.send(edit self, heading: Heading, source: Size, path: [Size], sink: Size) {
+  var amount = min(@supply(heading, source), -@supply(heading, sink)), here = source
+  for edge in path {
+    if not @adds_repeat(heading, edge, here) { amount = min(amount, @repeats[edge]) }
+    here = @network.across(edge, here)
+  }
+
+  here = source
+  for edge in path {
+    @repeats[edge] += if @adds_repeat(heading, edge, here) { amount } else { -amount }
+    here = @network.across(edge, here)
+  }
+
+  @surpluses[source] -= heading.sign * amount
+  @surpluses[sink] += heading.sign * amount
+}

@@ -1,0 +1,53 @@
+import graph
+import random
+
+import ./helpers { cost_of, network_of }
+
+fn between(start: Int?, finish: Int?) -> Request<Int> {
+  Request { direction: :directed, start, finish }
+}
+
+// Three edges lead from 0 to 1, and the way back is either direct or by way of 2.
+const fork = [(0, 1, 1), (0, 1, 1), (0, 1, 1), (1, 0, 9), (1, 2, 2), (2, 0, 3)]
+
+test "the cheapest way back is repeated, unless the ends make up for it" {
+  network = network_of(fork)
+  expect cheapest_repeats(network, between(0, 0)).repeats == [0, 0, 0, 0, 1, 1]
+  expect cheapest_repeats(network, between(1, 0)).repeats == [0, 0, 0, 0, 2, 2]
+  expect cheapest_repeats(network, between(1, none)).repeats == [0, 0, 0, 0, 1, 1]
+  expect cheapest_repeats(network, between(none, 2)).repeats == [0, 0, 0, 0, 1, 0]
+  expect cheapest_repeats(network, between(none, none)).repeats == [0, 0, 0, 0, 0, 0]
+}
+
+test "a dead end is fine only as the finish" {
+  network = network_of([(0, 1, 1), (1, 0, 1), (1, 2, 1)])
+  expect cheapest_repeats(network, between(0, none)).repeats == [1, 0, 0]
+  expect cheapest_repeats(network, between(0, 0)) fails DeadEnd { edge: 2 }
+}
+
+test "a round trip's repeats cost what the graph library's cheapest flow does" (seed: u32) {
+  var rng = random.new(seed)
+  size = rng.between(2, 60)
+  var triples = List.filled_by(size, node => (Int(node), (node + 1) % size, rng.below(50)))
+  for _ in 0..2 * size {
+    triples.push((rng.below(size), rng.below(size), rng.below(50)))
+  }
+
+  network = network_of(triples)
+
+  // The library's flow runs from one more node to another.
+  var arcs = triples.map(((from, to, _)) => (from, to))
+  var costs = triples.map(((_, _, cost)) => u32(cost)), capacities = triples.map(_ => u32(1000))
+  for node, surplus in network.surpluses(_ => 1) {
+    arcs.push(if surplus > 0 { (size, node) } else { (node, size + 1) })
+    costs.push(0)
+    capacities.push(u32(surplus.abs()))
+  }
+
+  reference = graph.Network.from_edges(size + 2, arcs) else panic("the nodes are in range")
+  expected = reference.min_cost_flow(size, size + 1, capacities, costs, 1000).cost(costs)
+
+  repeats = cheapest_repeats(network, between(0, 0)).repeats
+  expect network.surpluses(edge => repeats[edge] + 1).all(surplus => surplus == 0)
+  expect cost_of(network, repeats) == expected
+}
