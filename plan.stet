@@ -55,3 +55,8 @@ pub fn of_steps<Node: Copy + Owned>(
   edge_total = try Int.of(edges.sum(edge => i128(edge.cost)))
   Plan { steps, cost, edge_total, quality }
 }
+
+// The plan for a network that has no edges.
+pub fn empty<Node>() -> Plan<Node> {
+  Plan { steps: [], cost: 0, edge_total: 0, quality: :optimal }
+}

@@ -7,12 +7,9 @@ import ../walk { Edge }
 // Edges keep their positions in the list that the network was made from, and are known by those.
 pub type Network { pub readonly edges: List<Edge<Int>>, both_ways: graph.Network }
 
-// The most nodes, and the most edges, that the graph library can number.
-pub const max_size = 1 << 30
-
 pub fn Network.new(node_count: Size, take edges: List<Edge<Int>>) -> Network {
   both_ways = graph.Network.undirected(node_count, edges.map(edge => (edge.from, edge.to)))
-    else panic("the edges join numbered nodes, and there are at most max_size of each")
+    else panic("the edges join numbered nodes, and there are at most 2^30 of each")
 
   Network { edges, both_ways }
 }
@@ -30,8 +27,8 @@ pub fn Network.across(self, edge: Size, node: Size) -> Size {
 // The first edge that isn't connected to edge 0, even if directions are ignored.
 pub fn Network.first_detached_edge(self) -> Size? {
   first = try @edges.first()
-  is_reached = @both_ways.graph.reached([first.from])
-  @edges.find_where(edge => not is_reached[edge.from])
+  parts = @both_ways.graph.connected_components().labels
+  @edges.find_where(edge => parts[edge.from] != parts[first.from])
 }
 
 // For each node, its arrivals less its departures, if each edge is travelled as it was given and as

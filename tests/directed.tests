@@ -1,0 +1,105 @@
+import graph
+import postman { Edge, plan_directed }
+import random
+
+import ./model { Case, edges_of }
+
+type Screen = home | settings | sound
+
+test "a menu's way back home is used twice" {
+  menu: List<Edge<Screen>> = [
+    Edge { from: :home, to: :settings, cost: 1 },
+    Edge { from: :settings, to: :sound, cost: 2 },
+    Edge { from: :sound, to: :home, cost: 3 },
+    Edge { from: :settings, to: :home, cost: 4 },
+  ]
+
+  tour = plan_directed(menu, start: Screen.home, finish: Screen.home)
+  expect tour.steps.map(step => step.to) == [:settings, :sound, :home, :settings, :home]
+  expect tour.steps.map(step => step.visit) == [:first, :first, :first, :repeat, :first]
+  expect tour.cost == 11 and tour.edge_total == 10 and tour.quality == :optimal
+
+  // With free ends, it starts at the settings and needs no repeats.
+  expect plan_directed(menu).cost == 10
+}
+
+test "a network with no edges has an empty plan" {
+  plan = plan_directed(edges_of([]))
+  expect plan.steps.is_empty() and plan.cost == 0 and plan.quality == :optimal
+  expect plan_directed(edges_of([]), start: 0) fails :unknown_start
+}
+
+test "each refusal says what's wrong" {
+  expect plan_directed(edges_of([(0, 1, 1), (1, 0, -1)])) fails :negative_cost(1)
+  expect plan_directed(edges_of([(0, 1, 1)]), start: 2) fails :unknown_start
+  expect plan_directed(edges_of([(0, 1, 1)]), finish: 2) fails :unknown_finish
+  expect plan_directed(edges_of([(0, 1, 1), (1, 0, 1), (2, 3, 1)])) fails :disconnected(2)
+  expect plan_directed(edges_of([(0, 1, 1), (1, 2, 1), (1, 2, 1)])) fails :dead_end(1)
+  expect plan_directed(edges_of([(0, 1, 1)]), start: 1) fails :dead_end(0)
+  expect "{postman.Problem.disconnected(2)}" == "edge 2 isn't connected to edge 0"
+}
+
+test "costs may be as large as the walk's total allows" {
+  most = Int.max_value()
+  edges = edges_of([(0, 1, 0), (0, 1, 0), (1, 0, most)])
+  expect plan_directed(edges).cost == most
+  expect plan_directed(edges, start: 0, finish: 0) fails :too_costly
+  expect plan_directed(edges_of([(0, 1, most), (1, 2, most), (2, 0, most)])) fails :too_costly
+}
+
+// Expects the cheapest walk if there's any, and otherwise a true reason.
+fn expect_cheapest(case: Case) {
+  plan = plan_directed(case.edges, case.start, case.finish) catch e {
+    expect case.cheapest_cost() is none
+    expect_true_reason(case, e)
+    return
+  }
+
+  case.expect_valid(plan)
+  expect plan.cost == case.cheapest_cost() and plan.quality == :optimal
+}
+
+fn expect_true_reason(case: Case, problem: postman.Problem) {
+  expect match problem {
+    :unknown_start => case.start is some(node) and not case.has_node(node)
+    :unknown_finish => case.finish is some(node) and not case.has_node(node)
+    :disconnected(edge) => not leads(case.edges, case.edges[edge].to, case.edges[0].from, true)
+    :dead_end(edge) => not leads(case.edges, case.edges[edge].to, case.edges[edge].from, false)
+    else => false
+  }
+}
+
+fn leads(edges: [Edge<Int>], from: Int, to: Int, is_two_way: Bool) -> Bool {
+  graph
+    .reachable([from], node => edges.filter_map(edge => {
+      if edge.from == node {
+        edge.to
+      } else if is_two_way and edge.to == node {
+        edge.from
+      } else {
+        none
+      }
+    }))
+    .has(to)
+}
+
+test "every network of three edges on three nodes, with every choice of ends" {
+  ends: List<Int?> = [none, 0, 1, 2]
+  for shape in 0..729 {
+    edges = edges_of([
+      (shape % 3, shape / 3 % 3, 1),
+      (shape / 9 % 3, shape / 27 % 3, 2),
+      (shape / 81 % 3, shape / 243, 4),
+    ])
+    for start in ends {
+      for finish in ends {
+        expect_cheapest(Case { edges, is_directed: true, start, finish })
+      }
+    }
+  }
+}
+
+test "no walk is cheaper than the plan, and there's a plan if there's a walk" (seed: u32) {
+  var rng = random.new(seed)
+  expect_cheapest(model.random_case(edit rng, true, rng.between(2, 5), rng.between(2, 7)))
+}

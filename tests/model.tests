@@ -1,0 +1,73 @@
+// What SPEC.md asks for, written as plainly as possible, and without any of the package's code.
+
+import postman { Edge, Plan }
+import random
+
+pub data Case { edges: List<Edge<Int>>, is_directed: Bool, start: Int?, finish: Int? }
+
+pub fn edges_of(triples: [(Int, Int, Int)]) -> List<Edge<Int>> {
+  triples.map(((from, to, cost)) => Edge { from, to, cost })
+}
+
+pub fn Case.has_node(self, node: Int) -> Bool {
+  @edges.any(edge => edge.from == node or edge.to == node)
+}
+
+// The least that any covering walk costs, or none if there isn't one. It searches every walk, by
+// where it has got to and the set of edges that it has travelled, so it's only for a few edges.
+pub fn Case.cheapest_cost(self) -> Int? {
+  var frontier = Heap<(Int, Int, Int)>(), seen = Set<(Int, Int)>()
+  for edge in @edges {
+    for node in [edge.from, edge.to] {
+      if (@start else node) == node { frontier.push((0, node, 0), (a, b) => a < b) }
+    }
+  }
+
+  while frontier.pop((a, b) => a < b) is some((cost, here, travelled)) {
+    if travelled == (1 << @edges.size) - 1 and (@finish else here) == here { return cost }
+    if not seen.add((here, travelled)) { continue }
+
+    for number, edge in @edges {
+      if edge.from != here and (@is_directed or edge.to != here) { continue }
+      there = if edge.from == here { edge.to } else { edge.from }
+      frontier.push((cost + edge.cost, there, travelled | (1 << number)), (a, b) => a < b)
+    }
+  }
+
+  none
+}
+
+// Expects the plan to be a covering walk whose marks and costs are right.
+pub fn Case.expect_valid(self, plan: Plan<Int>) {
+  var here = @start else plan.steps[0].from, travelled = Set<Int>()
+  for step in plan.steps {
+    edge = @edges[step.edge]
+    expect step.from == here and step.cost == edge.cost
+    expect (step.from, step.to) == (edge.from, edge.to)
+      or (not @is_directed and (step.to, step.from) == (edge.from, edge.to))
+    expect (step.visit == :first) == travelled.add(step.edge)
+    here = step.to
+  }
+
+  expect (@finish else here) == here and travelled.size == @edges.size
+  expect plan.repeats().size == plan.steps.size - @edges.size
+  expect plan.edge_total == @edges.sum(edge => edge.cost)
+  expect plan.repeat_cost() == plan.repeats().sum(step => step.cost)
+  expect plan.cost == plan.edge_total + plan.repeat_cost()
+}
+
+// A connected network of the nodes 0..node_count, with loops, parallel edges, ties and free edges.
+// It has `extra` edges beyond those that connect it.
+pub fn random_case(edit rng: random.Rng, is_directed: Bool, node_count: Int, extra: Int) -> Case {
+  cost_limit = if rng.chance(0.3) { 3 } else { 100 }
+  var triples = List<(Int, Int, Int)>()
+  for node in 1..node_count { triples.push((rng.below(node), node, rng.below(cost_limit))) }
+  for _ in 0..extra {
+    triples.push((rng.below(node_count), rng.below(node_count), rng.below(cost_limit)))
+  }
+
+  rng.shuffle(edit triples)
+  start: Int? = if rng.chance(0.5) { rng.below(node_count) } else { none }
+  finish: Int? = if rng.chance(0.5) { rng.below(node_count) } else { none }
+  Case { edges: edges_of(triples), is_directed, start, finish }
+}
