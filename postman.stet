@@ -11,6 +11,7 @@
 pub module
 
 import ./plan as plans
+import ./prices
 import ./solver/flow
 import ./solver/network as networks { Network }
 import ./solver/stitch { stitch }
@@ -60,14 +61,24 @@ pub fn plan_directed<Node: Key + Copy + Owned>(
 
   claim if succeeds { walk.is_covering_walk(edges, asked, result.steps) }
   claim if succeeds { walk.is_marked_truly(result.steps) and result.adds_up(edges) }
-  claim if succeeds { result.quality == :optimal }
+  claim if succeeds {
+    result.quality == :optimal and walk.is_cheapest(edges, asked, result.steps)
+  }
 
   request = Request<Node> { direction: :directed, start, finish }
   job = Job<Node>.new(edges, request)
   if edges.is_empty() { return plans.empty() }
 
   cheapest = flow.cheapest_repeats(job.network, job.request) catch e { fail :dead_end(e.edge) }
-  plan_with(edges, request, job, cheapest.repeats, :optimal)
+  plan = plan_with(edges, request, job, cheapest.repeats, :optimal)
+
+  var node_prices = Map<Node, i128>()
+  for node, number in job.numbers { node_prices[node] = cheapest.prices[number] }
+  if not prices.show_cheapest(node_prices, edges, request, plan.steps) {
+    panic("the flow's prices show that its repeats are the cheapest")
+  }
+
+  plan
 }
 
 // A caller's input once it has been checked, with numbers in place of its nodes.

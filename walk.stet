@@ -57,6 +57,19 @@ pub spec fn is_marked_truly<Node>(steps: [Step<Node>]) -> Bool {
   }
 }
 
+// Whether every walk that meets the request costs at least as much as these steps.
+pub spec fn is_cheapest<Node: Equal>(
+  edges: [Edge<Node>],
+  request: Request<Node>,
+  steps: [Step<Node>],
+) -> Bool {
+  every other: List<Step<Node>> {
+    if is_covering_walk(edges, request, other) {
+      steps.sum(step => step.cost) <= other.sum(step => step.cost)
+    }
+  }
+}
+
 // Sets out from `origin`, takes the edges in the given order, and returns the marked steps. It
 // returns none unless that's a walk which meets the request. Every plan's steps come from here, so
 // the code that chooses the order doesn't have to be trusted.

@@ -41,6 +41,30 @@ proof fn is_travelled_plus_repeats<Node>(steps: [Step<Node>], weights: [Int]) {
   }
 }
 
+// If no weight is negative, a walk along every edge weighs at least as much as all the edges.
+pub proof fn is_at_least_edges<Node>(steps: [Step<Node>], weights: [Int]) {
+  require every step in steps { step.edge < weights.size }
+  require every edge in 0..weights.size { travels(steps, edge) }
+  require every weight in weights { weight >= 0 }
+
+  claim steps.sum(step => weight_of(step, weights)) >= weights.sum()
+
+  is_at_least_travelled(steps, weights)
+  all_are_travelled(steps, weights)
+}
+
+proof fn is_at_least_travelled<Node>(steps: [Step<Node>], weights: [Int]) {
+  require every step in steps { step.edge < weights.size }
+  require every weight in weights { weight >= 0 }
+
+  claim steps.sum(step => weight_of(step, weights)) >= travelled_weight(steps, weights)
+
+  if steps.size > 0 {
+    is_at_least_travelled(steps[..steps.size - 1], weights)
+    last_step_adds_a_new_edge(steps, weights)
+  }
+}
+
 proof fn last_step_adds_a_new_edge<Node>(steps: [Step<Node>], weights: [Int]) {
   spec earlier = steps[..steps.size - 1]
   spec last = steps[steps.size - 1]

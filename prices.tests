@@ -1,0 +1,32 @@
+// There are three edges from 0 to 1, and the way back is either edge 3 or the dearer edge 4.
+const edges: List<Edge<Int>> = [
+  Edge { from: 0, to: 1, cost: 1 },
+  Edge { from: 0, to: 1, cost: 1 },
+  Edge { from: 0, to: 1, cost: 1 },
+  Edge { from: 1, to: 0, cost: 2 },
+  Edge { from: 1, to: 0, cost: 5 },
+]
+
+// Whether any small difference in price shows that this walk is the cheapest.
+fn can_be_shown(start: Int?, finish: Int?, origin: Int, order: [Size]) -> Bool {
+  request = Request { direction: :directed, start, finish }
+  steps = walk.follow(edges, request, origin, order) else panic("it's a walk")
+  for rise in -9..=9 {
+    if show_cheapest(Map.of_pairs([(0, i128(0)), (1, i128(rise))]), edges, request, steps) {
+      return true
+    }
+  }
+
+  false
+}
+
+test "only the walk that repeats the cheaper way back passes" {
+  expect can_be_shown(0, 0, 0, [0, 3, 1, 4, 2, 3])
+  expect not can_be_shown(0, 0, 0, [0, 3, 1, 4, 2, 4])
+}
+
+test "a walk doesn't pass if a free end could be put somewhere better" {
+  expect can_be_shown(none, none, 0, [0, 3, 1, 4, 2])
+  expect not can_be_shown(0, none, 0, [0, 3, 1, 4, 2, 3])
+  expect not can_be_shown(none, 1, 1, [3, 0, 3, 1, 4, 2])
+}
