@@ -3,7 +3,7 @@
 
 import ./imbalance { Imbalance }
 import ./network { Network }
-import ./search { search }
+import ./search { flip_path, search }
 
 // Time and memory grow by 60% with each node, and at this many they're seconds and hundreds of MB.
 pub const max_nodes = 32
@@ -25,15 +25,10 @@ pub fn cheapest_repeats(network: Network, imbalance: Imbalance) -> List<Int> {
     trees.push(take paths.last_edges)
   }
 
-  // Two paths can only share a free edge, and two repeats of one edge balance no better than none.
   var repeats = List.filled(network.edges.size, 0)
   for (first, second) in best_pairs(distances) {
-    if second >= nodes.size { continue }
-
-    var here = nodes[second]
-    while trees[first][here] is some(edge) {
-      repeats[edge] = 1 - repeats[edge]
-      here = network.across(edge, here)
+    if second < nodes.size {
+      flip_path(network, trees[first], nodes[second], edit repeats)
     }
   }
 

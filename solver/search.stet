@@ -48,3 +48,13 @@ pub fn search(network: Network, starts: [Size], length: fn(Size, Size) -> i128?)
 
   Paths { order, distances, last_edges }
 }
+
+// Changes whether each edge is repeated, on the path to a node that a search found. In an
+// undirected network, that changes the balance of the path's two ends, and of no other node.
+pub fn flip_path(network: Network, last_edges: [u32?], to: Size, edit repeats: [Int]) {
+  var here = to
+  while last_edges[here] is some(edge) {
+    repeats[edge] = 1 - repeats[edge]
+    here = network.across(edge, here)
+  }
+}

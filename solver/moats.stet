@@ -1,0 +1,221 @@
+// Groups an undirected network's unbalanced nodes with their neighbors, by Goemans and Williamson's
+// method, and finds a lower bound on the cost of any repeats that balance them.
+//
+// The nodes start as clusters of one. A cluster is *odd* if it holds an odd number of unbalanced
+// nodes, and then some repeat has to lead out of it, unless the walk ends there. Every odd cluster
+// grows a moat around itself, all at the same speed, and two clusters merge when moats cover an
+// edge between them. Moats never overlap, and the repeats have to cross each, so their widths add
+// up to a lower bound.
+//
+// Widths and times are in halves of a unit of cost. That keeps them whole, since the gap between
+// two growing moats is then always even.
+
+import ./imbalance { Imbalance }
+import ./network { Network }
+import ./search { flip_path, search }
+
+// The edges that merged clusters. They form a tree in each cluster, and `roots` has a node of each.
+// No more trees are odd than the walk has free ends.
+pub data Forest { has_edge: List<Bool>, roots: List<Size>, least_repeat_cost: i128 }
+
+// Each node has one of these, but only `parent` and `offset` matter once it has joined another's
+// cluster. A cluster's *clock* only runs while it's odd, and the moats around a node are as wide as
+// its cluster's clock plus the offsets on the way to the root.
+type Cluster {
+  parent: Size? = none,
+  offset: i128 = 0,
+  size: Size = 1,
+  is_odd: Bool = false,
+  // The time on the clock if it's stopped. If it's running, how far it is ahead of `Growth.now`.
+  reading: i128 = 0,
+  alarms: Heap<Alarm> = Heap(),
+}
+
+// A time on a cluster's clock to look at one of its edges. The edge's two alarms share its gap, so
+// one of them rings by the time that the gap closes. Setting them again makes a new version.
+data Alarm { due: i128, edge: u32, version: u32 }
+
+// When a cluster's first alarm rings, unless the cluster has changed since.
+data Turn { time: i128, root: Size }
+
+type Growth {
+  clusters: List<Cluster>,
+  turns: Heap<Turn> = Heap(),
+  versions: List<u32>,
+  now: i128 = 0,
+}
+
+// The network has to be connected.
+pub fn grow(network: Network, imbalance: Imbalance) -> Forest {
+  var growth = Growth(network, imbalance), odd_count = imbalance.nodes.size
+  var has_edge = List.filled(network.edges.size, false), least_repeat_cost = i128(0)
+  while odd_count > imbalance.free_ends {
+    (time, edge) = growth.next_alarm()
+
+    // A free end is inside at most one of the growing moats, and spares the walk from crossing it.
+    least_repeat_cost += (time - growth.now) * ((odd_count - imbalance.free_ends) / 2)
+    growth.now = time
+
+    (first, first_width) = growth.locate(network.edges[edge].from)
+    (second, second_width) = growth.locate(network.edges[edge].to)
+    if first == second { continue }
+
+    gap = 2 * i128(network.edges[edge].cost) - first_width - second_width
+    if gap > 0 {
+      growth.share_gap(edge, gap, first, second)
+      continue
+    }
+
+    if growth.clusters[first].is_odd and growth.clusters[second].is_odd { odd_count -= 2 }
+    growth.merge(first, second)
+    has_edge[edge] = true
+  }
+
+  var roots = List<Size>()
+  for node, cluster in growth.clusters {
+    if cluster.parent is none { roots.push(node) }
+  }
+
+  Forest { has_edge, roots, least_repeat_cost }
+}
+
+fn Growth.new(network: Network, imbalance: Imbalance) -> Growth {
+  var growth = Growth {
+    clusters: List.filled(network.node_count(), Cluster {}),
+    versions: List.filled(network.edges.size, u32(0)),
+  }
+
+  for number, edge in network.edges {
+    alarm = Alarm { due: edge.cost, edge: u32(number), version: 0 }
+    growth.clusters[edge.from].alarms.push(alarm, is_due_sooner)
+    growth.clusters[edge.to].alarms.push(alarm, is_due_sooner)
+  }
+
+  for node in imbalance.nodes {
+    growth.clusters[node].is_odd = true
+    growth.schedule(node)
+  }
+
+  growth
+}
+
+fn is_due_sooner(a: Alarm, b: Alarm) -> Bool { a.due < b.due }
+
+fn is_sooner(a: Turn, b: Turn) -> Bool { a.time < b.time }
+
+fn Cluster.clock(self, now: i128) -> i128 {
+  if @is_odd { now + @reading } else { @reading }
+}
+
+// When the first alarm rings, or none if the clock is stopped.
+fn Cluster.next_time(self) -> i128? {
+  if @is_odd { (try @alarms.peek()).due - @reading } else { none }
+}
+
+// This has to follow any change to a cluster's alarms or its clock.
+fn Growth.schedule(edit self, root: Size) {
+  if @clusters[root].next_time() is some(time) { @turns.push(Turn { time, root }, is_sooner) }
+}
+
+// Removes the next alarm to ring, and returns its time and its edge.
+fn Growth.next_alarm(edit self) -> (i128, Size) {
+  loop {
+    turn = @turns.pop(is_sooner) else panic("in a connected network, an odd cluster has a way out")
+    if @clusters[turn.root].next_time() != turn.time { continue }
+
+    alarm = @clusters[turn.root].alarms.pop(is_due_sooner) else panic("it has a next time")
+    @schedule(turn.root)
+    if alarm.version == @versions[alarm.edge] { return (turn.time, alarm.edge) }
+  }
+}
+
+// The root of a node's cluster, and the total width of the moats around the node.
+fn Growth.locate(self, node: Size) -> (Size, i128) {
+  var root = node, width = i128(0)
+  while @clusters[root].parent is some(parent) {
+    width += @clusters[root].offset
+    root = parent
+  }
+
+  (root, width + @clusters[root].clock(@now))
+}
+
+// Sets an edge's alarms again. A cluster that isn't growing gets no share of the gap, so its alarm
+// rings as soon as it starts to grow.
+fn Growth.share_gap(edit self, edge: Size, gap: i128, first: Size, second: Size) {
+  first_share = if not @clusters[first].is_odd {
+    0
+  } else if @clusters[second].is_odd {
+    gap / 2
+  } else {
+    gap
+  }
+
+  @versions[edge] += 1
+  for (root, share) in [(first, first_share), (second, gap - first_share)] {
+    due = @clusters[root].clock(@now) + share
+    @clusters[root].alarms.push(
+      Alarm { due, edge: u32(edge), version: @versions[edge] },
+      is_due_sooner,
+    )
+    @schedule(root)
+  }
+}
+
+// The smaller cluster joins the larger, so no node or alarm moves more than log n times.
+fn Growth.merge(edit self, first: Size, second: Size) {
+  (small, large) = if @clusters[first].size < @clusters[second].size {
+    (first, second)
+  } else {
+    (second, first)
+  }
+
+  clock = @clusters[large].clock(@now)
+  offset = @clusters[small].clock(@now) - clock
+  joining = replace(edit @clusters[small], Cluster { parent: large, offset })
+
+  edit merged = @clusters[large]
+  merged.size += joining.size
+  merged.is_odd = merged.is_odd != joining.is_odd
+  merged.reading = if merged.is_odd { clock - @now } else { clock }
+  for alarm in joining.alarms.unordered() {
+    merged.alarms.push(Alarm { ..alarm, due: alarm.due - offset }, is_due_sooner)
+  }
+
+  @schedule(large)
+}
+
+// Returns the number of repeats of each edge, which is 0 or 1. They're the cheapest that keep to
+// the forest, and cost at most twice its lower bound.
+pub fn Forest.repeats(self, network: Network, imbalance: Imbalance) -> List<Int> {
+  trees = search(network, @roots, (edge, _) => if @has_edge[edge] { i128(0) } else { none })
+  var repeats = List.filled(network.edges.size, 0)
+  var is_odd = List.filled(network.node_count(), false)
+  for node in imbalance.nodes { is_odd[node] = true }
+
+  // From the leaves up, an odd node is balanced by repeating the edge to its parent. `best_ends`
+  // has the node below each that it would save the most to end the walk at, and what that would
+  // save.
+  var best_ends = List.filled_by(network.node_count(), node => (node, i128(0)))
+  for node in reverse trees.order {
+    edge = trees.last_edges[node] else continue
+    parent = network.across(edge, node)
+    if is_odd[node] {
+      repeats[edge] = 1
+      is_odd[parent] = not is_odd[parent]
+    }
+
+    cost = network.edges[edge].cost
+    saving = best_ends[node].1 + if is_odd[node] { cost } else { -cost }
+    if saving > best_ends[parent].1 { best_ends[parent] = (best_ends[node].0, saving) }
+  }
+
+  // A root that's still odd is a free end. Flipping the repeats on a path moves that end along it.
+  for root in @roots {
+    if is_odd[root] {
+      flip_path(network, trees.last_edges, best_ends[root].0, edit repeats)
+    }
+  }
+
+  repeats
+}
