@@ -13,9 +13,12 @@ pub module
 import ./plan as plans
 import ./prices
 import ./solver/flow
+import ./solver/imbalance
+import ./solver/moats
 import ./solver/network as networks { Network }
+import ./solver/pairing
 import ./solver/stitch { stitch }
-import ./walk { Direction, Request }
+import ./walk { Request }
 
 pub type Edge<Node> = walk.Edge<Node>
 pub type Step<Node> = walk.Step<Node>
@@ -25,6 +28,11 @@ pub type Quality = plans.Quality
 
 // The graph library numbers up to 2^30 edges, and a directed plan adds two for each node.
 pub const max_edges = 1 << 28
+
+// The most unbalanced nodes to pair exactly. The work grows by 60% with each one.
+pub type ExactLimit = Int where 0 <= it <= pairing.max_nodes
+
+pub const default_exact_limit = 24
 
 // Why there's no plan. A number here is an edge's position in the caller's list.
 pub type Problem =
@@ -79,6 +87,35 @@ pub fn plan_directed<Node: Key + Copy + Owned>(
   }
 
   plan
+}
+
+// Plans a walk that travels every edge in either direction, with ends as for `plan_directed`. If no
+// more than `exact_limit` nodes are unbalanced, it's the cheapest, and its quality is `optimal`.
+// Otherwise its quality is `bounded`, even if it happens to meet its bound.
+pub fn plan_undirected<Node: Key + Copy + Owned>(
+  edges: [Edge<Node>],
+  start: Node? = none,
+  finish: Node? = none,
+  exact_limit: ExactLimit = default_exact_limit,
+) -> Plan<Node> fails Problem {
+  spec asked = Request<Node> { direction: :undirected, start, finish }
+
+  claim if succeeds { walk.is_covering_walk(edges, asked, result.steps) }
+  claim if succeeds { walk.is_marked_truly(result.steps) and result.adds_up(edges) }
+
+  request = Request<Node> { direction: :undirected, start, finish }
+  job = Job<Node>.new(edges, request)
+  if edges.is_empty() { return plans.empty() }
+
+  needs = imbalance.of_network(job.network, job.request)
+  if needs.nodes.size <= exact_limit {
+    return plan_with(edges, request, job, pairing.cheapest_repeats(job.network, needs), :optimal)
+  }
+
+  forest = moats.grow(job.network, needs)
+  bound =
+    Int.of(edges.sum(edge => i128(edge.cost)) + forest.least_repeat_cost) else fail :too_costly
+  plan_with(edges, request, job, forest.repeats(job.network, needs), :bounded(bound))
 }
 
 // A caller's input once it has been checked, with numbers in place of its nodes.

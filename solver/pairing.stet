@@ -65,6 +65,8 @@ fn best_choice(distances: [List<i128>], unpaired: u64, edit known: Map<u64, Choi
     untried &= untried - 1
 
     rest = others ^ (u64(1) << partner)
+
+    // allow(may-not-terminate): each call has two fewer items, so it's at most 17 deep.
     rest_total = if rest == 0 { 0 } else { best_choice(distances, rest, edit known).total }
     total = distances[first][partner] + rest_total
 

@@ -84,19 +84,7 @@ fn leads(edges: [Edge<Int>], from: Int, to: Int, is_two_way: Bool) -> Bool {
 }
 
 test "every network of three edges on three nodes, with every choice of ends" {
-  ends: List<Int?> = [none, 0, 1, 2]
-  for shape in 0..729 {
-    edges = edges_of([
-      (shape % 3, shape / 3 % 3, 1),
-      (shape / 9 % 3, shape / 27 % 3, 2),
-      (shape / 81 % 3, shape / 243, 4),
-    ])
-    for start in ends {
-      for finish in ends {
-        expect_cheapest(Case { edges, is_directed: true, start, finish })
-      }
-    }
-  }
+  for case in model.tiny_cases(true) { expect_cheapest(case) }
 }
 
 test "no walk is cheaper than the plan, and there's a plan if there's a walk" (seed: u32) {

@@ -71,3 +71,18 @@ pub fn random_case(edit rng: random.Rng, is_directed: Bool, node_count: Int, ext
   finish: Int? = if rng.chance(0.5) { rng.below(node_count) } else { none }
   Case { edges: edges_of(triples), is_directed, start, finish }
 }
+
+// Every network of three edges on three nodes, connected or not, with every choice of ends.
+pub fn tiny_cases(is_directed: Bool) -> List<Case> {
+  ends: List<Int?> = [none, 0, 1, 2]
+  var cases = List<Case>()
+  for shape in 0..729 {
+    nodes = List.filled_by(6, digit => shape / 3.pow(digit) % 3)
+    edges = edges_of([(nodes[0], nodes[1], 1), (nodes[2], nodes[3], 2), (nodes[4], nodes[5], 4)])
+    for start in ends {
+      for finish in ends { cases.push(Case { edges, is_directed, start, finish }) }
+    }
+  }
+
+  cases
+}

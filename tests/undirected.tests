@@ -1,0 +1,109 @@
+import postman { Edge, plan_undirected }
+import random
+
+import ./model { Case, edges_of }
+
+test "the bridges of Königsberg need one repeat, or two for a round trip" {
+  bridges: List<Edge<Text>> = [
+    Edge { from: "island", to: "north", cost: 3 },
+    Edge { from: "island", to: "north", cost: 4 },
+    Edge { from: "island", to: "south", cost: 5 },
+    Edge { from: "island", to: "south", cost: 6 },
+    Edge { from: "island", to: "east", cost: 2 },
+    Edge { from: "east", to: "north", cost: 9 },
+    Edge { from: "east", to: "south", cost: 7 },
+  ]
+
+  stroll = plan_undirected(bridges)
+  expect stroll.cost == 38 and stroll.repeats().map(step => step.edge) == [4]
+  tour = plan_undirected(bridges, start: "south", finish: "south")
+  expect tour.cost == 46 and tour.quality == :optimal
+}
+
+// A hub and spokes that each cost 1. The tip of each spoke is unbalanced.
+fn star(spokes: Size) -> List<Edge<Int>> {
+  List.filled_by(spokes, i => Edge<Int> { from: 0, to: i + 1, cost: 1 })
+}
+
+test "a plan is only called optimal up to the limit, even if it meets its bound" {
+  expect plan_undirected(star(24), 0, 0).quality == :optimal
+  expect plan_undirected(star(26), 0, 0).quality == :bounded(52)
+  expect plan_undirected(star(26), 0, 0).cost == 52
+  expect plan_undirected(star(4), 0, 0, exact_limit: 4).quality == :optimal
+  expect plan_undirected(star(4), 0, 0, exact_limit: 3).quality == :bounded(8)
+}
+
+test "a round trip on a tree is the cheapest even where the bound can't show it" {
+  spokes = List.filled_by(26, i => Edge<Int> { from: 0, to: i + 1, cost: i + 1 })
+  plan = plan_undirected(spokes, 0, 0)
+  expect plan.cost == 702 and plan.quality == :bounded(624)
+}
+
+test "an empty network and a lone loop need no repeats" {
+  expect plan_undirected(edges_of([])).steps.is_empty()
+  expect plan_undirected(edges_of([(7, 7, 5)]), exact_limit: 0).cost == 5
+}
+
+test "each refusal says what's wrong" {
+  expect plan_undirected(edges_of([(0, 1, -1)])) fails :negative_cost(0)
+  expect plan_undirected(edges_of([(0, 1, 1)]), start: 2) fails :unknown_start
+  expect plan_undirected(edges_of([(0, 1, 1)]), finish: 2) fails :unknown_finish
+  expect plan_undirected(edges_of([(0, 1, 1), (2, 2, 1)])) fails :disconnected(1)
+}
+
+test "costs may be as large as the walk's total allows" {
+  most = Int.max_value()
+  exact_limit = each(0, 24)
+  edges = edges_of([(0, 1, most), (1, 2, 0), (1, 3, 0)])
+  expect plan_undirected(edges, exact_limit: exact_limit).cost == most
+  expect plan_undirected(edges, 0, 0, exact_limit) fails :too_costly
+  expect plan_undirected(
+    edges_of([(0, 1, most), (1, 2, most), (1, 3, most)]),
+    0,
+    0,
+    exact_limit,
+  ) fails :too_costly
+}
+
+// Expects the exact plan to be the cheapest, and the other to have the cheapest cost between its
+// bound and its own.
+fn expect_both_plans(case: Case) {
+  cheapest = case.cheapest_cost() else {
+    expect plan_undirected(case.edges, case.start, case.finish) fails _
+    return
+  }
+
+  exact = plan_undirected(case.edges, case.start, case.finish)
+  case.expect_valid(exact)
+  expect exact.cost == cheapest and exact.quality == :optimal
+
+  rough = plan_undirected(case.edges, case.start, case.finish, exact_limit: 0)
+  case.expect_valid(rough)
+  expect rough.lower_bound() <= cheapest <= rough.cost
+  expect (rough.quality == :optimal) == (unbalanced_count(case) == 0)
+}
+
+fn unbalanced_count(case: Case) -> Int {
+  var ends = case.edges.flat_map(edge => [edge.from, edge.to])
+  for end in [case.start, case.finish] { ends.push(end else continue) }
+  Set.of(ends).count(node => ends.count(end => end == node) % 2 == 1)
+}
+
+test "every network of three edges on three nodes, with every choice of ends" {
+  for case in model.tiny_cases(false) { expect_both_plans(case) }
+}
+
+test "no walk is cheaper than an optimal plan, or than a lower bound" (seed: u32) {
+  var rng = random.new(seed)
+  expect_both_plans(model.random_case(edit rng, false, rng.between(2, 7), rng.between(0, 3)))
+}
+
+test "a larger plan is valid, and its repeats are within twice the bound" (seed: u32) {
+  var rng = random.new(seed)
+  case = model.random_case(edit rng, false, rng.between(40, 120), rng.between(0, 120))
+  plan = plan_undirected(case.edges, case.start, case.finish, exact_limit: 8)
+  case.expect_valid(plan)
+  least_repeat_cost = plan.lower_bound() - plan.edge_total
+  expect least_repeat_cost <= plan.repeat_cost() <= 2 * least_repeat_cost
+  for edge in 0..case.edges.size { expect plan.steps.count(step => step.edge == edge) <= 2 }
+}
