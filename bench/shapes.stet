@@ -1,0 +1,68 @@
+// Large networks, each with about `size` edges, for timing and testing.
+
+import postman { Edge }
+import random
+
+// Streets of random lengths on a square grid, with a fifth of those that run north missing.
+pub fn town(size: Int) -> List<Edge<Int>> {
+  side = (size * 5 / 9).isqrt()
+  var rng = random.new(1), edges = List<Edge<Int>>()
+  for node in 0..side * side {
+    column = node % side
+    if column > 0 {
+      edges.push(Edge { from: node - 1, to: node, cost: rng.between(20, 400) })
+    }
+
+    if node >= side and (column == 0 or rng.chance(0.8)) {
+      edges.push(Edge { from: node - side, to: node, cost: rng.between(20, 400) })
+    }
+  }
+
+  edges
+}
+
+// A town in which two of each three streets that run north are one-way.
+pub fn one_way_town(size: Int) -> List<Edge<Int>> {
+  var rng = random.new(2), edges = List<Edge<Int>>()
+  for street in town(size * 3 / 5) {
+    is_two_way = street.to == street.from + 1 or rng.chance(0.34)
+    is_forward = rng.chance(0.5)
+    if is_two_way or is_forward { edges.push(street) }
+    if is_two_way or not is_forward {
+      edges.push(Edge { ..street, from: street.to, to: street.from })
+    }
+  }
+
+  edges
+}
+
+// A ring of states, with three times as many transitions that lead anywhere.
+pub fn machine(size: Int) -> List<Edge<Int>> {
+  states = size / 4
+  var rng = random.new(3)
+  List.filled_by(size, i => {
+    (from, to) = if i < states {
+      (Int(i), (i + 1) % states)
+    } else {
+      (rng.below(states), rng.below(states))
+    }
+
+    Edge { from, to, cost: rng.between(1, 1000) }
+  })
+}
+
+// Spokes of different lengths, which are the hardest shape for the moats.
+pub fn star(size: Int) -> List<Edge<Int>> {
+  List.filled_by(size, i => Edge<Int> { from: 0, to: i + 1, cost: i + 1 })
+}
+
+// A ring with chords, which leave the given number of nodes unbalanced.
+pub fn ring(size: Int, unbalanced: Int) -> List<Edge<Int>> {
+  var edges = List.filled_by(size, i => Edge<Int> { from: i, to: (i + 1) % size, cost: 1 + i % 7 })
+  for chord in 0..unbalanced / 2 {
+    from = chord * size / unbalanced
+    edges.push(Edge { from, to: from + size / 2, cost: 50 })
+  }
+
+  edges
+}

@@ -1,0 +1,29 @@
+import postman { plan_directed, plan_undirected }
+
+import ../tests/model { Case }
+
+const size = 20_000
+
+test "a large town's plan is within 2% of its bound" {
+  start: Int? = each(none, some(0))
+  case = Case { edges: town(size), is_directed: false, start, finish: start }
+  plan = plan_undirected(case.edges, case.start, case.finish)
+  case.expect_valid(plan)
+  expect plan.lower_bound() <= plan.cost and plan.cost * 100 <= plan.lower_bound() * 102
+}
+
+test "large undirected networks of other shapes have valid plans" {
+  for edges in [machine(size), star(size), ring(size, 24)] {
+    Case { edges, is_directed: false, start: none, finish: 1 }.expect_valid(
+      plan_undirected(edges, finish: 1)
+    )
+  }
+}
+
+test "large directed networks have valid plans" {
+  for edges in [one_way_town(size), machine(size), ring(size, 24)] {
+    Case { edges, is_directed: true, start: 1, finish: none }.expect_valid(
+      plan_directed(edges, start: 1)
+    )
+  }
+}
