@@ -1,4 +1,3 @@
-import graph
 import postman { Edge, plan_directed }
 import random
 
@@ -51,36 +50,12 @@ test "costs may be as large as the walk's total allows" {
 fn expect_cheapest(case: Case) {
   plan = plan_directed(case.edges, case.start, case.finish) catch e {
     expect case.cheapest_cost() is none
-    expect_true_reason(case, e)
+    case.expect_true_reason(e)
     return
   }
 
   case.expect_valid(plan)
   expect plan.cost == case.cheapest_cost() and plan.quality == :optimal
-}
-
-fn expect_true_reason(case: Case, problem: postman.Problem) {
-  expect match problem {
-    :unknown_start => case.start is some(node) and not case.has_node(node)
-    :unknown_finish => case.finish is some(node) and not case.has_node(node)
-    :disconnected(edge) => not leads(case.edges, case.edges[edge].to, case.edges[0].from, true)
-    :dead_end(edge) => not leads(case.edges, case.edges[edge].to, case.edges[edge].from, false)
-    else => false
-  }
-}
-
-fn leads(edges: [Edge<Int>], from: Int, to: Int, is_two_way: Bool) -> Bool {
-  graph
-    .reachable([from], node => edges.filter_map(edge => {
-      if edge.from == node {
-        edge.to
-      } else if is_two_way and edge.to == node {
-        edge.from
-      } else {
-        none
-      }
-    }))
-    .has(to)
 }
 
 test "every network of three edges on three nodes, with every choice of ends" {

@@ -1,6 +1,7 @@
 // What SPEC.md asks for, written as plainly as possible, and without any of the package's code.
 
-import postman { Edge, Plan }
+import graph
+import postman { Edge, Plan, Problem }
 import random
 
 pub data Case { edges: List<Edge<Int>>, is_directed: Bool, start: Int?, finish: Int? }
@@ -54,6 +55,31 @@ pub fn Case.expect_valid(self, plan: Plan<Int>) {
   expect plan.edge_total == @edges.sum(edge => edge.cost)
   expect plan.repeat_cost() == plan.repeats().sum(step => step.cost)
   expect plan.cost == plan.edge_total + plan.repeat_cost()
+}
+
+// Expects a refusal to name something that's really wrong.
+pub fn Case.expect_true_reason(self, problem: Problem) {
+  expect match problem {
+    :unknown_start => @start is some(node) and not @has_node(node)
+    :unknown_finish => @finish is some(node) and not @has_node(node)
+    :disconnected(edge) => not leads(@edges, @edges[edge].to, @edges[0].from, true)
+    :dead_end(edge) => @is_directed and not leads(@edges, @edges[edge].to, @edges[edge].from, false)
+    else => false
+  }
+}
+
+fn leads(edges: [Edge<Int>], from: Int, to: Int, is_two_way: Bool) -> Bool {
+  graph
+    .reachable([from], node => edges.filter_map(edge => {
+      if edge.from == node {
+        edge.to
+      } else if is_two_way and edge.to == node {
+        edge.from
+      } else {
+        none
+      }
+    }))
+    .has(to)
 }
 
 // A connected network of the nodes 0..node_count, with loops, parallel edges, ties and free edges.

@@ -68,12 +68,13 @@ test "costs may be as large as the walk's total allows" {
 // Expects the exact plan to be the cheapest, and the other to have the cheapest cost between its
 // bound and its own.
 fn expect_both_plans(case: Case) {
-  cheapest = case.cheapest_cost() else {
-    expect plan_undirected(case.edges, case.start, case.finish) fails _
+  exact = plan_undirected(case.edges, case.start, case.finish) catch e {
+    expect case.cheapest_cost() is none
+    case.expect_true_reason(e)
     return
   }
 
-  exact = plan_undirected(case.edges, case.start, case.finish)
+  cheapest = case.cheapest_cost() else panic("there's a plan, but no walk")
   case.expect_valid(exact)
   expect exact.cost == cheapest and exact.quality == :optimal
 
