@@ -12,6 +12,8 @@ pub data Plan<Node> { steps: List<Step<Node>>, cost: Int, edge_total: Int, quali
 
 // The steps along an edge that was travelled earlier, in the order of the walk.
 pub fn Plan.repeats<Node: Copy + Owned>(self) -> List<Step<Node>> {
+  claim identical(result, @steps.filter(step => step.visit == :repeat))
+
   @steps.filter(step => step.visit == :repeat)
 }
 
@@ -30,7 +32,7 @@ pub fn Plan.lower_bound(self) -> Int {
 pub spec fn Plan.adds_up<Node: Copy + Owned>(self, edges: [Edge<Node>]) -> Bool {
   @cost == @steps.sum(step => step.cost)
     and @edge_total == edges.sum(edge => edge.cost)
-    and @cost == @edge_total + @steps.filter(step => step.visit == :repeat).sum(step => step.cost)
+    and @cost == @edge_total + @repeats().sum(step => step.cost)
 }
 
 // Adds up the costs of a walk. It returns none if they don't fit in an Int.
