@@ -34,9 +34,7 @@ pub fn show_cheapest<Node: Key>(
     if request.finish is none and to < last { return false }
   }
 
-  for at, step in steps {
-    invariant every earlier in steps[..at] { has_no_slack_if_repeat(prices, earlier) }
-
+  for step in steps {
     if step.visit == :first { continue }
     from = prices.get(step.from) else return false
     to = prices.get(step.to) else return false

@@ -86,9 +86,6 @@ pub fn follow<Node: Equal + Copy + Owned>(
 
   var steps = List<Step<Node>>(), is_travelled = List.filled(edges.size, false), here = origin
   for at, number in order {
-    invariant steps.size == at and is_travelled.size == edges.size
-    invariant every step in steps { is_along_its_edge(edges, request.direction, step) }
-    invariant is_continuous(steps) and is_marked_truly(steps)
     invariant if at == 0 {
       here == origin
     } else {

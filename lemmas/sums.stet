@@ -22,7 +22,6 @@ pub proof fn is_edges_plus_repeats<Node>(steps: [Step<Node>], weights: [Int]) {
       + steps.sum(step => if step.visit == :repeat { weight_of(step, weights) } else { 0 })
 
   is_travelled_plus_repeats(steps, weights)
-  all_are_travelled(steps, weights)
 }
 
 proof fn is_travelled_plus_repeats<Node>(steps: [Step<Node>], weights: [Int]) {
@@ -35,7 +34,6 @@ proof fn is_travelled_plus_repeats<Node>(steps: [Step<Node>], weights: [Int]) {
 
   if steps.size > 0 {
     earlier = steps[..steps.size - 1]
-    prove every i in 0..earlier.size { earlier[..i] == steps[..i] }
     is_travelled_plus_repeats(earlier, weights)
     last_step_adds_a_new_edge(steps, weights)
   }
@@ -50,7 +48,6 @@ pub proof fn is_at_least_edges<Node>(steps: [Step<Node>], weights: [Int]) {
   claim steps.sum(step => weight_of(step, weights)) >= weights.sum()
 
   is_at_least_travelled(steps, weights)
-  all_are_travelled(steps, weights)
 }
 
 proof fn is_at_least_travelled<Node>(steps: [Step<Node>], weights: [Int]) {
@@ -81,10 +78,4 @@ proof fn last_step_adds_a_new_edge<Node>(steps: [Step<Node>], weights: [Int]) {
     edge => if travels(steps, edge) { weights[edge] } else { 0 },
     edge => if travels(earlier, edge) { weights[edge] } else { 0 },
   )
-}
-
-proof fn all_are_travelled<Node>(steps: [Step<Node>], weights: [Int]) {
-  require every edge in 0..weights.size { travels(steps, edge) }
-
-  claim travelled_weight(steps, weights) == weights.sum()
 }
