@@ -12,3 +12,10 @@
 5. No walk is cheaper than a plan that's called optimal. Every directed plan is optimal, and an undirected one is called so only if its unbalanced nodes were paired exactly.
 6. No walk is cheaper than a plan's lower bound.
 7. If there's a walk, I get a plan, and if there's none, I'm told why.
+
+## Other rules
+- A network with no edges has an empty, optimal plan. Giving it a start or a finish is refused, since no edge touches that node.
+- A directed network needn't be strongly connected. A part with no way out is fine if the walk can finish there, and one with no way in is fine if it can start there.
+- Above `exact_limit`, a plan is `bounded` even if its cost equals its bound.
+- The same input always gives the same plan. Which of several equally cheap walks that is isn't promised, and it may repeat an edge that costs 0 when it needn't.
+- If the input has several faults, the one that's reported is the first of: too many edges, a negative cost, a disconnected edge, an unknown start, an unknown finish, a dead end, too costly.
