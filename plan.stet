@@ -22,17 +22,22 @@ pub fn Plan.repeat_cost(self) -> Int { @cost - @edge_total }
 
 // No walk costs less than this. For an optimal plan, it's the plan's own cost.
 pub fn Plan.lower_bound(self) -> Int {
+  claim if @quality is :bounded(bound) { result == bound } else { result == @cost }
+
   match @quality {
     :optimal => @cost
     :bounded(bound) => bound
   }
 }
 
-// Whether the plan's cost is what its steps cost, and also the edge total plus the listed repeats.
+// Whether the plan's cost is what its steps cost, and also the edge total plus the listed repeats,
+// and whether `repeat_cost` returns what those cost, with no overflow.
 pub spec fn Plan.adds_up<Node: Copy + Owned>(self, edges: [Edge<Node>]) -> Bool {
   @cost == @steps.sum(step => step.cost)
     and @edge_total == edges.sum(edge => edge.cost)
     and @cost == @edge_total + @repeats().sum(step => step.cost)
+    and 0 <= @edge_total <= @cost
+    and @repeat_cost() == @repeats().sum(step => step.cost)
 }
 
 // Adds up the costs of a walk. It returns none if they don't fit in an Int.
@@ -47,11 +52,18 @@ pub fn of_steps<Node: Copy + Owned>(
 
   proved require every edge in 0..edges.size { walk.travels(steps, edge) }
   proved require walk.is_marked_truly(steps)
+  proved require every edge in edges { edge.cost >= 0 }
 
   claim if result is some(plan) { plan.adds_up(edges) }
   claim if result is some(plan) { identical(plan.steps, old steps) and plan.quality == quality }
 
   proof sums.is_edges_plus_repeats(steps, edges.map(edge => edge.cost))
+
+  prove steps.sum(step => step.cost)
+    == edges.sum(edge => edge.cost)
+      + steps.filter(step => step.visit == :repeat).sum(step => step.cost)
+
+  prove steps.filter(step => step.visit == :repeat).sum(step => step.cost) >= 0
 
   cost = try Int.of(steps.sum(step => i128(step.cost)))
   edge_total = try Int.of(edges.sum(edge => i128(edge.cost)))

@@ -73,6 +73,10 @@ pub fn plan_directed<Node: Key + Copy + Owned>(
     result.quality == :optimal and walk.is_cheapest(edges, asked, result.steps)
   }
 
+  claim if succeeds {
+    result.lower_bound() == result.cost and walk.is_lower_bound(edges, asked, result.lower_bound())
+  }
+
   request = Request<Node> { direction: :directed, start, finish }
   job = Job<Node>.new(edges, request)
   if edges.is_empty() { return plans.empty() }
@@ -146,6 +150,8 @@ fn plan_with<Node: Key + Copy + Owned>(
   repeats: [Int],
   quality: Quality,
 ) -> Plan<Node> fails Problem {
+  proved require every edge in edges { edge.cost >= 0 }
+
   claim if succeeds { walk.is_covering_walk(edges, request, result.steps) }
   claim if succeeds { walk.is_marked_truly(result.steps) and result.adds_up(edges) }
   claim if succeeds { result.quality == quality }

@@ -70,6 +70,17 @@ pub spec fn is_cheapest<Node: Equal>(
   }
 }
 
+// Whether every walk that meets the request costs at least this much.
+pub spec fn is_lower_bound<Node: Equal>(
+  edges: [Edge<Node>],
+  request: Request<Node>,
+  bound: Int,
+) -> Bool {
+  every other: List<Step<Node>> {
+    if is_covering_walk(edges, request, other) { bound <= other.sum(step => step.cost) }
+  }
+}
+
 // Sets out from `origin`, takes the edges in the given order, and returns the marked steps. It
 // returns none unless that's a walk which meets the request. Every plan's steps come from here, so
 // the code that chooses the order doesn't have to be trusted.
