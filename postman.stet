@@ -10,12 +10,13 @@
 
 pub module
 
+import ./job { Job }
 import ./plan as plans
 import ./prices
+import ./problem as problems
 import ./solver/flow
 import ./solver/imbalance
 import ./solver/moats
-import ./solver/network as networks { Network }
 import ./solver/pairing
 import ./solver/stitch { stitch }
 import ./walk { Request }
@@ -26,37 +27,15 @@ pub type Visit = walk.Visit
 pub type Plan<Node> = plans.Plan<Node>
 pub type Quality = plans.Quality
 
-// The graph library numbers up to 2^30 edges, and a directed plan adds two for each node.
-pub const max_edges = 1 << 28
+// Why there's no plan. A number in one is an edge's position in the caller's list.
+pub type Problem = problems.Problem
+
+pub const max_edges = problems.max_edges
 
 // The most unbalanced nodes to pair exactly. The work grows by 60% with each one.
 pub type ExactLimit = Int where 0 <= it <= pairing.max_nodes
 
 pub const default_exact_limit = 24
-
-// Why there's no plan. A number here is an edge's position in the caller's list.
-pub type Problem =
-  | negative_cost(Size)
-  | unknown_start
-  | unknown_finish
-  | disconnected(Size)
-  | dead_end(Size)
-  | too_costly
-  | too_many_edges
-
-Problem is Shown {
-  fn text(self) -> Text {
-    match self {
-      :negative_cost(edge) => "edge {edge} has a negative cost"
-      :unknown_start => "the start isn't on any edge"
-      :unknown_finish => "the finish isn't on any edge"
-      :disconnected(edge) => "edge {edge} isn't connected to edge 0"
-      :dead_end(edge) => "there's no way back from edge {edge}, and the walk would need one"
-      :too_costly => "the walk would cost more than {Int.max_value()}"
-      :too_many_edges => "there are more than {max_edges} edges"
-    }
-  }
-}
 
 // Plans the cheapest walk that travels every edge in its own direction. An end that's left out is
 // put wherever is cheapest, so for a round trip, give the same node for both.
@@ -76,6 +55,9 @@ pub fn plan_directed<Node: Key + Copy + Owned>(
   claim if succeeds {
     result.lower_bound() == result.cost and walk.is_lower_bound(edges, asked, result.lower_bound())
   }
+
+  claim if fails problem { problems.is_true_of(problem, edges, asked) }
+  claim if edges.size > 1 << 28 { fails :too_many_edges }
 
   request = Request<Node> { direction: :directed, start, finish }
   job = Job<Node>.new(edges, request)
@@ -107,6 +89,9 @@ pub fn plan_undirected<Node: Key + Copy + Owned>(
   claim if succeeds { walk.is_covering_walk(edges, asked, result.steps) }
   claim if succeeds { walk.is_marked_truly(result.steps) and result.adds_up(edges) }
 
+  claim if fails problem { problems.is_true_of(problem, edges, asked) }
+  claim if edges.size > 1 << 28 { fails :too_many_edges }
+
   request = Request<Node> { direction: :undirected, start, finish }
   job = Job<Node>.new(edges, request)
   if edges.is_empty() { return plans.empty() }
@@ -122,26 +107,6 @@ pub fn plan_undirected<Node: Key + Copy + Owned>(
   plan_with(edges, request, job, forest.repeats(job.network, needs), :bounded(bound))
 }
 
-// A caller's input once it has been checked, with numbers in place of its nodes.
-type Job<Node: Key> { network: Network, request: Request<Int>, numbers: Map<Node, Size> }
-
-fn Job.new<Node: Key + Copy + Owned>(edges: [Edge<Node>], request: Request<Node>) -> Job<Node>
-    fails Problem {
-  if edges.size > max_edges { fail :too_many_edges }
-  if edges.find_where(edge => edge.cost < 0) is some(edge) { fail :negative_cost(edge) }
-
-  (network, numbers) = networks.numbered(edges)
-  if network.first_detached_edge() is some(edge) { fail :disconnected(edge) }
-
-  var numbered = Request<Int> { direction: request.direction, start: none, finish: none }
-  if request.start is some(node) { numbered.start = numbers.get(node) else fail :unknown_start }
-  if request.finish is some(node) {
-    numbered.finish = numbers.get(node) else fail :unknown_finish
-  }
-
-  Job { network, request: numbered, numbers }
-}
-
 // Makes the plan that has the given number of repeats of each edge.
 fn plan_with<Node: Key + Copy + Owned>(
   edges: [Edge<Node>],
@@ -155,6 +120,7 @@ fn plan_with<Node: Key + Copy + Owned>(
   claim if succeeds { walk.is_covering_walk(edges, request, result.steps) }
   claim if succeeds { walk.is_marked_truly(result.steps) and result.adds_up(edges) }
   claim if succeeds { result.quality == quality }
+  claim if fails problem { problem == :too_costly }
 
   route = stitch(job.network, job.request, repeats)
   steps = walk.follow(edges, request, job.numbers.key_at(route.origin), route.order)

@@ -50,6 +50,10 @@ pub spec fn travels<Node>(steps: [Step<Node>], edge: Int) -> Bool {
   any step in steps { step.edge == edge }
 }
 
+pub spec fn touches<Node: Equal>(edges: [Edge<Node>], node: Node) -> Bool {
+  any edge in edges { edge.from == node or edge.to == node }
+}
+
 // Whether the repeats are exactly the steps whose edge was travelled earlier.
 pub spec fn is_marked_truly<Node>(steps: [Step<Node>]) -> Bool {
   every i in 0..steps.size {

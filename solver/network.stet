@@ -45,6 +45,8 @@ pub fn Network.surpluses(self, trips: fn(Size) -> Int) -> List<Int> {
 
 // Numbers the nodes in the order that the edges mention them, and returns those numbers too.
 pub fn numbered<Node: Key + Copy + Owned>(edges: [Edge<Node>]) -> (Network, Map<Node, Size>) {
+  claim every edge in edges { result.1.has(edge.from) and result.1.has(edge.to) }
+
   var numbers = Map<Node, Size>(), numbered_edges = List<Edge<Int>>()
   for edge in edges {
     from: Int = numbers.get_or_insert(edge.from, numbers.size)

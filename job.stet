@@ -1,0 +1,30 @@
+// A caller's input once it has been checked, with numbers in place of its nodes.
+
+import ./problem as problems { Problem, max_edges }
+import ./solver/network as networks { Network }
+import ./walk { Edge, Request }
+
+pub data Job<Node: Key> { network: Network, request: Request<Int>, numbers: Map<Node, Size> }
+
+pub fn Job.new<Node: Key + Copy + Owned>(edges: [Edge<Node>], request: Request<Node>) -> Job<Node>
+    fails Problem {
+  claim if fails problem { problems.is_true_of(problem, edges, request) }
+  claim if edges.size > 1 << 28 { fails :too_many_edges }
+  claim if succeeds {
+    every edge in edges { edge.cost >= 0 }
+  }
+
+  if edges.size > max_edges { fail :too_many_edges }
+  if edges.find_where(edge => edge.cost < 0) is some(edge) { fail :negative_cost(edge) }
+
+  (network, numbers) = networks.numbered(edges)
+  if network.first_detached_edge() is some(edge) { fail :disconnected(edge) }
+
+  var numbered = Request<Int> { direction: request.direction, start: none, finish: none }
+  if request.start is some(node) { numbered.start = numbers.get(node) else fail :unknown_start }
+  if request.finish is some(node) {
+    numbered.finish = numbers.get(node) else fail :unknown_finish
+  }
+
+  Job { network, request: numbered, numbers }
+}

@@ -1,0 +1,46 @@
+// The reasons for refusing to make a plan, and what each of them says about the caller's input.
+
+import ./walk { Edge, Request }
+
+// The graph library numbers up to 2^30 edges, and a directed plan adds two for each node.
+pub const max_edges = 1 << 28
+
+// Why there's no plan. A number here is an edge's position in the caller's list.
+pub type Problem =
+  | negative_cost(Size)
+  | unknown_start
+  | unknown_finish
+  | disconnected(Size)
+  | dead_end(Size)
+  | too_costly
+  | too_many_edges
+
+pub Problem is Shown {
+  fn text(self) -> Text {
+    match self {
+      :negative_cost(edge) => "edge {edge} has a negative cost"
+      :unknown_start => "the start isn't on any edge"
+      :unknown_finish => "the finish isn't on any edge"
+      :disconnected(edge) => "edge {edge} isn't connected to edge 0"
+      :dead_end(edge) => "there's no way back from edge {edge}, and the walk would need one"
+      :too_costly => "the walk would cost more than {Int.max_value()}"
+      :too_many_edges => "there are more than {max_edges} edges"
+    }
+  }
+}
+
+// Whether the input really has this problem. The limit is written out, as README.md promises it.
+pub spec fn is_true_of<Node: Equal>(
+  problem: Problem,
+  edges: [Edge<Node>],
+  request: Request<Node>,
+) -> Bool {
+  match problem {
+    :too_many_edges => edges.size > 1 << 28
+    :negative_cost(edge) => edge < edges.size and edges[edge].cost < 0
+    :unknown_start => request.start is some(node) and not walk.touches(edges, node)
+    :unknown_finish => request.finish is some(node) and not walk.touches(edges, node)
+    // These are only tested.
+    :disconnected(_) | :dead_end(_) | :too_costly => true
+  }
+}

@@ -1,0 +1,75 @@
+import postman { Edge, Plan, Problem, plan_directed, plan_undirected }
+
+import ./model { Case, edges_of }
+
+fn plan(case: Case) -> Plan<Int> fails Problem {
+  if case.is_directed {
+    plan_directed(case.edges, case.start, case.finish)
+  } else {
+    plan_undirected(case.edges, case.start, case.finish)
+  }
+}
+
+test "of any set of faults, the first in NOTES.md's order is reported" {
+  is_directed = each(true, false)
+  is_negative = each(false, true)
+  is_disconnected = each(false, true)
+  start = each(0, 99)
+  finish = each(1, 99)
+  has_dead_end = each(false, true)
+  is_costly = each(false, true)
+
+  // The edges are in the opposite order to their faults, so the first bad edge isn't the answer.
+  edges = edges_of([
+    (0, 1, if is_costly { Int.max_value() } else { 1 }),
+    (1, 0, 1),
+    (1, if has_dead_end { 2 } else { 1 }, 1),
+    (if is_disconnected { 3 } else { 0 }, if is_disconnected { 3 } else { 0 }, 1),
+    (0, 0, if is_negative { -1 } else { 1 }),
+  ])
+
+  faults: List<(Bool, Problem)> = [
+    (is_negative, :negative_cost(4)),
+    (is_disconnected, :disconnected(3)),
+    (start == 99, :unknown_start),
+    (finish == 99, :unknown_finish),
+    (has_dead_end and is_directed, :dead_end(2)),
+    (is_costly, :too_costly),
+  ]
+
+  case = Case { edges, is_directed, start, finish }
+  expected = faults.first_where(fault => fault.0)?.1
+  accepted = plan(case) catch problem {
+    expect problem == expected
+    return
+  }
+
+  expect expected is none
+  case.expect_valid(accepted)
+}
+
+test "of several edges with the same fault, the first is named" {
+  is_directed = each(true, false)
+  negative = edges_of([(0, 1, 1), (1, 0, -1), (0, 0, -9)])
+  expect plan(Case {
+    edges: negative,
+    is_directed,
+    start: none,
+    finish: none,
+  }) fails :negative_cost(1)
+
+  apart = edges_of([(0, 1, 1), (1, 0, 1), (2, 2, 1), (3, 3, 1)])
+  expect plan(Case { edges: apart, is_directed, start: none, finish: none }) fails :disconnected(2)
+}
+
+fn message(problem: Problem) -> Text { "{problem}" }
+
+test message {
+  :negative_cost(3) => "edge 3 has a negative cost"
+  :unknown_start    => "the start isn't on any edge"
+  :unknown_finish   => "the finish isn't on any edge"
+  :disconnected(3)  => "edge 3 isn't connected to edge 0"
+  :dead_end(3)      => "there's no way back from edge 3, and the walk would need one"
+  :too_costly       => "the walk would cost more than 9223372036854775807"
+  :too_many_edges   => "there are more than 268435456 edges"
+}
