@@ -9,14 +9,12 @@
 // until there are paths without slack, and then sends what it can along them.
 
 import ../walk { Edge, Request }
+import ./dead_end { DeadEnd }
 import ./network { Network }
 import ./search { search }
 
 // How often to repeat each edge, and the price of each node, which shows that nothing is cheaper.
 pub data Flow { repeats: List<Int>, prices: List<i128> }
-
-// The edge leads into a part of the network that the walk would have to leave, and can't.
-pub data DeadEnd { edge: Size }
 
 // A round either pushes surpluses downstream, or pulls toward shortages from upstream. The second
 // is the mirror image of the first, with surpluses and prices negated and the edges reversed.
@@ -32,14 +30,19 @@ type Solver { network: Network, surpluses: List<Int>, repeats: List<Int>, prices
 type Ranks = List<u32?>
 
 // The network has to be connected, if directions are ignored.
-pub fn cheapest_repeats(network: Network, request: Request<Int>) -> Flow {
+pub fn cheapest_repeats(network: Network, request: Request<Int>) -> Flow fails DeadEnd {
   var solver = Solver(network, request)
 
   // A search from the surpluses only finds paths for those that are the nearest to some shortage.
   // Taking turns with a search from the shortages keeps the others from waiting in line.
   while solver.surpluses.any(surplus => surplus != 0) {
     ranks = solver.move_prices(:downstream)
-    if not solver.send_all(:downstream, ranks) { fail dead_end(network, ranks) }
+    if not solver.send_all(:downstream, ranks) {
+      // The surpluses can't get out of the part that the search reached.
+      is_trapped = ranks[..network.node_count()].map(rank => rank is not none)
+      fail dead_end.find(network, request, is_trapped)
+    }
+
     _ = solver.send_all(:upstream, solver.move_prices(:upstream))
   }
 
@@ -47,13 +50,6 @@ pub fn cheapest_repeats(network: Network, request: Request<Int>) -> Flow {
     repeats: solver.repeats[..network.edges.size],
     prices: solver.prices[..network.node_count()],
   }
-}
-
-// The surpluses can't get out of the part that the search reached, so that part has too many ways
-// in.
-fn dead_end(network: Network, ranks: Ranks) -> DeadEnd {
-  edge = network.edges.find_where(edge => ranks[edge.from] is none and ranks[edge.to] is not none)
-  DeadEnd { edge: edge else panic("a connected network has an edge into a part with no way out") }
 }
 
 // The start is one more arrival, and the finish is one more departure. An end that may be anywhere

@@ -22,7 +22,10 @@ test "the cheapest way back is repeated, unless the ends make up for it" {
 test "a dead end is fine only as the finish" {
   network = network_of([(0, 1, 1), (1, 0, 1), (1, 2, 1)])
   expect cheapest_repeats(network, between(0, none)).repeats == [1, 0, 0]
-  expect cheapest_repeats(network, between(0, 0)) fails DeadEnd { edge: 2 }
+  expect cheapest_repeats(network, between(0, 0)) fails DeadEnd {
+    edge: 2,
+    is_trapped: [false, false, true],
+  }
 }
 
 test "a round trip's repeats cost what the graph library's cheapest flow does" (seed: u32) {

@@ -38,6 +38,20 @@ test "each refusal says what's wrong" {
   expect "{postman.Problem.disconnected(2)}" == "edge 2 isn't connected to edge 0"
 }
 
+test "a dead end names an edge whose way back would help" {
+  // The walk can leave its start for good. The trouble is that it can't get to edge 3.
+  expect plan_directed(
+    edges_of([(0, 1, 1), (1, 2, 1), (2, 1, 1), (3, 1, 1)]),
+    start: 0,
+  ) fails :dead_end(3)
+
+  // It can end with edge 0, but not if it has gone along edge 1.
+  expect plan_directed(edges_of([(0, 1, 1), (0, 2, 1)]), finish: 1) fails :dead_end(1)
+
+  // It can begin with edge 0, but it has to get back from one of the parallel edges to the other.
+  expect plan_directed(edges_of([(0, 1, 1), (2, 1, 1), (2, 1, 1)])) fails :dead_end(1)
+}
+
 test "costs may be as large as the walk's total allows" {
   most = Int.max_value()
   edges = edges_of([(0, 1, 0), (0, 1, 0), (1, 0, most)])
@@ -56,6 +70,7 @@ fn expect_cheapest(case: Case) {
 
   case.expect_valid(plan)
   expect plan.cost == case.cheapest_cost() and plan.quality == :optimal
+  expect case.has_walk(ways_back: 0)
 }
 
 test "every network of three edges on three nodes, with every choice of ends" {
@@ -65,4 +80,12 @@ test "every network of three edges on three nodes, with every choice of ends" {
 test "no walk is cheaper than the plan, and there's a plan if there's a walk" (seed: u32) {
   var rng = random.new(seed)
   expect_cheapest(model.random_case(edit rng, true, rng.between(2, 5), rng.between(2, 7)))
+}
+
+// With few edges for their nodes, most of these have no walk, and many have several faults.
+test "a sparse network is only refused for an edge that needs a way back" (seed: u32) {
+  var rng = random.new(seed)
+  for _ in 0..20 {
+    expect_cheapest(model.random_case(edit rng, true, rng.between(3, 7), rng.between(0, 2)))
+  }
 }

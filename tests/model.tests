@@ -63,10 +63,50 @@ pub fn Case.expect_true_reason(self, problem: Problem) {
     :unknown_start => @start is some(node) and not @has_node(node)
     :unknown_finish => @finish is some(node) and not @has_node(node)
     :disconnected(edge) => not leads(@edges, @edges[edge].to, @edges[0].from, true)
-    :dead_end(edge) => @is_directed and not leads(@edges, @edges[edge].to, @edges[edge].from, false)
+    :dead_end(edge) => @is_directed
+      and not leads(@edges, @edges[edge].to, @edges[edge].from, false)
+      and @needs_way_back(edge)
     else => false
   }
 }
+
+// Whether a way back from this edge is what makes a directed walk possible. A network with several
+// faults needs ways back from other edges too, so this tries every set of those.
+pub fn Case.needs_way_back(self, edge: Size) -> Bool {
+  for set in 0..1 << @edges.size {
+    if not @has_walk(ways_back: set) and @has_walk(ways_back: set | (1 << edge)) { return true }
+  }
+
+  false
+}
+
+// Whether there'd be a directed walk if the edges in the set `ways_back` could be taken backward.
+// There is if each edge can lie between the ends, and of any two, one can come after the other.
+pub fn Case.has_walk(self, ways_back: Int) -> Bool {
+  // Each node has a bit for each node that it leads to.
+  node_count = (@edges.map(edge => max(edge.from, edge.to)).max() else 0) + 1
+  var reach = List.filled_by(node_count, node => 1 << node)
+  for _ in 0..node_count {
+    for number, edge in @edges {
+      reach[edge.from] |= reach[edge.to]
+      if has_bit(ways_back, number) { reach[edge.to] |= reach[edge.from] }
+    }
+  }
+
+  for number, edge in @edges {
+    if not has_bit(reach[@start else edge.from], edge.from) { return false }
+    if not has_bit(reach[edge.to], @finish else edge.to) { return false }
+    for other in @edges[..number] {
+      if not has_bit(reach[edge.to], other.from) and not has_bit(reach[other.to], edge.from) {
+        return false
+      }
+    }
+  }
+
+  true
+}
+
+fn has_bit(set: Int, item: Int) -> Bool { ((set >> item) & 1) == 1 }
 
 fn leads(edges: [Edge<Int>], from: Int, to: Int, is_two_way: Bool) -> Bool {
   graph
