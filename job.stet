@@ -2,6 +2,7 @@
 
 import ./problem as problems { Problem, max_edges }
 import ./solver/network as networks { Network }
+import ./traps
 import ./walk { Edge, Request }
 
 pub data Job<Node: Key> { network: Network, request: Request<Int>, numbers: Map<Node, Size> }
@@ -18,7 +19,14 @@ pub fn Job.new<Node: Key + Copy + Owned>(edges: [Edge<Node>], request: Request<N
   if edges.find_where(edge => edge.cost < 0) is some(edge) { fail :negative_cost(edge) }
 
   (network, numbers) = networks.numbered(edges)
-  if network.first_detached_edge() is some(edge) { fail :disconnected(edge) }
+  if network.first_detached_edge() is some(edge) {
+    attached = flagged_nodes(numbers, network.attached_to(network.edges[0].from))
+    if not traps.shows_disconnected(attached, edges, edge) {
+      panic("no edge joins one connected part to another")
+    }
+
+    fail :disconnected(edge)
+  }
 
   var numbered = Request<Int> { direction: request.direction, start: none, finish: none }
   if request.start is some(node) { numbered.start = numbers.get(node) else fail :unknown_start }
@@ -27,4 +35,12 @@ pub fn Job.new<Node: Key + Copy + Owned>(edges: [Edge<Node>], request: Request<N
   }
 
   Job { network, request: numbered, numbers }
+}
+
+// The caller's nodes whose numbers are flagged.
+pub fn flagged_nodes<Node: Key + Copy + Owned>(
+  numbers: Map<Node, Size>,
+  flags: [Bool],
+) -> Set<Node> {
+  Set.of(numbers.filter_map((node, number) => if flags[number] { some(node) } else { none }))
 }

@@ -10,7 +10,7 @@
 
 pub module
 
-import ./job { Job }
+import ./job { Job, flagged_nodes }
 import ./plan as plans
 import ./prices
 import ./problem as problems
@@ -19,6 +19,7 @@ import ./solver/imbalance
 import ./solver/moats
 import ./solver/pairing
 import ./solver/stitch { stitch }
+import ./traps
 import ./walk { Request }
 
 pub type Edge<Node> = walk.Edge<Node>
@@ -63,7 +64,15 @@ pub fn plan_directed<Node: Key + Copy + Owned>(
   job = Job<Node>.new(edges, request)
   if edges.is_empty() { return plans.empty() }
 
-  cheapest = flow.cheapest_repeats(job.network, job.request) catch e { fail :dead_end(e.edge) }
+  cheapest = flow.cheapest_repeats(job.network, job.request) catch dead_end {
+    trap = flagged_nodes(job.numbers, dead_end.is_trapped)
+    if not traps.shows_dead_end(trap, edges, request, dead_end.edge) {
+      panic("the flow only gets stuck in a trap that rules out a walk")
+    }
+
+    fail :dead_end(dead_end.edge)
+  }
+
   plan = plan_with(edges, request, job, cheapest.repeats, :optimal)
 
   var node_prices = Map<Node, i128>()

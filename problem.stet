@@ -40,7 +40,12 @@ pub spec fn is_true_of<Node: Equal>(
     :negative_cost(edge) => edge < edges.size and edges[edge].cost < 0
     :unknown_start => request.start is some(node) and not walk.touches(edges, node)
     :unknown_finish => request.finish is some(node) and not walk.touches(edges, node)
-    // These are only tested.
-    :disconnected(_) | :dead_end(_) | :too_costly => true
+    :disconnected(edge) => edge < edges.size and walk.are_disconnected(edges, 0, edge)
+    :dead_end(edge) => request.direction == :directed
+      and edge < edges.size
+      and walk.has_no_way_back(edges, edge)
+      and walk.has_no_walk(edges, request)
+    // This is only tested.
+    :too_costly => true
   }
 }

@@ -19,10 +19,17 @@ pub spec fn is_covering_walk<Node: Equal>(
   request: Request<Node>,
   steps: [Step<Node>],
 ) -> Bool {
-  (every step in steps { is_along_its_edge(edges, request.direction, step) })
-    and is_continuous(steps)
+  is_walk(edges, request.direction, steps)
     and has_ends(request, steps)
     and every edge in 0..edges.size { travels(steps, edge) }
+}
+
+pub spec fn is_walk<Node: Equal>(
+  edges: [Edge<Node>],
+  direction: Direction,
+  steps: [Step<Node>],
+) -> Bool {
+  (every step in steps { is_along_its_edge(edges, direction, step) }) and is_continuous(steps)
 }
 
 pub spec fn is_along_its_edge<Node: Equal>(
@@ -82,6 +89,30 @@ pub spec fn is_lower_bound<Node: Equal>(
 ) -> Bool {
   every other: List<Step<Node>> {
     if is_covering_walk(edges, request, other) { bound <= other.sum(step => step.cost) }
+  }
+}
+
+pub spec fn has_no_walk<Node: Equal>(edges: [Edge<Node>], request: Request<Node>) -> Bool {
+  every steps: List<Step<Node>> { not is_covering_walk(edges, request, steps) }
+}
+
+// Whether no walk takes both edges, even if directions are ignored.
+pub spec fn are_disconnected<Node: Equal>(edges: [Edge<Node>], first: Int, second: Int) -> Bool {
+  every steps: List<Step<Node>> {
+    if is_walk(edges, :undirected, steps) { not (travels(steps, first) and travels(steps, second)) }
+  }
+}
+
+// Whether no directed walk can get back to take this edge again.
+pub spec fn has_no_way_back<Node: Equal>(edges: [Edge<Node>], edge: Int) -> Bool {
+  every steps: List<Step<Node>> {
+    if is_walk(edges, :directed, steps) { travels_at_most_once(steps, edge) }
+  }
+}
+
+pub spec fn travels_at_most_once<Node>(steps: [Step<Node>], edge: Int) -> Bool {
+  every later in 0..steps.size {
+    every earlier in 0..later { steps[earlier].edge != edge or steps[later].edge != edge }
   }
 }
 

@@ -27,8 +27,14 @@ pub fn Network.across(self, edge: Size, node: Size) -> Size {
 // The first edge that isn't connected to edge 0, even if directions are ignored.
 pub fn Network.first_detached_edge(self) -> Size? {
   first = try @edges.first()
+  is_attached = @attached_to(first.from)
+  @edges.find_where(edge => not is_attached[edge.from])
+}
+
+// Flags the nodes that are connected to this one, if directions are ignored.
+pub fn Network.attached_to(self, node: Size) -> List<Bool> {
   parts = @both_ways.graph.connected_components().labels
-  @edges.find_where(edge => parts[edge.from] != parts[first.from])
+  parts.map(part => part == parts[node])
 }
 
 // For each node, its arrivals less its departures, if each edge is travelled as it was given and as
