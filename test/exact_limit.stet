@@ -1,0 +1,35 @@
+// Compares plans with the true best for every number of unbalanced nodes that a caller may ask to
+// have paired exactly. The largest take seconds each, which is too slow for an unoptimized test.
+
+import cores
+import postman { plan_undirected }
+import random
+
+import ../tests/few_cycles { Sparse }
+
+// At the limit, the plan has to be the cheapest. With a limit of one less, it has to be bounded.
+fn is_planned_well(network: Sparse, unbalanced: Int) -> Bool {
+  cheapest = network.cheapest_cost()
+  exact = plan_undirected(network.edges, network.start, network.finish, unbalanced)
+  rough = plan_undirected(network.edges, network.start, network.finish, unbalanced - 1)
+  exact.quality == :optimal
+    and exact.cost == cheapest
+    and rough.quality != :optimal
+    and rough.lower_bound() <= cheapest <= rough.cost
+}
+
+fn main() -> u8 {
+  var rng = random.new(1), cases = List<(Sparse, Int)>()
+  for unbalanced in 1..=32 {
+    for free_ends in unbalanced % 2..=2 by 2 {
+      for _ in 0..if unbalanced <= 24 { 10 } else { 1 } {
+        cases.push((few_cycles.random_network(edit rng, unbalanced, free_ends), unbalanced))
+      }
+    }
+  }
+
+  verdicts = cores.map(cases, ((network, unbalanced)) => is_planned_well(network, unbalanced))
+  wrong = verdicts.find(false) else return 0
+  Log.line("wrong with {cases[wrong].1} unbalanced nodes: {cases[wrong].0}")
+  1
+}
