@@ -7,10 +7,30 @@ import ./walk { Edge, Request }
 
 pub data Job<Node: Key> { network: Network, request: Request<Int>, numbers: Map<Node, Size> }
 
+// Whether the job is this input, with each node's number in its place.
+pub spec fn Job.stands_for<Node: Key + Copy + Owned>(
+  self,
+  edges: [Edge<Node>],
+  request: Request<Node>,
+) -> Bool {
+  networks.is_numbering(@numbers, edges, @network.edges)
+    and @numbers.keys() == walk.nodes_of(edges)
+    and @network.node_count() == @numbers.size
+    and @request.direction == request.direction
+    and is_same_end(@numbers, request.start, @request.start)
+    and is_same_end(@numbers, request.finish, @request.finish)
+}
+
+spec fn is_same_end<Node: Key>(numbers: Map<Node, Size>, end: Node?, numbered: Int?) -> Bool {
+  node = end else return numbered is none
+  numbers.get(node) is some(number) and numbered == Int(number)
+}
+
 pub fn Job.new<Node: Key + Copy + Owned>(edges: [Edge<Node>], request: Request<Node>) -> Job<Node>
     fails Problem {
   claim if fails problem { problems.is_true_of(problem, edges, request) }
   claim if edges.size > 1 << 28 { fails :too_many_edges }
+  claim if succeeds { result.stands_for(edges, request) }
   claim if succeeds {
     every edge in edges { edge.cost >= 0 }
   }
@@ -43,4 +63,31 @@ pub fn flagged_nodes<Node: Key + Copy + Owned>(
   flags: [Bool],
 ) -> Set<Node> {
   Set.of(numbers.filter_map((node, number) => if flags[number] { some(node) } else { none }))
+}
+
+// Numbering the nodes doesn't change how many are unbalanced.
+pub proof fn has_same_imbalance<Node: Key + Copy + Owned>(
+  job: Job<Node>,
+  edges: [Edge<Node>],
+  request: Request<Node>,
+) {
+  require job.stands_for(edges, request)
+
+  claim walk.unbalanced_count(edges, request) == range_list(0, job.network.node_count())
+    .count(node => walk.is_unbalanced(job.network.edges, job.request, node))
+
+  nodes = job.numbers.keys()
+  prove every number, node in nodes {
+    walk.is_unbalanced(edges, request, node)
+      == walk.is_unbalanced(job.network.edges, job.request, number)
+  } by {
+    prove every at, edge in edges {
+      (edge.from == node) == (job.network.edges[at].from == number)
+    }
+
+    prove every at, edge in edges { (edge.to == node) == (job.network.edges[at].to == number) }
+    prove edges.count(edge => edge.from == node)
+      == job.network.edges.count(edge => edge.from == number)
+    prove edges.count(edge => edge.to == node) == job.network.edges.count(edge => edge.to == number)
+  }
 }

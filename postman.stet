@@ -10,7 +10,7 @@
 
 pub module
 
-import ./job { Job, flagged_nodes }
+import ./job as jobs { Job, flagged_nodes }
 import ./plan as plans
 import ./prices
 import ./problem as problems
@@ -97,6 +97,9 @@ pub fn plan_undirected<Node: Key + Copy + Owned>(
 
   claim if succeeds { walk.is_covering_walk(edges, asked, result.steps) }
   claim if succeeds { walk.is_marked_truly(result.steps) and result.adds_up(edges) }
+  claim if succeeds {
+    (result.quality == :optimal) == (walk.unbalanced_count(edges, asked) <= exact_limit)
+  }
 
   claim if fails problem { problems.is_true_of(problem, edges, asked) }
   claim if edges.size > 1 << 28 { fails :too_many_edges }
@@ -105,6 +108,7 @@ pub fn plan_undirected<Node: Key + Copy + Owned>(
   job = Job<Node>.new(edges, request)
   if edges.is_empty() { return plans.empty() }
 
+  proof jobs.has_same_imbalance(job, edges, request)
   needs = imbalance.of_network(job.network, job.request)
   if needs.nodes.size <= exact_limit {
     return plan_with(edges, request, job, pairing.cheapest_repeats(job.network, needs), :optimal)

@@ -61,6 +61,34 @@ pub spec fn touches<Node: Equal>(edges: [Edge<Node>], node: Node) -> Bool {
   any edge in edges { edge.from == node or edge.to == node }
 }
 
+// The nodes that the edges touch, each once, in the order that they're mentioned.
+pub spec fn nodes_of<Node: Equal>(edges: [Edge<Node>]) -> [Node] {
+  last = edges.last() else return []
+  with_node(with_node(nodes_of(edges[..edges.size - 1]), last.from), last.to)
+}
+
+pub spec fn with_node<Node: Equal>(nodes: [Node], node: Node) -> [Node] {
+  if nodes.has(node) { nodes } else { nodes + [node] }
+}
+
+// The number of edges at a node, where a loop counts as two.
+pub spec fn degree<Node: Equal>(edges: [Edge<Node>], node: Node) -> Int {
+  edges.count(edge => edge.from == node) + edges.count(edge => edge.to == node)
+}
+
+// Whether a node has an odd number of edges, where a given start or finish counts as one more.
+pub spec fn is_unbalanced<Node: Equal>(
+  edges: [Edge<Node>],
+  request: Request<Node>,
+  node: Node,
+) -> Bool {
+  (degree(edges, node) + Int(request.start == node) + Int(request.finish == node)) % 2 == 1
+}
+
+pub spec fn unbalanced_count<Node: Equal>(edges: [Edge<Node>], request: Request<Node>) -> Int {
+  nodes_of(edges).count(node => is_unbalanced(edges, request, node))
+}
+
 // Whether the repeats are exactly the steps whose edge was travelled earlier.
 pub spec fn is_marked_truly<Node>(steps: [Step<Node>]) -> Bool {
   every i in 0..steps.size {

@@ -11,20 +11,36 @@ pub data Imbalance { nodes: List<Size>, free_ends: Size }
   where free_ends <= 2, (nodes.size + free_ends) % 2 == 0
 
 pub fn of_network(network: Network, request: Request<Int>) -> Imbalance {
-  var surpluses = network.surpluses(_ => 1)
-  if request.start is some(start) { surpluses[start] += 1 }
-  if request.finish is some(finish) { surpluses[finish] -= 1 }
+  claim result.nodes.size == range_list(0, network.node_count())
+    .count(node => walk.is_unbalanced(network.edges, request, node))
+
+  var degrees = List.filled(network.node_count(), 0)
+  for at, edge in network.edges {
+    invariant every node, degree in degrees { degree == walk.degree(network.edges[..at], node) }
+
+    degrees[edge.from] += 1
+    degrees[edge.to] += 1
+  }
+
+  if request.start is some(start) { degrees[start] += 1 }
+  if request.finish is some(finish) { degrees[finish] += 1 }
+
+  prove every node, degree in degrees {
+    (degree % 2 != 0) == walk.is_unbalanced(network.edges, request, node)
+  }
 
   Imbalance {
-    nodes: odd_nodes(surpluses),
+    nodes: odd_nodes(degrees),
     free_ends: Int(request.start is none) + Int(request.finish is none),
   }
 }
 
-fn odd_nodes(surpluses: [Int]) -> List<Size> {
+fn odd_nodes(degrees: [Int]) -> List<Size> {
+  claim result.size == degrees.count(degree => degree % 2 != 0)
+
   var nodes = List<Size>()
-  for node, surplus in surpluses {
-    if surplus % 2 != 0 { nodes.push(node) }
+  for node, degree in degrees {
+    if degree % 2 != 0 { nodes.push(node) }
   }
 
   nodes

@@ -8,6 +8,8 @@ import ../walk { Edge }
 pub type Network { pub readonly edges: List<Edge<Int>>, both_ways: graph.Network }
 
 pub fn Network.new(node_count: Size, take edges: List<Edge<Int>>) -> Network {
+  claim result.node_count() == node_count and identical(result.edges, old edges)
+
   both_ways = graph.Network.undirected(node_count, edges.map(edge => (edge.from, edge.to)))
     else panic("the edges join numbered nodes, and there are at most 2^30 of each")
 
@@ -49,12 +51,31 @@ pub fn Network.surpluses(self, trips: fn(Size) -> Int) -> List<Int> {
   surpluses
 }
 
+// Whether each node's number is its position in the Map, and the two lists have the same edges.
+pub spec fn is_numbering<Node: Key>(
+  numbers: Map<Node, Size>,
+  edges: [Edge<Node>],
+  numbered_edges: [Edge<Int>],
+) -> Bool {
+  numbered_edges.size == edges.size
+    and (every number, entry in numbers.entry_list() { entry.value == number })
+    and every at, edge in edges {
+      numbers.get(edge.from) is some(from)
+        and numbers.get(edge.to) is some(to)
+        and numbered_edges[at] == Edge<Int> { from, to, cost: edge.cost }
+    }
+}
+
 // Numbers the nodes in the order that the edges mention them, and returns those numbers too.
 pub fn numbered<Node: Key + Copy + Owned>(edges: [Edge<Node>]) -> (Network, Map<Node, Size>) {
-  claim every edge in edges { result.1.has(edge.from) and result.1.has(edge.to) }
+  claim is_numbering(result.1, edges, result.0.edges) and result.0.node_count() == result.1.size
+  claim result.1.keys() == walk.nodes_of(edges)
 
   var numbers = Map<Node, Size>(), numbered_edges = List<Edge<Int>>()
-  for edge in edges {
+  for at, edge in edges {
+    invariant is_numbering(numbers, edges[..at], numbered_edges)
+    invariant numbers.keys() == walk.nodes_of(edges[..at])
+
     from: Int = numbers.get_or_insert(edge.from, numbers.size)
     to: Int = numbers.get_or_insert(edge.to, numbers.size)
     numbered_edges.push(Edge { from, to, cost: edge.cost })

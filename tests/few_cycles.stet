@@ -40,7 +40,7 @@ pub fn Sparse.cheapest_cost(self) -> Int {
       if (@start else start) != start or (@finish else finish) != finish { continue }
       is_odd = @odd_nodes(start, finish)
       for set in 0..1 << (@edges.size - @node_count + 1) {
-        least = min(least, @repeat_cost(is_odd, set))
+        least = min(least, @repeat_cost(copy is_odd, set))
       }
     }
   }
