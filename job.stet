@@ -3,7 +3,7 @@
 import ./problem as problems { Problem, max_edges }
 import ./solver/network as networks { Network }
 import ./traps
-import ./walk { Edge, Request }
+import ./walk { Edge, Request, Step }
 
 pub data Job<Node: Key> { network: Network, request: Request<Int>, numbers: Map<Node, Size> }
 
@@ -90,4 +90,37 @@ pub proof fn has_same_imbalance<Node: Key + Copy + Owned>(
       == job.network.edges.count(edge => edge.from == number)
     prove edges.count(edge => edge.to == node) == job.network.edges.count(edge => edge.to == number)
   }
+}
+
+// A walk among the caller's nodes is also one among their numbers, so a bound carries over.
+pub proof fn has_same_bound<Node: Key + Copy + Owned>(
+  job: Job<Node>,
+  edges: [Edge<Node>],
+  request: Request<Node>,
+  bound: Int,
+) {
+  require job.stands_for(edges, request)
+  require walk.is_lower_bound(job.network.edges, job.request, bound)
+
+  claim walk.is_lower_bound(edges, request, bound)
+
+  prove every steps: List<Step<Node>> {
+    if walk.is_covering_walk(edges, request, steps) { bound <= steps.sum(step => step.cost) }
+  } by {
+    numbered = steps.map(step => numbered_step(job.numbers, step))
+    prove walk.is_walk(job.network.edges, job.request.direction, numbered)
+    prove walk.has_ends(job.request, numbered)
+    prove every edge in 0..edges.size { walk.travels(numbered, edge) } by {
+      prove walk.travels(steps, edge)
+    }
+
+    prove walk.is_covering_walk(job.network.edges, job.request, numbered)
+    prove numbered.sum(step => step.cost) == steps.sum(step => step.cost)
+  }
+}
+
+spec fn numbered_step<Node: Key>(numbers: Map<Node, Size>, step: Step<Node>) -> Step<Int> {
+  from: Int = numbers.get(step.from) else 0
+  to: Int = numbers.get(step.to) else 0
+  Step { edge: step.edge, from, to, cost: step.cost, visit: step.visit }
 }

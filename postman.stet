@@ -10,6 +10,7 @@
 
 pub module
 
+import ./bounds { Nest }
 import ./job as jobs { Job, flagged_nodes }
 import ./plan as plans
 import ./prices
@@ -101,6 +102,16 @@ pub fn plan_undirected<Node: Key + Copy + Owned>(
     (result.quality == :optimal) == (walk.unbalanced_count(edges, asked) <= exact_limit)
   }
 
+  claim if succeeds and result.quality != :optimal {
+    walk.is_lower_bound(edges, asked, result.lower_bound())
+  }
+
+  // The bound isn't far off, and nor is the plan.
+  claim if succeeds {
+    result.edge_total <= result.lower_bound() <= result.cost
+      and result.repeat_cost() <= 2 * (result.lower_bound() - result.edge_total)
+  }
+
   claim if fails problem { problems.is_true_of(problem, edges, asked) }
   claim if edges.size > 1 << 28 { fails :too_many_edges }
 
@@ -117,7 +128,31 @@ pub fn plan_undirected<Node: Key + Copy + Owned>(
   forest = moats.grow(job.network, needs)
   bound =
     Int.of(edges.sum(edge => i128(edge.cost)) + forest.least_repeat_cost) else fail :too_costly
-  plan_with(edges, request, job, forest.repeats(job.network, needs), :bounded(bound))
+  check_bound(edges, request, job, forest.nest, bound)
+
+  plan = plan_with(edges, request, job, forest.repeats(job.network, needs), :bounded(bound))
+  if plan.repeat_cost() > 2 * forest.least_repeat_cost {
+    panic("the forest's repeats cost at most twice its bound")
+  }
+
+  plan
+}
+
+// Panics unless the moats show that no walk is cheaper than the bound.
+fn check_bound<Node: Key + Copy + Owned>(
+  edges: [Edge<Node>],
+  request: Request<Node>,
+  job: Job<Node>,
+  nest: Nest,
+  bound: i128,
+) {
+  proved require job.stands_for(edges, request)
+
+  claim walk.is_lower_bound(edges, request, bound)
+
+  least = bounds.least_cost(nest, job.network.edges, job.request) else panic("the moats are sound")
+  if bound > least { panic("the moats are as wide as the bound") }
+  proof jobs.has_same_bound(job, edges, request, bound)
 }
 
 // Makes the plan that has the given number of repeats of each edge.

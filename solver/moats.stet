@@ -10,13 +10,15 @@
 // Widths and times are in halves of a unit of cost. That keeps them whole, since the gap between
 // two growing moats is then always even.
 
+import ../bounds { Nest }
 import ./imbalance { Imbalance }
+import ./nesting { Nesting }
 import ./network { Network }
 import ./search { flip_path, search }
 
 // The edges that merged clusters. They form a tree in each cluster, and `roots` has a node of each.
-// No more trees are odd than the walk has free ends.
-pub data Forest { has_edge: List<Bool>, roots: List<Size>, least_repeat_cost: i128 }
+// No more trees are odd than the walk has free ends. `nest` has the moats that show the bound.
+pub data Forest { has_edge: List<Bool>, roots: List<Size>, least_repeat_cost: i128, nest: Nest }
 
 // Each node has one of these, but only `parent` and `offset` matter once it has joined another's
 // cluster. A cluster's *clock* only runs while it's odd, and the moats around a node are as wide as
@@ -28,6 +30,8 @@ type Cluster {
   is_odd: Bool = false,
   // The time on the clock if it's stopped. If it's running, how far it is ahead of `Growth.now`.
   reading: i128 = 0,
+  // The time on the clock when the cluster formed, and its own moat began to grow.
+  formed_at: i128 = 0,
   alarms: Heap<Alarm> = Heap(),
 }
 
@@ -43,6 +47,7 @@ type Growth {
   turns: Heap<Turn> = Heap(),
   versions: List<u32>,
   now: i128 = 0,
+  nesting: Nesting,
 }
 
 // The network has to be connected.
@@ -76,13 +81,15 @@ pub fn grow(network: Network, imbalance: Imbalance) -> Forest {
     if cluster.parent is none { roots.push(node) }
   }
 
-  Forest { has_edge, roots, least_repeat_cost }
+  for root in roots { growth.end_moat(root) }
+  Forest { has_edge, roots, least_repeat_cost, nest: growth.nesting.finish(network) }
 }
 
 fn Growth.new(network: Network, imbalance: Imbalance) -> Growth {
   var growth = Growth {
     clusters: List.filled(network.node_count(), Cluster {}),
     versions: List.filled(network.edges.size, u32(0)),
+    nesting: Nesting(network.node_count()),
   }
 
   for number, edge in network.edges {
@@ -162,6 +169,11 @@ fn Growth.share_gap(edit self, edge: Size, gap: i128, first: Size, second: Size)
   }
 }
 
+// Records how wide a cluster's own moat has grown.
+fn Growth.end_moat(edit self, root: Size) {
+  @nesting.set_width(root, @clusters[root].clock(@now) - @clusters[root].formed_at)
+}
+
 // The smaller cluster joins the larger, so no node or alarm moves more than log n times.
 fn Growth.merge(edit self, first: Size, second: Size) {
   (small, large) = if @clusters[first].size < @clusters[second].size {
@@ -170,12 +182,17 @@ fn Growth.merge(edit self, first: Size, second: Size) {
     (second, first)
   }
 
+  @end_moat(first)
+  @end_moat(second)
+  _ = @nesting.merge(first, second)
+
   clock = @clusters[large].clock(@now)
   offset = @clusters[small].clock(@now) - clock
   joining = replace(edit @clusters[small], Cluster { parent: large, offset })
 
   edit merged = @clusters[large]
   merged.size += joining.size
+  merged.formed_at = clock
   merged.is_odd = merged.is_odd != joining.is_odd
   merged.reading = if merged.is_odd { clock - @now } else { clock }
   for alarm in joining.alarms.unordered() {
