@@ -19,6 +19,7 @@ import ./solver/flow
 import ./solver/imbalance
 import ./solver/moats
 import ./solver/pairing
+import ./solver/ripples
 import ./solver/stitch { stitch }
 import ./traps
 import ./walk { Request }
@@ -102,9 +103,8 @@ pub fn plan_undirected<Node: Key + Copy + Owned>(
     (result.quality == :optimal) == (walk.unbalanced_count(edges, asked) <= exact_limit)
   }
 
-  claim if succeeds and result.quality != :optimal {
-    walk.is_lower_bound(edges, asked, result.lower_bound())
-  }
+  claim if succeeds and result.quality == :optimal { walk.is_cheapest(edges, asked, result.steps) }
+  claim if succeeds { walk.is_lower_bound(edges, asked, result.lower_bound()) }
 
   // The bound isn't far off, and nor is the plan.
   claim if succeeds {
@@ -122,7 +122,11 @@ pub fn plan_undirected<Node: Key + Copy + Owned>(
   proof jobs.has_same_imbalance(job, edges, request)
   needs = imbalance.of_network(job.network, job.request)
   if needs.nodes.size <= exact_limit {
-    return plan_with(edges, request, job, pairing.cheapest_repeats(job.network, needs), :optimal)
+    cheapest = pairing.cheapest_repeats(job.network, needs)
+    plan = plan_with(edges, request, job, cheapest.repeats, :optimal)
+    nest = ripples.moats(job.network, needs, cheapest.rest_costs)
+    check_bound(edges, request, job, nest, plan.cost)
+    return plan
   }
 
   forest = moats.grow(job.network, needs)

@@ -17,7 +17,7 @@ pub fn cost_of(network: Network, repeats: [Int]) -> i128 {
 }
 
 // A connected network, with twice as many edges as nodes at most, and a random choice of ends.
-pub fn random_job(edit rng: random.Rng, node_count: Int) -> (Network, Imbalance) {
+pub fn random_request(edit rng: random.Rng, node_count: Int) -> (Network, Request<Int>) {
   cost_limit = if rng.chance(0.3) { 3 } else { 100 }
   var triples = List<(Int, Int, Int)>()
   for node in 1..node_count { triples.push((rng.below(node), node, rng.below(cost_limit))) }
@@ -28,7 +28,12 @@ pub fn random_job(edit rng: random.Rng, node_count: Int) -> (Network, Imbalance)
   network = network_of(triples)
   start: Int? = if rng.chance(0.5) { rng.below(node_count) } else { none }
   finish: Int? = if rng.chance(0.5) { rng.below(node_count) } else { none }
-  (network, imbalance.of_network(network, Request { direction: :undirected, start, finish }))
+  (network, Request { direction: :undirected, start, finish })
+}
+
+pub fn random_job(edit rng: random.Rng, node_count: Int) -> (Network, Imbalance) {
+  (network, request) = random_request(edit rng, node_count)
+  (network, imbalance.of_network(network, request))
 }
 
 // Whether the repeats balance every node, apart from one for each free end.

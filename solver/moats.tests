@@ -25,6 +25,7 @@ test "the bound is never above the exact cost, and the repeats are within twice 
   forest = grow(network, needs)
   repeats = forest.repeats(network, needs)
   expect balances(network, needs, repeats)
-  expect forest.least_repeat_cost <= cost_of(network, pairing.cheapest_repeats(network, needs))
+  expect forest.least_repeat_cost
+    <= cost_of(network, pairing.cheapest_repeats(network, needs).repeats)
   expect cost_of(network, repeats) <= 2 * forest.least_repeat_cost
 }

@@ -8,40 +8,54 @@ import ./search { flip_path, search }
 // Time and memory grow by 60% with each node, and at this many they're seconds and hundreds of MB.
 pub const max_nodes = 32
 
-// Returns the number of repeats of each edge, which is 0 or 1. The network has to be connected.
-pub fn cheapest_repeats(network: Network, imbalance: Imbalance) -> List<Int> {
+// The *items* to pair are the free ends and then the unbalanced nodes. `repeats` is 0 or 1 for each
+// edge. For each item after the first, `rest_costs` has the least cost of pairing all but those
+// two.
+pub data Pairing { repeats: List<Int>, rest_costs: List<i128> }
+
+// The network has to be connected.
+pub fn cheapest_repeats(network: Network, imbalance: Imbalance) -> Pairing {
   require imbalance.nodes.size <= max_nodes
 
-  // A free end is one more thing to pair, at no distance from any other.
-  nodes = imbalance.nodes
-  count = nodes.size + imbalance.free_ends
+  // A free end is at no distance from any other item. A pair's distance is only read from its lower
+  // row, so the last node needs no search.
+  Imbalance { nodes, free_ends } = imbalance
+  count = free_ends + nodes.size
   var distances = List.filled(count, List.filled(count, i128(0))), trees = List<List<u32?>>()
-  for row, node in nodes {
-    paths = search(network, [node], (edge, _) => i128(network.edges[edge].cost))
-    for column, other in nodes {
-      distances[row][column] = paths.distances[other] else panic("the network is connected")
+  for row in free_ends..count - 1 {
+    paths = search(network, [nodes[row - free_ends]], (edge, _) => i128(network.edges[edge].cost))
+    for column in row + 1..count {
+      distances[row][column] =
+        paths.distances[nodes[column - free_ends]] else panic("the network is connected")
     }
 
     trees.push(take paths.last_edges)
   }
 
-  var repeats = List.filled(network.edges.size, 0)
-  for (first, second) in best_pairs(distances) {
-    if second < nodes.size {
-      flip_path(network, trees[first], nodes[second], edit repeats)
+  var known = Map<u64, Choice>(), repeats = List.filled(network.edges.size, 0)
+  for (first, second) in best_pairs(distances, edit known) {
+    if first >= free_ends {
+      flip_path(network, trees[first - free_ends], nodes[second - free_ends], edit repeats)
     }
   }
 
-  repeats
+  var rest_costs = List<i128>()
+  for partner in 1..count {
+    rest = all_items(count) ^ 1 ^ (u64(1) << partner)
+    rest_costs.push(if rest == 0 { 0 } else { best_choice(distances, rest, edit known).total })
+  }
+
+  Pairing { repeats, rest_costs }
 }
 
 // The best way to pair a set of items: its total distance, and the partner of the set's first item.
 data Choice { total: i128, partner: u8 }
 
+fn all_items(count: Size) -> u64 { (u64(1) << count) - 1 }
+
 // Pairs the rows of a table of distances so that the total is least. A pair's lower row is first.
-fn best_pairs(distances: [List<i128>]) -> List<(Size, Size)> {
-  var known = Map<u64, Choice>(), pairs = List<(Size, Size)>()
-  var unpaired = (u64(1) << distances.size) - 1
+fn best_pairs(distances: [List<i128>], edit known: Map<u64, Choice>) -> List<(Size, Size)> {
+  var pairs = List<(Size, Size)>(), unpaired = all_items(distances.size)
   while unpaired != 0 {
     first = unpaired.trailing_zeros()
     partner = best_choice(distances, unpaired, edit known).partner

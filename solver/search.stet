@@ -12,15 +12,30 @@ data Arrival { distance: i128, node: Size }
 fn is_sooner(a: Arrival, b: Arrival) -> Bool { a.distance < b.distance }
 
 // `length` is given an edge and the node that it would be taken from, and returns none if it can't
-// be taken that way. No length may be negative, and no start may be listed twice.
-pub fn search(network: Network, starts: [Size], length: fn(Size, Size) -> i128?) -> Paths {
+// be taken that way. No length may be negative, and no start may be listed twice. If there are
+// `delays`, each start begins at that distance, and may then be reached sooner from another.
+pub fn search(
+  network: Network,
+  starts: [Size],
+  length: fn(Size, Size) -> i128?,
+  delays: [i128] = [],
+) -> Paths {
   var distances = List<i128?>.filled(network.node_count(), none)
   var last_edges = List<u32?>.filled(network.node_count(), none)
-  for start in starts { distances[start] = 0 }
 
   // A node that's no farther than the current one skips the heap, and goes straight into `order`.
   // That's quicker, and it makes the search breadth first where edges are free.
-  var order = copy starts, farther = Heap<Arrival>(), visited = 0
+  var order = List<Size>(), farther = Heap<Arrival>(), visited = 0
+  for at, node in starts {
+    distance = if delays.is_empty() { 0 } else { delays[at] }
+    distances[node] = distance
+    if distance == 0 {
+      order.push(node)
+    } else {
+      farther.push(Arrival { distance, node }, is_sooner)
+    }
+  }
+
   loop {
     if visited == order.size {
       next = farther.pop(is_sooner) else break

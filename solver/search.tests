@@ -1,5 +1,11 @@
 import ./helpers { network_of }
 
+test "a delayed start may be reached sooner from another" {
+  road = network_of([(0, 1, 2), (1, 2, 2), (2, 3, 2)])
+  paths = search(road, [0, 1, 3], (edge, _) => i128(road.edges[edge].cost), delays: [1, 9, 0])
+  expect paths.distances == [1, 3, 2, 0] and paths.order == [3, 0, 2, 1]
+}
+
 type Small = Int where 0 <= it < 6
 
 test "distances agree with trying every edge until nothing improves" (
