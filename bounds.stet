@@ -9,15 +9,18 @@
 
 part lemmas/crossings
 
+import ./lemmas/parity
 import ./lemmas/sums
+import ./solver/imbalance
 import ./walk { Edge, Request, Step }
 
 // Moats are listed before those that are inside them, which come next, up to the position `end`.
 pub data Moat { width: i128, end: u32 }
 
 // The first moat is around all the others. `homes` has the position of the innermost moat around
-// each node, and `meetings` that of the innermost around both ends of each edge.
-pub data Nest { moats: List<Moat>, homes: List<u32>, meetings: List<u32> }
+// each node, and `meetings` that of the innermost around both ends of each edge. A balanced node
+// may be in the water of its home, and `offsets` has how far out it is from the inner bank.
+pub data Nest { moats: List<Moat>, homes: List<u32>, offsets: List<i128>, meetings: List<u32> }
 
 // Returns a cost that no walk is cheaper than, or none if the moats break the rules above.
 pub fn least_cost(nest: Nest, edges: [Edge<Int>], request: Request<Int>) -> i128? {
@@ -25,22 +28,22 @@ pub fn least_cost(nest: Nest, edges: [Edge<Int>], request: Request<Int>) -> i128
 
   claim if result is some(bound) { walk.is_lower_bound(edges, request, bound) }
 
-  Nest { moats, homes, .. } = nest
-  depths = try depths_of(moats)
-  if not fit_the_edges(nest, depths, edges) { return none }
-  if not are_odd(moats, homes, edges, request) { return none }
+  depths = try depths_of(nest.moats)
+  if not has_offsets_in_range(nest) { return none }
+  if not fits_the_edges(nest, depths, edges) { return none }
+  if not has_only_odd_moats(nest, edges, request) { return none }
 
   deepest = try depths.max()
   start_saving = if request.start is none { deepest } else { 0 }
   finish_saving = if request.finish is none { deepest } else { 0 }
-  halves = moats.sum(moat => moat.width) - start_saving - finish_saving
+  halves = nest.moats.sum(moat => moat.width) - start_saving - finish_saving
   bound = edges.sum(edge => i128(edge.cost)) + halves / 2
 
   prove every steps: List<Step<Int>> {
     if walk.is_covering_walk(edges, request, steps) { bound <= steps.sum(step => step.cost) }
   } by {
     prove walk.travels(steps, 0)
-    pays_for_the_moats(moats, homes, edges, request, steps, deepest)
+    pays_for_the_moats(nest, edges, request, steps, deepest)
   }
 
   bound
@@ -83,68 +86,86 @@ fn depths_of(moats: [Moat]) -> List<i128>? {
   depths
 }
 
+fn has_offsets_in_range(nest: Nest) -> Bool {
+  claim if result { are_at_home(nest) }
+
+  nest.offsets.size == nest.homes.size and every node, home in nest.homes {
+    nest.moats.get(home) is some(moat) and 0 <= nest.offsets[node] <= moat.width
+  }
+}
+
 // Whether each edge costs at least the width of the moats that it crosses.
-fn fit_the_edges(nest: Nest, depths: [i128], edges: [Edge<Int>]) -> Bool {
+fn fits_the_edges(nest: Nest, depths: [i128], edges: [Edge<Int>]) -> Bool {
   proved require depths.size == nest.moats.size and are_nested(nest.moats, nest.moats.size)
   proved require every place, each in depths { each == depth(nest.moats, nest.moats.size, place) }
+  proved require are_at_home(nest)
 
   claim if result {
-    every edge in edges { fits(nest.moats, nest.homes, edge) }
+    every edge in edges { fits(nest, edge) }
   }
 
   for at, edge in edges {
-    invariant every earlier in edges[..at] { fits(nest.moats, nest.homes, earlier) }
+    invariant every earlier in edges[..at] { fits(nest, earlier) }
 
     (from, to, meeting) = (nest.homes[edge.from], nest.homes[edge.to], nest.meetings[at])
     if min(from, to) < meeting or max(from, to) >= nest.moats[meeting].end { return false }
-    if depths[from] + depths[to] - 2 * depths[meeting] > 2 * i128(edge.cost) { return false }
-    proof crosses_only_inner_moats(nest.moats, nest.moats.size, from, to, meeting)
+
+    from_depth = depths[from] - nest.offsets[edge.from]
+    to_depth = depths[to] - nest.offsets[edge.to]
+    from_shared = if from == meeting { from_depth } else { depths[meeting] }
+    to_shared = if to == meeting { to_depth } else { depths[meeting] }
+    if from_depth + to_depth - 2 * min(from_shared, to_shared) > 2 * i128(edge.cost) {
+      return false
+    }
+
+    proof crosses_only_inner_moats(nest, nest.moats.size, edge.from, edge.to, meeting)
+    proof is_as_deep_as_its_home(nest, nest.moats.size, edge.from)
+    proof is_as_deep_as_its_home(nest, nest.moats.size, edge.to)
   }
 
   true
 }
 
-// Whether each moat that has any width is around an odd number of unbalanced nodes.
-fn are_odd(moats: [Moat], homes: [u32], edges: [Edge<Int>], request: Request<Int>) -> Bool {
-  claim if result {
-    every at, moat in moats {
-      moat.width == 0 or is_odd(homes, edges, request, at, moat.end)
-    }
-  }
+// Whether each moat that has any width is around an odd number of unbalanced nodes, none of which
+// is in its water.
+fn has_only_odd_moats(nest: Nest, edges: [Edge<Int>], request: Request<Int>) -> Bool {
+  proved require nest.offsets.size == nest.homes.size and are_nested(nest.moats, nest.moats.size)
 
-  // How many ends of edges are at home in each moat, and then how many are in the moats before it.
-  var ends = List.filled(moats.size, 0)
-  for at, edge in edges {
-    invariant ends.size == moats.size
-    invariant every place, count in ends {
-      count == ends_inside(homes, edges[..at], place, place + 1)
-    }
+  claim if result { has_odd_moats(nest, edges, request) }
 
-    ends[homes[edge.from]] += 1
-    ends[homes[edge.to]] += 1
-  }
-
-  var ends_before: List<Int> = [0]
-  for at, count in ends {
-    invariant ends_before.size == at + 1
-    invariant every place, total in ends_before { total == ends_inside(homes, edges, 0, place) }
-
-    proof ends_add_up(homes, edges, at, at + 1)
-    ends_before.push(ends_before[at] + count)
-  }
-
-  for at, moat in moats {
-    invariant every place in 0..at {
-      moats[place].width == 0 or is_odd(homes, edges, request, place, moats[place].end)
+  // How many unbalanced nodes are at home in each moat, and then in all the moats before each.
+  var counts = List.filled(nest.moats.size, 0)
+  for node, is_unbalanced in imbalance.unbalanced_flags(nest.homes.size, edges, request) {
+    invariant counts.size == nest.moats.size
+    invariant every earlier in 0..node {
+      if walk.is_unbalanced(edges, request, earlier) { nest.offsets[earlier] == 0 }
     }
 
-    if moat.width == 0 { continue }
-    if moat.end < at { return false }
-    proof ends_add_up(homes, edges, at, moat.end)
-    has_start = request.start is some(start) and at <= homes[start] < moat.end
-    has_finish = request.finish is some(finish) and at <= homes[finish] < moat.end
-    count = ends_before[moat.end] - ends_before[at] + Int(has_start) + Int(has_finish)
-    if count % 2 == 0 { return false }
+    invariant every place, count in counts {
+      count == unbalanced_in(nest, edges, request, node, place, place + 1)
+    }
+
+    if not is_unbalanced { continue }
+    if nest.offsets[node] != 0 { return false }
+    counts[nest.homes[node]] += 1
+  }
+
+  var counts_before: List<Int> = [0]
+  for at, count in counts {
+    invariant counts_before.size == at + 1
+    invariant every place, total in counts_before {
+      total == unbalanced_in(nest, edges, request, nest.homes.size, 0, place)
+    }
+
+    proof unbalanced_add_up(nest, edges, request, nest.homes.size, at, at + 1)
+    counts_before.push(counts_before[at] + count)
+  }
+
+  for at, moat in nest.moats {
+    invariant every place in 0..at { is_odd(nest, edges, request, place) }
+
+    proof unbalanced_add_up(nest, edges, request, nest.homes.size, at, moat.end)
+    if moat.width > 0 and (counts_before[moat.end] - counts_before[at]) % 2 == 0 { return false }
   }
 
   true

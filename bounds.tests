@@ -18,7 +18,7 @@ fn nest_of(around_both: i128, around_first: i128, around_last: i128) -> Nest {
     Moat { width: around_last, end: 4 },
   ]
 
-  Nest { moats, homes: [2, 1, 0, 3], meetings: [1, 0, 0] }
+  Nest { moats, homes: [2, 1, 0, 3], offsets: [0, 0, 0, 0], meetings: [1, 0, 0] }
 }
 
 test "the bound is the edge total plus the moats, less the deepest for each free end" {
@@ -48,4 +48,19 @@ test "moats have to be nested, and no width may be negative" {
   (at, end) = each((0, 3), (2, 2), (2, 4))
   nest.moats[at].end = u32(end)
   expect least_cost(nest, road, between(1, 1)) is none
+}
+
+// One moat is around node 0, and the nodes 1 and 2 are in its water.
+fn flooded(offsets: [i128]) -> Nest {
+  moats = [Moat { width: 0, end: 2 }, Moat { width: 16, end: 2 }]
+  Nest { moats, homes: [1, 1, 1, 0], offsets, meetings: [1, 1, 0] }
+}
+
+test "only a balanced node may be in the water, and no further than its edges reach" {
+  expect least_cost(flooded([0, 6, 8, 0]), road, between(0, 3)) is none
+  expect least_cost(flooded([0, 6, 8, 0]), road, between(3, 3)) == 16
+  expect least_cost(flooded([1, 6, 8, 0]), road, between(3, 3)) is none
+  expect least_cost(flooded([0, 7, 8, 0]), road, between(3, 3)) is none
+  expect least_cost(flooded([0, 6, 7, 0]), road, between(3, 3)) is none
+  expect least_cost(flooded([0, 6, 8, 1]), road, between(3, 3)) is none
 }

@@ -1,14 +1,10 @@
 // Why a walk has to pay for the moats that bounds.stet has checked.
 //
 // A *place* is a moat's position, and stands for the nodes whose home it is. So a moat surrounds
-// the places from its own up to its end. A `count` limits a term to the first so many moats.
+// the places from its own up to its end. A `count` limits a term to the first so many moats or
+// nodes.
 
 part of bounds
-
-spec fn home(homes: [u32], node: Int) -> Int { homes.get(node) else 0 }
-
-// 1 if the place is in the range, and otherwise 0.
-spec fn inside(place: Int, low: Int, high: Int) -> Int { Int(low <= place < high) }
 
 spec fn are_nested(moats: [Moat], count: Int) -> Bool {
   count <= moats.size
@@ -32,51 +28,6 @@ spec fn depth(moats: [Moat], count: Int, place: Int) -> Int {
   depth(moats, count - 1, place) + if count - 1 <= place < moat.end { moat.width } else { 0 }
 }
 
-// The width of the moats that are around just one of two places.
-spec fn crossed(moats: [Moat], count: Int, from: Int, to: Int) -> Int {
-  if count <= 0 or count > moats.size { return 0 }
-  moat = moats[count - 1]
-  crossed(moats, count - 1, from, to) + toll(moat.width, count - 1, moat.end, from, to)
-}
-
-spec fn toll(width: Int, low: Int, high: Int, from: Int, to: Int) -> Int {
-  if inside(from, low, high) != inside(to, low, high) { width } else { 0 }
-}
-
-spec fn fits(moats: [Moat], homes: [u32], edge: Edge<Int>) -> Bool {
-  home(homes, edge.from) < moats.size
-    and home(homes, edge.to) < moats.size
-    and crossed(moats, moats.size, home(homes, edge.from), home(homes, edge.to)) <= 2 * edge.cost
-}
-
-spec fn ends_inside(homes: [u32], edges: [Edge<Int>], low: Int, high: Int) -> Int {
-  edges.sum(
-    edge => inside(home(homes, edge.from), low, high) + inside(home(homes, edge.to), low, high)
-  )
-}
-
-spec fn end_inside(homes: [u32], end: Int?, low: Int, high: Int) -> Int {
-  if end is some(node) { inside(home(homes, node), low, high) } else { 0 }
-}
-
-spec fn is_odd(
-  homes: [u32],
-  edges: [Edge<Int>],
-  request: Request<Int>,
-  low: Int,
-  high: Int,
-) -> Bool {
-  given = end_inside(homes, request.start, low, high) + end_inside(homes, request.finish, low, high)
-  (ends_inside(homes, edges, low, high) + given) % 2 != 0
-}
-
-proof fn ends_add_up(homes: [u32], edges: [Edge<Int>], low: Int, high: Int) {
-  require 0 <= low <= high
-
-  claim ends_inside(homes, edges, 0, high)
-    == ends_inside(homes, edges, 0, low) + ends_inside(homes, edges, low, high)
-}
-
 proof fn adds_to_its_parent(moats: [Moat], parent: Int, at: Int) {
   require 0 <= parent < at < moats.size, at < moats[at].end, at < moats[parent].end
   require are_nested(moats, at), are_closed(moats, parent, at, at)
@@ -97,180 +48,267 @@ proof fn adds_to_its_parent_so_far(moats: [Moat], count: Int, parent: Int, at: I
   if count > 0 { adds_to_its_parent_so_far(moats, count - 1, parent, at) }
 }
 
-// An edge crosses none of the moats that are around a moat that's around both its ends.
-proof fn crosses_only_inner_moats(moats: [Moat], count: Int, from: Int, to: Int, meeting: Int) {
-  require 0 <= count <= moats.size, are_nested(moats, moats.size), 0 <= meeting < moats.size
-  require meeting <= from < moats[meeting].end, meeting <= to < moats[meeting].end
+spec fn are_at_home(nest: Nest) -> Bool {
+  nest.offsets.size == nest.homes.size and every node, home in nest.homes {
+    home < nest.moats.size and 0 <= nest.offsets[node] <= nest.moats[home].width
+  }
+}
 
-  claim crossed(moats, count, from, to)
-    <= depth(moats, count, from) + depth(moats, count, to) - 2 * depth(moats, count, meeting)
+// How much of a moat's width lies between a node and the outside.
+spec fn progress(nest: Nest, place: Int, node: Int) -> Int {
+  moat = nest.moats.get(place) else return 0
+  home = nest.homes.get(node) else return 0
+  offset = nest.offsets.get(node) else return 0
+  if home == place { moat.width - offset } else if place < home < moat.end { moat.width } else { 0 }
+}
+
+spec fn node_depth(nest: Nest, count: Int, node: Int) -> Int {
+  if count <= 0 {
+    0
+  } else {
+    node_depth(nest, count - 1, node) + progress(nest, count - 1, node)
+  }
+}
+
+proof fn is_as_deep_as_its_home(nest: Nest, count: Int, node: Int) {
+  require are_nested(nest.moats, nest.moats.size), are_at_home(nest)
+  require 0 <= count <= nest.moats.size, 0 <= node < nest.homes.size
+
+  claim node_depth(nest, count, node)
+    == depth(nest.moats, count, nest.homes[node])
+      - if count > nest.homes[node] { nest.offsets[node] } else { 0 }
+
+  if count > 0 { is_as_deep_as_its_home(nest, count - 1, node) }
+}
+
+spec fn gap(first: Int, second: Int) -> Int { max(first - second, second - first) }
+
+// How much of the moats' width lies between two nodes.
+spec fn crossed(nest: Nest, count: Int, from: Int, to: Int) -> Int {
+  if count <= 0 { return 0 }
+  crossed(nest, count - 1, from, to)
+    + gap(progress(nest, count - 1, from), progress(nest, count - 1, to))
+}
+
+proof fn is_crossed_either_way(nest: Nest, count: Int, from: Int, to: Int) {
+  claim crossed(nest, count, from, to) == crossed(nest, count, to, from)
+}
+
+spec fn fits(nest: Nest, edge: Edge<Int>) -> Bool {
+  0 <= edge.from < nest.homes.size
+    and 0 <= edge.to < nest.homes.size
+    and crossed(nest, nest.moats.size, edge.from, edge.to) <= 2 * edge.cost
+}
+
+// An edge crosses none of the moats that are outside one that's around both its ends.
+proof fn crosses_only_inner_moats(nest: Nest, count: Int, from: Int, to: Int, meeting: Int) {
+  spec from_offset = if nest.homes[from] == meeting { nest.offsets[from] } else { 0 }
+  spec to_offset = if nest.homes[to] == meeting { nest.offsets[to] } else { 0 }
+  spec shared = depth(nest.moats, count, meeting)
+    - if count > meeting { max(from_offset, to_offset) } else { 0 }
+
+  require are_nested(nest.moats, nest.moats.size), are_at_home(nest)
+  require 0 <= count <= nest.moats.size, 0 <= meeting < nest.moats.size
+  require 0 <= from < nest.homes.size, meeting <= nest.homes[from] < nest.moats[meeting].end
+  require 0 <= to < nest.homes.size, meeting <= nest.homes[to] < nest.moats[meeting].end
+
+  claim crossed(nest, count, from, to)
+    <= node_depth(nest, count, from) + node_depth(nest, count, to) - 2 * shared
+
+  if count > 0 { crosses_only_inner_moats(nest, count - 1, from, to, meeting) }
+}
+
+// How many unbalanced nodes are at home in a range of places.
+spec fn unbalanced_in(
+  nest: Nest,
+  edges: [Edge<Int>],
+  request: Request<Int>,
+  count: Int,
+  low: Int,
+  high: Int,
+) -> Int {
+  if count <= 0 or count > nest.homes.size { return 0 }
+  is_one = low <= nest.homes[count - 1] < high and walk.is_unbalanced(edges, request, count - 1)
+  unbalanced_in(nest, edges, request, count - 1, low, high) + Int(is_one)
+}
+
+proof fn unbalanced_add_up(
+  nest: Nest,
+  edges: [Edge<Int>],
+  request: Request<Int>,
+  count: Int,
+  low: Int,
+  high: Int,
+) {
+  require 0 <= low <= high
+
+  claim unbalanced_in(nest, edges, request, count, 0, 0) == 0
+  claim unbalanced_in(nest, edges, request, count, 0, high)
+    == unbalanced_in(nest, edges, request, count, 0, low)
+      + unbalanced_in(nest, edges, request, count, low, high)
 
   if count > 0 {
-    crosses_only_inner_moats(moats, count - 1, from, to, meeting)
+    unbalanced_add_up(nest, edges, request, count - 1, low, high)
   }
+}
+
+spec fn is_odd(nest: Nest, edges: [Edge<Int>], request: Request<Int>, place: Int) -> Bool {
+  moat = nest.moats.get(place) else return false
+  moat.width == 0 or unbalanced_in(nest, edges, request, nest.homes.size, place, moat.end) % 2 != 0
+}
+
+spec fn has_odd_moats(nest: Nest, edges: [Edge<Int>], request: Request<Int>) -> Bool {
+  (every place in 0..nest.moats.size { is_odd(nest, edges, request, place) })
+    and every node, offset in nest.offsets {
+      if walk.is_unbalanced(edges, request, node) { offset == 0 }
+    }
+}
+
+// All that the check finds out, apart from what the edges cost.
+spec fn is_sound(nest: Nest, edges: [Edge<Int>], request: Request<Int>) -> Bool {
+  are_nested(nest.moats, nest.moats.size)
+    and are_at_home(nest)
+    and has_odd_moats(nest, edges, request)
 }
 
 // A walk's repeats cost at least the moats' widths, less those around its free ends.
 proof fn pays_for_the_moats(
-  moats: [Moat],
-  homes: [u32],
+  nest: Nest,
   edges: [Edge<Int>],
   request: Request<Int>,
   steps: [Step<Int>],
   deepest: Int,
 ) {
-  require walk.is_covering_walk(edges, request, steps), steps.size > 0
-  require every moat in moats { moat.width >= 0 }
-  require every edge in edges { fits(moats, homes, edge) }
-  require every at, moat in moats {
-    moat.width == 0 or is_odd(homes, edges, request, at, moat.end)
-  }
+  spec all = nest.moats.size
 
-  require every place in 0..moats.size { depth(moats, moats.size, place) <= deepest }
+  require walk.is_covering_walk(edges, request, steps), steps.size > 0
+  require is_sound(nest, edges, request), every edge in edges { fits(nest, edge) }
+  require every place in 0..all { depth(nest.moats, all, place) <= deepest }
 
   claim 2 * (steps.sum(step => step.cost) - edges.sum(edge => edge.cost))
-    >= moats.sum(moat => moat.width)
+    >= nest.moats.sum(moat => moat.width)
       - (if request.start is none { deepest } else { 0 })
       - (if request.finish is none { deepest } else { 0 })
 
-  slacks = edges.map(
-    edge => 2 * edge.cost - crossed(moats, moats.size, home(homes, edge.from), home(homes, edge.to))
-  )
+  slacks = edges.map(edge => 2 * edge.cost - crossed(nest, all, edge.from, edge.to))
   sums.is_at_least_edges(steps, slacks)
-  repeats_cross_the_moats(moats, moats.size, homes, edges, request, steps)
   prove every step in steps {
-    sums.weight_of(step, slacks)
-      == 2 * step.cost - crossed(moats, moats.size, home(homes, step.from), home(homes, step.to))
+    sums.weight_of(step, slacks) == 2 * step.cost - crossed(nest, all, step.from, step.to)
   } by {
-    is_crossed_either_way(moats, moats.size, home(homes, step.from), home(homes, step.to))
+    is_crossed_either_way(nest, all, step.from, step.to)
   }
 
   prove steps.sum(step => sums.weight_of(step, slacks))
-    == 2 * steps.sum(step => step.cost) - crossed_by_steps(moats, moats.size, homes, steps)
+    == 2 * steps.sum(step => step.cost) - steps.sum(step => crossed(nest, all, step.from, step.to))
   prove slacks.sum()
-    == 2 * edges.sum(edge => edge.cost) - crossed_by_edges(moats, moats.size, homes, edges)
-  prove depth(moats, moats.size, home(homes, steps[0].from)) <= deepest
-  prove depth(moats, moats.size, home(homes, steps[steps.size - 1].to)) <= deepest
-}
+    == 2 * edges.sum(edge => edge.cost) - edges.sum(edge => crossed(nest, all, edge.from, edge.to))
 
-proof fn is_crossed_either_way(moats: [Moat], count: Int, from: Int, to: Int) {
-  claim crossed(moats, count, from, to) == crossed(moats, count, to, from)
-}
-
-spec fn crossed_by_steps(moats: [Moat], count: Int, homes: [u32], steps: [Step<Int>]) -> Int {
-  steps.sum(step => crossed(moats, count, home(homes, step.from), home(homes, step.to)))
-}
-
-spec fn crossed_by_edges(moats: [Moat], count: Int, homes: [u32], edges: [Edge<Int>]) -> Int {
-  edges.sum(edge => crossed(moats, count, home(homes, edge.from), home(homes, edge.to)))
+  repeats_cross_the_moats(nest, all, edges, request, steps)
+  is_as_deep_as_its_home(nest, all, steps[0].from)
+  is_as_deep_as_its_home(nest, all, steps[steps.size - 1].to)
 }
 
 proof fn repeats_cross_the_moats(
-  moats: [Moat],
+  nest: Nest,
   count: Int,
-  homes: [u32],
   edges: [Edge<Int>],
   request: Request<Int>,
   steps: [Step<Int>],
 ) {
-  spec first = home(homes, steps[0].from)
-  spec last = home(homes, steps[steps.size - 1].to)
+  require walk.is_covering_walk(edges, request, steps), steps.size > 0
+  require is_sound(nest, edges, request), 0 <= count <= nest.moats.size
 
-  require 0 <= count <= moats.size, steps.size > 0, walk.is_covering_walk(edges, request, steps)
-  require every moat in moats { moat.width >= 0 }
-  require every at, moat in moats {
-    moat.width == 0 or is_odd(homes, edges, request, at, moat.end)
-  }
-
-  claim crossed_by_steps(moats, count, homes, steps) - crossed_by_edges(moats, count, homes, edges)
-    >= moats[..count].sum(moat => moat.width)
-      - (if request.start is none { depth(moats, count, first) } else { 0 })
-      - (if request.finish is none { depth(moats, count, last) } else { 0 })
+  claim steps.sum(step => crossed(nest, count, step.from, step.to))
+      - edges.sum(edge => crossed(nest, count, edge.from, edge.to))
+    >= nest.moats[..count].sum(moat => moat.width)
+      - (if request.start is none { node_depth(nest, count, steps[0].from) } else { 0 })
+      - (if request.finish is none { node_depth(nest, count, steps[steps.size - 1].to) } else { 0 })
 
   if count > 0 {
-    repeats_cross_the_moats(moats, count - 1, homes, edges, request, steps)
-    moat = moats[count - 1]
-    repeats_cross_a_moat(moat.width, count - 1, moat.end, homes, edges, request, steps)
-    prove crossed_by_steps(moats, count, homes, steps)
-      == crossed_by_steps(moats, count - 1, homes, steps)
-        + steps_toll(moat.width, count - 1, moat.end, homes, steps)
-    prove crossed_by_edges(moats, count, homes, edges)
-      == crossed_by_edges(moats, count - 1, homes, edges)
-        + edges_toll(moat.width, count - 1, moat.end, homes, edges)
+    place = count - 1
+    width = nest.moats[place].width
+    repeats_cross_the_moats(nest, place, edges, request, steps)
+    repeats_cross_a_moat(nest, place, width, edges, request, steps)
+    prove every node: Int { 0 <= progress(nest, place, node) <= width }
+    prove steps.sum(step => crossed(nest, count, step.from, step.to))
+      == steps.sum(step => crossed(nest, place, step.from, step.to))
+        + steps.sum(step => waded(nest, place, width, step.from, step.to))
+    prove edges.sum(edge => crossed(nest, count, edge.from, edge.to))
+      == edges.sum(edge => crossed(nest, place, edge.from, edge.to))
+        + edges.sum(edge => waded(nest, place, width, edge.from, edge.to))
   }
 }
 
-spec fn steps_toll(width: Int, low: Int, high: Int, homes: [u32], steps: [Step<Int>]) -> Int {
-  steps.sum(step => toll(width, low, high, home(homes, step.from), home(homes, step.to)))
+// How much of a moat's outer `band` lies between two nodes.
+spec fn waded(nest: Nest, place: Int, band: Int, from: Int, to: Int) -> Int {
+  gap(min(progress(nest, place, from), band), min(progress(nest, place, to), band))
 }
 
-spec fn edges_toll(width: Int, low: Int, high: Int, homes: [u32], edges: [Edge<Int>]) -> Int {
-  edges.sum(edge => toll(width, low, high, home(homes, edge.from), home(homes, edge.to)))
+// The nodes that are at least this far across a moat.
+spec fn beyond(nest: Nest, place: Int, line: Int) -> [Bool] {
+  range_list(0, nest.homes.size).map(node => progress(nest, place, node) >= line)
 }
 
-// A walk crosses an odd moat more often than the edges do, unless it has a free end inside.
+// Each unit of a moat's width is a line around the same unbalanced nodes.
 proof fn repeats_cross_a_moat(
-  width: Int,
-  low: Int,
-  high: Int,
-  homes: [u32],
+  nest: Nest,
+  place: Int,
+  band: Int,
   edges: [Edge<Int>],
   request: Request<Int>,
   steps: [Step<Int>],
 ) {
-  spec has_free_start = request.start is none and low <= home(homes, steps[0].from) < high
-  spec has_free_finish =
-    request.finish is none and low <= home(homes, steps[steps.size - 1].to) < high
+  spec start_progress = progress(nest, place, steps[0].from)
+  spec finish_progress = progress(nest, place, steps[steps.size - 1].to)
 
-  require steps.size > 0, walk.is_covering_walk(edges, request, steps)
-  require width >= 0, width == 0 or is_odd(homes, edges, request, low, high)
+  require walk.is_covering_walk(edges, request, steps), steps.size > 0
+  require is_sound(nest, edges, request), 0 <= place < nest.moats.size
+  require 0 <= band <= nest.moats[place].width
+  decreases band
 
-  claim steps_toll(width, low, high, homes, steps) - edges_toll(width, low, high, homes, edges)
-    >= if has_free_start or has_free_finish { 0 } else { width }
+  claim steps.sum(step => waded(nest, place, band, step.from, step.to))
+      - edges.sum(edge => waded(nest, place, band, edge.from, edge.to))
+    >= band
+      - (if request.start is none { min(start_progress, band) } else { 0 })
+      - (if request.finish is none { min(finish_progress, band) } else { 0 })
 
-  crossings = edges.map(edge => toll(1, low, high, home(homes, edge.from), home(homes, edge.to)))
-  sums.is_at_least_edges(steps, crossings)
-  prove every step in steps {
-    sums.weight_of(step, crossings)
-      == toll(1, low, high, home(homes, step.from), home(homes, step.to))
-  }
+  prove every node: Int { progress(nest, place, node) >= 0 }
+  if band > 0 {
+    repeats_cross_a_moat(nest, place, band - 1, edges, request, steps)
+    inside = beyond(nest, place, band)
+    prove every node: Int {
+      parity.has(inside, node) == (progress(nest, place, node) >= band)
+    }
 
-  prove steps_toll(1, low, high, homes, steps) >= edges_toll(1, low, high, homes, edges)
-  steps_cross_as_their_ends_do(low, high, homes, steps)
-  edges_cross_as_their_ends_do(low, high, homes, edges)
-  prove width == 0
-    or has_free_start
-    or has_free_finish
-    or steps_toll(1, low, high, homes, steps) > edges_toll(1, low, high, homes, edges)
-  sum_scaled(
-    steps,
-    width,
-    step => toll(1, low, high, home(homes, step.from), home(homes, step.to)),
-    step => toll(width, low, high, home(homes, step.from), home(homes, step.to)),
-  )
-  sum_scaled(
-    edges,
-    width,
-    edge => toll(1, low, high, home(homes, edge.from), home(homes, edge.to)),
-    edge => toll(width, low, high, home(homes, edge.from), home(homes, edge.to)),
-  )
-}
-
-proof fn steps_cross_as_their_ends_do(low: Int, high: Int, homes: [u32], steps: [Step<Int>]) {
-  require steps.size > 0, walk.is_continuous(steps)
-
-  claim steps_toll(1, low, high, homes, steps) % 2
-    == toll(1, low, high, home(homes, steps[0].from), home(homes, steps[steps.size - 1].to))
-
-  if steps.size > 1 {
-    steps_cross_as_their_ends_do(low, high, homes, steps[..steps.size - 1])
+    has_the_same_unbalanced_nodes(nest, place, band, edges, request, nest.homes.size)
+    parity.repeats_cross(inside, edges, request, steps)
+    prove steps.sum(step => waded(nest, place, band, step.from, step.to))
+      == steps.sum(step => waded(nest, place, band - 1, step.from, step.to))
+        + steps.sum(step => parity.crossing(inside, step.from, step.to))
+    prove edges.sum(edge => waded(nest, place, band, edge.from, edge.to))
+      == edges.sum(edge => waded(nest, place, band - 1, edge.from, edge.to))
+        + edges.sum(edge => parity.crossing(inside, edge.from, edge.to))
+  } else {
+    prove steps.sum(step => waded(nest, place, band, step.from, step.to)) == 0
+    prove edges.sum(edge => waded(nest, place, band, edge.from, edge.to)) == 0
   }
 }
 
-proof fn edges_cross_as_their_ends_do(low: Int, high: Int, homes: [u32], edges: [Edge<Int>]) {
-  claim edges_toll(1, low, high, homes, edges) % 2 == ends_inside(homes, edges, low, high) % 2
+proof fn has_the_same_unbalanced_nodes(
+  nest: Nest,
+  place: Int,
+  line: Int,
+  edges: [Edge<Int>],
+  request: Request<Int>,
+  count: Int,
+) {
+  require is_sound(nest, edges, request), 0 <= place < nest.moats.size
+  require 0 < line <= nest.moats[place].width, 0 <= count <= nest.homes.size
 
-  if edges.size > 0 {
-    edges_cross_as_their_ends_do(low, high, homes, edges[..edges.size - 1])
+  claim parity.unbalanced_among(beyond(nest, place, line), edges, request, count)
+    == unbalanced_in(nest, edges, request, count, place, nest.moats[place].end)
+
+  if count > 0 {
+    has_the_same_unbalanced_nodes(nest, place, line, edges, request, count - 1)
   }
 }

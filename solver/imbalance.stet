@@ -1,6 +1,6 @@
 // Finds what an undirected network's repeats have to make up for.
 
-import ../walk { Request }
+import ../walk { Edge, Request }
 import ./network { Network }
 
 // A walk leaves each node as often as it arrives, so a node with an odd number of edges needs an
@@ -14,34 +14,30 @@ pub fn of_network(network: Network, request: Request<Int>) -> Imbalance {
   claim result.nodes.size == range_list(0, network.node_count())
     .count(node => walk.is_unbalanced(network.edges, request, node))
 
-  var degrees = List.filled(network.node_count(), 0)
-  for at, edge in network.edges {
-    invariant every node, degree in degrees { degree == walk.degree(network.edges[..at], node) }
+  var nodes = List<Size>()
+  flags = unbalanced_flags(network.node_count(), network.edges, request)
+  for node, is_unbalanced in flags {
+    invariant nodes.size == flags[..node].count(flag => flag)
 
-    degrees[edge.from] += 1
-    degrees[edge.to] += 1
+    if is_unbalanced { nodes.push(node) }
   }
 
-  if request.start is some(start) { degrees[start] += 1 }
-  if request.finish is some(finish) { degrees[finish] += 1 }
-
-  prove every node, degree in degrees {
-    (degree % 2 != 0) == walk.is_unbalanced(network.edges, request, node)
-  }
-
-  Imbalance {
-    nodes: odd_nodes(degrees),
-    free_ends: Int(request.start is none) + Int(request.finish is none),
-  }
+  Imbalance { nodes, free_ends: Int(request.start is none) + Int(request.finish is none) }
 }
 
-fn odd_nodes(degrees: [Int]) -> List<Size> {
-  claim result.size == degrees.count(degree => degree % 2 != 0)
+pub fn unbalanced_flags(node_count: Size, edges: [Edge<Int>], request: Request<Int>) -> List<Bool> {
+  claim result.size == node_count
+  claim every node, flag in result { flag == walk.is_unbalanced(edges, request, node) }
 
-  var nodes = List<Size>()
-  for node, degree in degrees {
-    if degree % 2 != 0 { nodes.push(node) }
+  var flags = List.filled(node_count, false)
+  for at, edge in edges {
+    invariant every node, flag in flags { flag == (walk.degree(edges[..at], node) % 2 == 1) }
+
+    flags[edge.from] = not flags[edge.from]
+    flags[edge.to] = not flags[edge.to]
   }
 
-  nodes
+  if request.start is some(start) { flags[start] = not flags[start] }
+  if request.finish is some(finish) { flags[finish] = not flags[finish] }
+  flags
 }

@@ -74,7 +74,8 @@ pub fn Nesting.finish(take self, network: Network) -> Nest {
   }
 
   meetings = network.edges.map(edge => positions[whole.meeting(edge.from, edge.to)])
-  Nest { moats, homes: positions[..network.node_count()], meetings }
+  offsets = List.filled(network.node_count(), i128(0))
+  Nest { moats, homes: positions[..network.node_count()], offsets, meetings }
 }
 
 // The first moat that was around both nodes, once there's only one cluster.

@@ -65,6 +65,7 @@ fn no_moats(network: Network) -> Nest {
   Nest {
     moats: [Moat { width: 0, end: 1 }],
     homes: List.filled(network.node_count(), u32(0)),
+    offsets: List.filled(network.node_count(), i128(0)),
     meetings: List.filled(network.edges.size, u32(0)),
   }
 }
