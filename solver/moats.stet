@@ -82,7 +82,7 @@ pub fn grow(network: Network, imbalance: Imbalance) -> Forest {
   }
 
   for root in roots { growth.end_moat(root) }
-  Forest { has_edge, roots, least_repeat_cost, nest: growth.nesting.finish(network) }
+  Forest { has_edge, roots, least_repeat_cost, nest: growth.nesting.finish(network.edges) }
 }
 
 fn Growth.new(network: Network, imbalance: Imbalance) -> Growth {

@@ -2,7 +2,7 @@
 // into the Nest that bounds.stet checks.
 
 import ../bounds { Moat, Nest }
-import ./network { Network }
+import ../walk { Edge }
 
 // Moats are numbered in the order that their clusters formed, so each node's own has its number.
 pub type Nesting { members: List<Member>, moats: List<Drawn> }
@@ -59,7 +59,8 @@ pub fn Nesting.merge(edit self, first: Size, second: Size) -> Size {
 
 fn Nesting.span(self, root: Size) -> u32 { @moats[@members[root].moat].span }
 
-pub fn Nesting.finish(take self, network: Network) -> Nest {
+// The Nest has a meeting for each of these edges, and no node is in the water.
+pub fn Nesting.finish(take self, edges: [Edge<Int>]) -> Nest {
   var whole = self
   for node in 1..whole.members.size { _ = whole.merge(0, node) }
 
@@ -73,9 +74,9 @@ pub fn Nesting.finish(take self, network: Network) -> Nest {
     moats[position] = Moat { width: moat.width, end: position + moat.span }
   }
 
-  meetings = network.edges.map(edge => positions[whole.meeting(edge.from, edge.to)])
-  offsets = List.filled(network.node_count(), i128(0))
-  Nest { moats, homes: positions[..network.node_count()], offsets, meetings }
+  meetings = edges.map(edge => positions[whole.meeting(edge.from, edge.to)])
+  offsets = List.filled(whole.members.size, i128(0))
+  Nest { moats, homes: positions[..whole.members.size], offsets, meetings }
 }
 
 // The first moat that was around both nodes, once there's only one cluster.

@@ -11,13 +11,15 @@
 // distance from any unbalanced node.
 
 import ../bounds { Moat, Nest }
+import ../walk { Edge }
 import ./imbalance { Imbalance }
 import ./nesting { Nesting }
 import ./network { Network }
-import ./search { search }
+import ./search { Paths, search }
 
-// The level at which the patches around two nodes meet, in halves of a unit of cost.
-data Link { level: i128, from: u32, to: u32 }
+// The level at which two ripples meet, in halves of a unit of cost. A ripple is known by its
+// partner's position, and the ground comes after the last.
+data Link { level: i128, first: Size, second: Size }
 
 // `rest_costs` is from the Pairing for this imbalance. The network has to be connected.
 pub fn moats(network: Network, imbalance: Imbalance, rest_costs: [i128]) -> Nest {
@@ -26,39 +28,88 @@ pub fn moats(network: Network, imbalance: Imbalance, rest_costs: [i128]) -> Nest
   partners = imbalance.nodes[if imbalance.free_ends == 0 { 1 } else { 0 }..]
   delays = rest_costs.last_items(partners.size)
   paths = search(network, partners, (edge, _) => i128(network.edges[edge].cost), delays)
-  levels = paths.distances.map(level => level else panic("the network is connected"))
 
-  var links = network.edges.map(edge => {
-    link(edge.from, edge.to, levels[edge.from] + edge.cost + levels[edge.to])
-  })
-
-  ground = network.node_count()
-  if imbalance.free_ends == 0 {
-    first = imbalance.nodes[0]
-    links.push(link(ground, first, 2 * levels[first]))
-  } else if imbalance.free_ends == 2 {
-    for node in partners { links.push(link(ground, node, rest_costs[0] + levels[node])) }
+  // The ripple that reaches each node first.
+  var ripples = List.filled(network.node_count(), u8(0))
+  for ripple, node in partners { ripples[node] = u8(ripple) }
+  for node in paths.order {
+    ripples[node] = ripples[network.across(paths.last_edges[node] else continue, node)]
   }
 
-  links.sort_by(each => each.level)
+  var links = first_meetings(network, paths, ripples)
+  ground = partners.size
+  if imbalance.free_ends == 0 {
+    node = imbalance.nodes[0]
+    links.push(Link { level: 2 * level_of(paths, node), first: ripples[node], second: ground })
+  } else if imbalance.free_ends == 2 {
+    for first, delay in delays {
+      links.push(Link { level: rest_costs[0] + delay, first, second: ground })
+    }
+  }
 
-  var nesting = Nesting(ground + 1), formed_at = levels.map(level => 2 * level) + [0]
-  for Link { level, from, to } in links {
-    (first, second) = (nesting.root_of(from), nesting.root_of(to))
-    if first == second { continue }
+  Nest { moats, homes: innermost, .. } = around_patches(delays, links)
 
-    grounded = nesting.root_of(ground)
-    for root in [first, second] {
-      if root != grounded { nesting.set_width(root, level - formed_at[root]) }
+  // Each node is as far out through its ripple's moats as it is from where that set out. One on a
+  // moat's outer bank is put outside it, since the ground may be there, and is unbalanced.
+  parents = List.filled_by(moats.size, moat => around_both(moats, max(moat - 1, 0), moat))
+  var homes = List<u32>(), offsets = List<i128>()
+  for node, ripple in ripples {
+    var home = innermost[ripple], offset = 2 * (level_of(paths, node) - delays[ripple])
+    while home > 0 and offset >= moats[home].width {
+      offset -= moats[home].width
+      home = parents[home]
+    }
+
+    homes.push(home)
+    offsets.push(min(offset, moats[home].width))
+  }
+
+  meetings = network.edges.map(edge => around_both(moats, homes[edge.from], homes[edge.to]))
+  Nest { moats, homes, offsets, meetings }
+}
+
+fn level_of(paths: Paths, node: Size) -> i128 {
+  paths.distances[node] else panic("the network is connected")
+}
+
+// A link for each two ripples that meet along an edge, at the lowest level that they do.
+fn first_meetings(network: Network, paths: Paths, ripples: [u8]) -> List<Link> {
+  var levels = Map<(u8, u8), i128>()
+  for Edge { from, to, cost } in network.edges {
+    if ripples[from] == ripples[to] { continue }
+    level = level_of(paths, from) + cost + level_of(paths, to)
+    edit lowest = levels.get_or_insert((ripples[from], ripples[to]), level)
+    lowest = min(lowest, level)
+  }
+
+  levels.map(((first, second), level) => Link { level, first, second })
+}
+
+// A moat for each patch, from the level at which it forms to the one at which it joins another. The
+// Nest's nodes are the ripples and the ground.
+fn around_patches(delays: [i128], links: [Link]) -> Nest {
+  ground = delays.size
+  var nesting = Nesting(ground + 1), formed_at = delays.map(delay => 2 * delay) + [0]
+  for Link { level, first, second } in links.sorted_by(link => link.level) {
+    roots = [nesting.root_of(first), nesting.root_of(second)]
+    if roots[0] == roots[1] { continue }
+
+    for root in roots {
+      if root != nesting.root_of(ground) { nesting.set_width(root, level - formed_at[root]) }
     }
 
     formed_at[nesting.merge(first, second)] = level
   }
 
-  nesting.finish(network)
+  nesting.finish([])
 }
 
-fn link(from: Size, to: Size, level: i128) -> Link { Link { level, from: u32(from), to: u32(to) } }
+// The innermost moat that's around two others, or is one of them.
+fn around_both(moats: [Moat], first: Size, second: Size) -> u32 {
+  var moat = min(first, second)
+  while moats[moat].end <= max(first, second) { moat -= 1 }
+  u32(moat)
+}
 
 // This is enough when there are no repeats.
 fn no_moats(network: Network) -> Nest {

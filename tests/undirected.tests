@@ -108,3 +108,18 @@ test "a larger plan is valid, and its repeats are within twice the bound" (seed:
   expect least_repeat_cost <= plan.repeat_cost() <= 2 * least_repeat_cost
   for edge in 0..case.edges.size { expect plan.steps.count(step => step.edge == edge) <= 2 }
 }
+
+// The checks on a plan panic if a solver's moats are unsound, so this tries many ties and cycles,
+// and costs that come close to the limit.
+test "a dense network's two plans agree, whatever the scale of its costs" (seed: u32) {
+  var rng = random.new(seed)
+  var case = model.random_case(edit rng, false, rng.between(2, 20), rng.between(0, 60))
+  exact = plan_undirected(case.edges, case.start, case.finish)
+  rough = plan_undirected(case.edges, case.start, case.finish, exact_limit: 0)
+  expect exact.quality == :optimal and rough.lower_bound() <= exact.cost <= rough.cost
+
+  scale = Int.max_value() / max(rough.cost, 1)
+  for edit edge in case.edges { edge.cost *= scale }
+  expect plan_undirected(case.edges, case.start, case.finish).cost == exact.cost * scale
+  expect plan_undirected(case.edges, case.start, case.finish, 0).cost == rough.cost * scale
+}
