@@ -3,6 +3,7 @@
 ## Open questions
 - **What does it mean to leave out the start or the finish?** SPEC.md asks for the shortest walk, so an end that's left out is free, and the planner puts it wherever is cheapest. The textbook problem would return to the start instead. Here a caller asks for that by giving the same node for both.
 - **How few is "few enough to pair exactly"?** 24 unbalanced nodes, which a caller can change to any number from 0 to 32.
+- **Is it a breach of rule 7 to refuse a bounded plan as too costly when a cheaper walk would fit?** Above `exact_limit` the cheapest walk isn't known, so the refusal goes by the walk that was found. It only happens if every walk costs 2^62 or more.
 
 ## Rules that must always hold
 1. I can follow the walk. Each step begins where the last one ended, never goes the wrong way along a directed edge, and the walk starts and finishes where I asked.

@@ -29,6 +29,7 @@ spec fn is_same_end<Node: Key>(numbers: Map<Node, Size>, end: Node?, numbered: I
 pub fn Job.new<Node: Key + Copy + Owned>(edges: [Edge<Node>], request: Request<Node>) -> Job<Node>
     fails Problem {
   claim if fails problem { problems.is_true_of(problem, edges, request) }
+  claim never fails :too_costly
   claim if edges.size > 1 << 28 { fails :too_many_edges }
   claim if succeeds { result.stands_for(edges, request) }
   claim if succeeds {

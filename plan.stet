@@ -54,6 +54,7 @@ pub fn of_steps<Node: Copy + Owned>(
   proved require walk.is_marked_truly(steps)
   proved require every edge in edges { edge.cost >= 0 }
 
+  claim (result is none) == ((old steps).sum(step => step.cost) > Int.max_value())
   claim if result is some(plan) { plan.adds_up(edges) }
   claim if result is some(plan) { identical(plan.steps, old steps) and plan.quality == quality }
 
@@ -65,7 +66,7 @@ pub fn of_steps<Node: Copy + Owned>(
 
   prove steps.filter(step => step.visit == :repeat).sum(step => step.cost) >= 0
 
-  cost = try Int.of(steps.sum(step => i128(step.cost)))
+  cost = try Int.of(walk.cost_of(steps))
   edge_total = try Int.of(edges.sum(edge => i128(edge.cost)))
   Plan { steps, cost, edge_total, quality }
 }

@@ -75,15 +75,15 @@ pub fn plan_directed<Node: Key + Copy + Owned>(
     fail :dead_end(dead_end.edge)
   }
 
-  plan = plan_with(edges, request, job, cheapest.repeats, :optimal)
+  steps = walk_with(edges, request, job, cheapest.repeats)
 
   var node_prices = Map<Node, i128>()
   for node, number in job.numbers { node_prices[node] = cheapest.prices[number] }
-  if not prices.show_cheapest(node_prices, edges, request, plan.steps) {
+  if not prices.show_cheapest(node_prices, edges, request, steps) {
     panic("the flow's prices show that its repeats are the cheapest")
   }
 
-  plan
+  plans.of_steps(edges, steps, :optimal) else fail :too_costly
 }
 
 // Plans a walk that travels every edge in either direction, with ends as for `plan_directed`. If no
@@ -114,6 +114,9 @@ pub fn plan_undirected<Node: Key + Copy + Owned>(
 
   claim if fails problem { problems.is_true_of(problem, edges, asked) }
   claim if edges.size > 1 << 28 { fails :too_many_edges }
+  claim if fails :too_costly and walk.unbalanced_count(edges, asked) <= exact_limit {
+    walk.is_lower_bound(edges, asked, Int.max_value() + 1)
+  }
 
   request = Request<Node> { direction: :undirected, start, finish }
   job = Job<Node>.new(edges, request)
@@ -123,23 +126,23 @@ pub fn plan_undirected<Node: Key + Copy + Owned>(
   needs = imbalance.of_network(job.network, job.request)
   if needs.nodes.size <= exact_limit {
     cheapest = pairing.cheapest_repeats(job.network, needs)
-    plan = plan_with(edges, request, job, cheapest.repeats, :optimal)
+    steps = walk_with(edges, request, job, cheapest.repeats)
     nest = ripples.moats(job.network, needs, cheapest.rest_costs)
-    check_bound(edges, request, job, nest, plan.cost)
-    return plan
+    check_bound(edges, request, job, nest, walk.cost_of(steps))
+    return plans.of_steps(edges, steps, :optimal) else fail :too_costly
   }
 
   forest = moats.grow(job.network, needs)
-  bound =
-    Int.of(edges.sum(edge => i128(edge.cost)) + forest.least_repeat_cost) else fail :too_costly
+  bound = edges.sum(edge => i128(edge.cost)) + forest.least_repeat_cost
   check_bound(edges, request, job, forest.nest, bound)
 
-  plan = plan_with(edges, request, job, forest.repeats(job.network, needs), :bounded(bound))
-  if plan.repeat_cost() > 2 * forest.least_repeat_cost {
+  steps = walk_with(edges, request, job, forest.repeats(job.network, needs))
+  if walk.cost_of(steps) - bound > forest.least_repeat_cost {
     panic("the forest's repeats cost at most twice its bound")
   }
 
-  plan
+  quality = Quality.bounded(Int.of(bound) else fail :too_costly)
+  plans.of_steps(edges, steps, quality) else fail :too_costly
 }
 
 // Panics unless the moats show that no walk is cheaper than the bound.
@@ -159,24 +162,16 @@ fn check_bound<Node: Key + Copy + Owned>(
   proof jobs.has_same_bound(job, edges, request, bound)
 }
 
-// Makes the plan that has the given number of repeats of each edge.
-fn plan_with<Node: Key + Copy + Owned>(
+// Makes the walk that has the given number of repeats of each edge.
+fn walk_with<Node: Key + Copy + Owned>(
   edges: [Edge<Node>],
   request: Request<Node>,
   job: Job<Node>,
   repeats: [Int],
-  quality: Quality,
-) -> Plan<Node> fails Problem {
-  proved require every edge in edges { edge.cost >= 0 }
-
-  claim if succeeds { walk.is_covering_walk(edges, request, result.steps) }
-  claim if succeeds { walk.is_marked_truly(result.steps) and result.adds_up(edges) }
-  claim if succeeds { result.quality == quality }
-  claim if fails problem { problem == :too_costly }
+) -> List<Step<Node>> {
+  claim walk.is_covering_walk(edges, request, result) and walk.is_marked_truly(result)
 
   route = stitch(job.network, job.request, repeats)
-  steps = walk.follow(edges, request, job.numbers.key_at(route.origin), route.order)
+  walk.follow(edges, request, job.numbers.key_at(route.origin), route.order)
     else panic("balanced repeats are stitched into a covering walk")
-
-  plans.of_steps(edges, steps, quality) else fail :too_costly
 }

@@ -45,7 +45,22 @@ pub spec fn is_true_of<Node: Equal>(
       and edge < edges.size
       and walk.has_no_way_back(edges, edge)
       and walk.has_no_walk(edges, request)
-    // This is only tested.
-    :too_costly => true
+    // A bounded plan may cost up to twice as much as the cheapest walk.
+    :too_costly => match request.direction {
+      :directed => walk.is_lower_bound(edges, request, Int.max_value() + 1)
+      :undirected => walk.is_lower_bound(edges, request, Int.max_value() / 2 + 1)
+    }
   }
+}
+
+// A request that some walk meets is only refused for its size or its costs.
+pub proof fn rules_out_every_walk<Node: Equal>(
+  problem: Problem,
+  edges: [Edge<Node>],
+  request: Request<Node>,
+) {
+  require is_true_of(problem, edges, request), edges.size > 0
+
+  claim problem is :too_many_edges | :negative_cost(_) | :too_costly
+    or walk.has_no_walk(edges, request)
 }

@@ -144,6 +144,13 @@ pub spec fn travels_at_most_once<Node>(steps: [Step<Node>], edge: Int) -> Bool {
   }
 }
 
+// What the steps cost, which may not fit in an Int.
+pub fn cost_of<Node>(steps: [Step<Node>]) -> i128 {
+  claim result == steps.sum(step => step.cost)
+
+  steps.sum(step => i128(step.cost))
+}
+
 // Sets out from `origin`, takes the edges in the given order, and returns the marked steps. It
 // returns none unless that's a walk which meets the request. Every plan's steps come from here, so
 // the code that chooses the order doesn't have to be trusted.

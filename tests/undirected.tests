@@ -65,6 +65,13 @@ test "costs may be as large as the walk's total allows" {
   ) fails :too_costly
 }
 
+test "a bounded plan is too costly if its own walk is, though the cheapest would fit" {
+  scale = Int.max_value() / 208
+  edges = edges_of([(2, 3, 44 * scale), (1, 2, 24 * scale), (1, 3, 26 * scale), (0, 1, 35 * scale)])
+  expect plan_undirected(edges, 2, 3).cost == 208 * scale
+  expect plan_undirected(edges, 2, 3, exact_limit: 0) fails :too_costly
+}
+
 // Expects the exact plan to be the cheapest, and the other to have the cheapest cost between its
 // bound and its own.
 fn expect_both_plans(case: Case) {
