@@ -89,3 +89,16 @@ test "a sparse network is only refused for an edge that needs a way back" (seed:
     expect_cheapest(model.random_case(edit rng, true, rng.between(3, 7), rng.between(0, 2)))
   }
 }
+
+// A solver that gave up, or blamed the wrong part, would panic in a check.
+test "a larger network has a plan exactly when it has a walk" (seed: u32) {
+  var rng = random.new(seed)
+  node_count = rng.between(10, 60)
+  case = model.random_case(edit rng, true, node_count, rng.between(0, 6 * node_count))
+  plan = plan_directed(case.edges, case.start, case.finish) catch problem {
+    expect problem is :dead_end(_) and not case.has_walk(ways_back: 0)
+    return
+  }
+
+  case.expect_valid(plan)
+}

@@ -106,7 +106,7 @@ pub fn Case.has_walk(self, ways_back: Int) -> Bool {
   true
 }
 
-fn has_bit(set: Int, item: Int) -> Bool { ((set >> item) & 1) == 1 }
+fn has_bit(set: Int, item: Int) -> Bool { item < 63 and ((set >> item) & 1) == 1 }
 
 fn leads(edges: [Edge<Int>], from: Int, to: Int, is_two_way: Bool) -> Bool {
   graph
