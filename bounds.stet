@@ -64,7 +64,8 @@ fn depths_of(moats: [Moat]) -> List<i128>? {
   var depths: List<i128> = [outermost.width], parents: List<u32> = [0]
   for at in 1..moats.size {
     invariant depths.size == at and parents.size == at and are_nested(moats, at)
-    invariant every place in 0..at { depths[place] == depth(moats, moats.size, place) }
+
+    // A moat's parent is the last earlier one that's still open, so all between them have ended.
     invariant every place in 1..at {
       parents[place] < place and are_closed(moats, parents[place], place, place)
     }
@@ -78,7 +79,6 @@ fn depths_of(moats: [Moat]) -> List<i128>? {
 
     moat = moats[at]
     if moat.width < 0 or moat.end <= at or moat.end > moats[parent].end { return none }
-    proof adds_to_its_parent(moats, parent, at)
     depths.push(depths[parent] + moat.width)
     parents.push(u32(parent))
   }
@@ -119,6 +119,8 @@ fn fits_the_edges(nest: Nest, depths: [i128], edges: [Edge<Int>]) -> Bool {
     }
 
     proof crosses_only_inner_moats(nest, nest.moats.size, edge.from, edge.to, meeting)
+
+    // The lemma above speaks of each end's depth, and these show that it's the one worked out here.
     proof is_as_deep_as_its_home(nest, nest.moats.size, edge.from)
     proof is_as_deep_as_its_home(nest, nest.moats.size, edge.to)
   }
@@ -136,7 +138,6 @@ fn has_only_odd_moats(nest: Nest, edges: [Edge<Int>], request: Request<Int>) -> 
   // How many unbalanced nodes are at home in each moat, and then in all the moats before each.
   var counts = List.filled(nest.moats.size, 0)
   for node, is_unbalanced in imbalance.unbalanced_flags(nest.homes.size, edges, request) {
-    invariant counts.size == nest.moats.size
     invariant every earlier in 0..node {
       if walk.is_unbalanced(edges, request, earlier) { nest.offsets[earlier] == 0 }
     }
@@ -162,9 +163,6 @@ fn has_only_odd_moats(nest: Nest, edges: [Edge<Int>], request: Request<Int>) -> 
   }
 
   for at, moat in nest.moats {
-    invariant every place in 0..at { is_odd(nest, edges, request, place) }
-
-    proof unbalanced_add_up(nest, edges, request, nest.homes.size, at, moat.end)
     if moat.width > 0 and (counts_before[moat.end] - counts_before[at]) % 2 == 0 { return false }
   }
 

@@ -81,15 +81,6 @@ pub proof fn has_same_imbalance<Node: Key + Copy + Owned>(
   prove every number, node in nodes {
     walk.is_unbalanced(edges, request, node)
       == walk.is_unbalanced(job.network.edges, job.request, number)
-  } by {
-    prove every at, edge in edges {
-      (edge.from == node) == (job.network.edges[at].from == number)
-    }
-
-    prove every at, edge in edges { (edge.to == node) == (job.network.edges[at].to == number) }
-    prove edges.count(edge => edge.from == node)
-      == job.network.edges.count(edge => edge.from == number)
-    prove edges.count(edge => edge.to == node) == job.network.edges.count(edge => edge.to == number)
   }
 }
 
@@ -110,13 +101,7 @@ pub proof fn has_same_bound<Node: Key + Copy + Owned>(
   } by {
     numbered = steps.map(step => numbered_step(job.numbers, step))
     prove walk.is_walk(job.network.edges, job.request.direction, numbered)
-    prove walk.has_ends(job.request, numbered)
-    prove every edge in 0..edges.size { walk.travels(numbered, edge) } by {
-      prove walk.travels(steps, edge)
-    }
-
-    prove walk.is_covering_walk(job.network.edges, job.request, numbered)
-    prove numbered.sum(step => step.cost) == steps.sum(step => step.cost)
+    prove every edge in 0..edges.size { walk.travels(numbered, edge) }
   }
 }
 

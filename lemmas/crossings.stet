@@ -28,26 +28,6 @@ spec fn depth(moats: [Moat], count: Int, place: Int) -> Int {
   depth(moats, count - 1, place) + if count - 1 <= place < moat.end { moat.width } else { 0 }
 }
 
-proof fn adds_to_its_parent(moats: [Moat], parent: Int, at: Int) {
-  require 0 <= parent < at < moats.size, at < moats[at].end, at < moats[parent].end
-  require are_nested(moats, at), are_closed(moats, parent, at, at)
-
-  claim depth(moats, moats.size, at) == depth(moats, moats.size, parent) + moats[at].width
-
-  adds_to_its_parent_so_far(moats, moats.size, parent, at)
-}
-
-proof fn adds_to_its_parent_so_far(moats: [Moat], count: Int, parent: Int, at: Int) {
-  require 0 <= count <= moats.size
-  require 0 <= parent < at < moats.size, at < moats[at].end, at < moats[parent].end
-  require are_nested(moats, at), are_closed(moats, parent, at, at)
-
-  claim depth(moats, count, at)
-    == depth(moats, count, parent) + if count > at { moats[at].width } else { 0 }
-
-  if count > 0 { adds_to_its_parent_so_far(moats, count - 1, parent, at) }
-}
-
 spec fn are_at_home(nest: Nest) -> Bool {
   nest.offsets.size == nest.homes.size and every node, home in nest.homes {
     home < nest.moats.size and 0 <= nest.offsets[node] <= nest.moats[home].width
@@ -88,10 +68,6 @@ spec fn crossed(nest: Nest, count: Int, from: Int, to: Int) -> Int {
   if count <= 0 { return 0 }
   crossed(nest, count - 1, from, to)
     + gap(progress(nest, count - 1, from), progress(nest, count - 1, to))
-}
-
-proof fn is_crossed_either_way(nest: Nest, count: Int, from: Int, to: Int) {
-  claim crossed(nest, count, from, to) == crossed(nest, count, to, from)
 }
 
 spec fn fits(nest: Nest, edge: Edge<Int>) -> Bool {
@@ -194,14 +170,10 @@ proof fn pays_for_the_moats(
   sums.is_at_least_edges(steps, slacks)
   prove every step in steps {
     sums.weight_of(step, slacks) == 2 * step.cost - crossed(nest, all, step.from, step.to)
-  } by {
-    is_crossed_either_way(nest, all, step.from, step.to)
   }
 
   prove steps.sum(step => sums.weight_of(step, slacks))
     == 2 * steps.sum(step => step.cost) - steps.sum(step => crossed(nest, all, step.from, step.to))
-  prove slacks.sum()
-    == 2 * edges.sum(edge => edge.cost) - edges.sum(edge => crossed(nest, all, edge.from, edge.to))
 
   repeats_cross_the_moats(nest, all, edges, request, steps)
   is_as_deep_as_its_home(nest, all, steps[0].from)

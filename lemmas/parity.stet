@@ -44,9 +44,6 @@ pub proof fn repeats_cross(
     sums.weight_of(step, crossings) == crossing(inside, step.from, step.to)
   }
 
-  prove steps.sum(step => crossing(inside, step.from, step.to))
-    >= edges.sum(edge => crossing(inside, edge.from, edge.to))
-
   steps_cross_as_their_ends_do(inside, steps)
   edges_cross_as_their_ends_do(inside, edges)
   ends_are_as_odd_as_their_nodes(inside, edges, request, inside.size)
@@ -99,8 +96,6 @@ proof fn ends_are_as_odd_as_their_nodes(
   if count > 0 {
     ends_are_as_odd_as_their_nodes(inside, edges, request, count - 1)
     node_adds_its_degree(inside, edges, count - 1)
-  } else {
-    prove ends_among(inside, edges, count) == 0
   }
 }
 

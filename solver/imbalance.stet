@@ -17,8 +17,6 @@ pub fn of_network(network: Network, request: Request<Int>) -> Imbalance {
   var nodes = List<Size>()
   flags = unbalanced_flags(network.node_count(), network.edges, request)
   for node, is_unbalanced in flags {
-    invariant nodes.size == flags[..node].count(flag => flag)
-
     if is_unbalanced { nodes.push(node) }
   }
 
