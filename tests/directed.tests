@@ -60,6 +60,18 @@ test "costs may be as large as the walk's total allows" {
   expect plan_directed(edges_of([(0, 1, most), (1, 2, most), (2, 0, most)])) fails :too_costly
 }
 
+test "a page is opened from home, and not by paging through the others for the same cost" {
+  paging_cost = each(0, 1)
+  pages = 200
+  var triples = List<(Int, Int, Int)>()
+  for page in 1..=pages {
+    if page > 1 { triples.push((page - 1, page, paging_cost)) }
+    triples.extend([(0, page, page * paging_cost), (page, 0, 1), (page, 0, 1)])
+  }
+
+  expect plan_directed(edges_of(triples), start: 0, finish: 0).repeats().size == pages
+}
+
 // Expects the cheapest walk if there's any, and otherwise a true reason.
 fn expect_cheapest(case: Case) {
   plan = plan_directed(case.edges, case.start, case.finish) catch e {
