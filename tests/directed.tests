@@ -1,4 +1,4 @@
-import postman { Edge, plan_directed }
+import postman { Edge, Plan, plan_directed }
 import random
 
 import ./model { Case, edges_of }
@@ -72,6 +72,14 @@ test "a page is opened from home, and not by paging through the others for the s
   expect plan_directed(edges_of(triples), start: 0, finish: 0).repeats().size == pages
 }
 
+// The same network, with a toll on each step that's too small to outweigh a difference in cost. Its
+// cheapest walk is the one that has the fewest steps of those that were cheapest before.
+fn with_tolls(case: Case) -> Case {
+  Case { ..case, edges: case.edges.map(edge => Edge { ..edge, cost: edge.cost * 1_000_000 + 1 }) }
+}
+
+fn cost_with_tolls(plan: Plan<Int>) -> Int { plan.cost * 1_000_000 + plan.steps.size }
+
 // Expects the cheapest walk if there's any, and otherwise a true reason.
 fn expect_cheapest(case: Case) {
   plan = plan_directed(case.edges, case.start, case.finish) catch e {
@@ -82,6 +90,7 @@ fn expect_cheapest(case: Case) {
 
   case.expect_valid(plan)
   expect plan.cost == case.cheapest_cost() and plan.quality == :optimal
+  expect cost_with_tolls(plan) == with_tolls(case).cheapest_cost()
   expect case.has_walk(ways_back: 0)
 }
 
@@ -113,4 +122,21 @@ test "a larger network has a plan exactly when it has a walk" (seed: u32) {
   }
 
   case.expect_valid(plan)
+}
+
+// The plan with tolls can be the judge, since its cost is checked to be the least.
+test "of the cheapest walks, a larger plan has the fewest steps" (seed: u32) {
+  var rng = random.new(seed)
+  node_count = rng.between(5, 60)
+  var case = model.random_case(edit rng, true, node_count, rng.between(0, 3 * node_count))
+  for node in 1..node_count {
+    case.edges.push(Edge { from: node, to: rng.below(node), cost: 0 })
+  }
+
+  cost_limit = rng.between(1, 4)
+  for edit edge in case.edges { edge.cost = rng.below(cost_limit) }
+
+  plan = plan_directed(case.edges, case.start, case.finish)
+  expect cost_with_tolls(plan)
+    == plan_directed(with_tolls(case).edges, case.start, case.finish).cost
 }
