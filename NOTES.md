@@ -19,5 +19,5 @@
 - A directed network needn't be strongly connected. A part with no way out is fine if the walk can finish there, and one with no way in is fine if it can start there.
 - A dead end names an edge whose way back would help, though a network with several faults needs more than that one. An edge that can't be reached from the start comes first, and then one from which the finish can't be reached.
 - Above `exact_limit`, a plan is `bounded` even if its cost equals its bound.
-- The same input always gives the same plan. Which of several equally cheap walks that is isn't promised, and it may repeat an edge that costs 0 when it needn't.
+- The same input always gives the same plan. Of several equally cheap walks, a directed plan is one with the fewest steps. Which one an undirected plan is isn't promised, and it may repeat an edge that costs 0 when it needn't.
 - If the input has several faults, the one that's reported is the first of: too many edges, a negative cost, a disconnected edge, an unknown start, an unknown finish, a dead end, too costly.

@@ -40,8 +40,9 @@ pub type ExactLimit = Int where 0 <= it <= pairing.max_nodes
 
 pub const default_exact_limit = 24
 
-// Plans the cheapest walk that travels every edge in its own direction. An end that's left out is
-// put wherever is cheapest, so for a round trip, give the same node for both.
+// Plans the cheapest walk that travels every edge in its own direction, and of several, one with
+// the fewest steps. An end that's left out is put wherever is cheapest, so for a round trip, give
+// the same node for both.
 pub fn plan_directed<Node: Key + Copy + Owned>(
   edges: [Edge<Node>],
   start: Node? = none,

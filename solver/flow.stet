@@ -4,7 +4,10 @@
 // reaches a node that lacks arrivals. So the repeats are a flow from surpluses to shortages, and
 // this module finds the cheapest such flow, by the primal-dual method.
 //
-// Each node has a price, and an edge's *slack* is its cost less the rise in price along it. No
+// A unit of cost is split into more *parts* than any path has edges, and an edge's *weight* is its
+// cost plus one part. So the lightest flow is the cheapest, and of those, has the fewest steps.
+//
+// Each node has a price, and an edge's *slack* is its weight less the rise in price along it. No
 // slack is ever negative, and only edges without slack are repeated. Each round moves the prices
 // until there are paths without slack, and then sends what it can along them.
 
@@ -23,7 +26,8 @@ table Heading | sign: Int {
   upstream    | -1
 }
 
-// `surpluses` is what each node has yet to send, and is negative for a shortage.
+// `surpluses` is what each node has yet to send, and is negative for a shortage. Prices are in
+// parts.
 type Solver { network: Network, surpluses: List<Int>, repeats: List<Int>, prices: List<i128> }
 
 // Where each node came in a round's search, or none if it wasn't reached.
@@ -48,7 +52,7 @@ pub fn cheapest_repeats(network: Network, request: Request<Int>) -> Flow fails D
 
   Flow {
     repeats: solver.repeats[..network.edges.size],
-    prices: solver.prices[..network.node_count()],
+    prices: solver.whole_prices()[..network.node_count()],
   }
 }
 
@@ -74,6 +78,19 @@ fn Solver.new(network: Network, request: Request<Int>) -> Solver {
   Solver { network: Network(surpluses.size, edges), surpluses, repeats, prices }
 }
 
+fn Solver.parts_per_unit(self) -> Int { @prices.size + 1 }
+
+// Rounds the prices to units of cost. The units are divided at a part that no price has, so an
+// edge's extra part never reaches into the next unit, and a slack of 0 or more stays so.
+fn Solver.whole_prices(self) -> List<i128> {
+  parts = i128(@parts_per_unit())
+  var is_taken = List.filled(@parts_per_unit(), false)
+  for price in @prices { is_taken[Int(price.floor_mod(parts))] = true }
+
+  divide = is_taken.find(false) else panic("there are more parts than prices")
+  @prices.map(price => (price - divide).floor_div(parts))
+}
+
 // What a node has to send in this heading. It's negative if the node has room to receive.
 fn Solver.supply(self, heading: Heading, node: Size) -> Int { heading.sign * @surpluses[node] }
 
@@ -88,7 +105,8 @@ inline fn Solver.slack(self, heading: Heading, edge: Size, node: Size) -> i128? 
   if not @adds_repeat(heading, edge, node) { return none }
 
   Edge { from, to, cost } = @network.edges[edge]
-  @prices[from] + cost - @prices[to]
+  weight = i128(cost) * @parts_per_unit() + 1
+  @prices[from] + weight - @prices[to]
 }
 
 // Moves the prices so that each node that a supply can reach has a path to it without slack.
