@@ -66,3 +66,20 @@ pub fn ring(size: Int, unbalanced: Int) -> List<Edge<Int>> {
 
   edges
 }
+
+// Two hubs with many long roads between them. On a round trip, the lengths of their spokes make the
+// hubs' moats take turns at growing, once they're more than halfway along those roads.
+pub fn two_hubs(size: Int) -> List<Edge<Int>> {
+  turns = size / 6 * 2
+  road = 20 * size
+  halfway = road / 2
+  var edges = List.filled(turns + 1, Edge { from: 0, to: 1, cost: road })
+  edges.push(Edge { from: 1, to: 2, cost: 10 * road })
+  for turn in 1..=turns {
+    now = halfway + turn
+    edges.push(Edge { from: 0, to: 2 * turn + 1, cost: now + halfway + (turn + 1) / 2 })
+    edges.push(Edge { from: 1, to: 2 * turn + 2, cost: now + turn / 2 })
+  }
+
+  edges
+}

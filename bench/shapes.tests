@@ -27,3 +27,8 @@ test "large directed networks have valid plans" {
     )
   }
 }
+
+test "two hubs are planned in time, however many roads join them" {
+  edges = two_hubs(size)
+  Case { edges, is_directed: false, start: 0, finish: 0 }.expect_valid(plan_undirected(edges, 0, 0))
+}
