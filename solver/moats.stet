@@ -37,7 +37,11 @@ type Cluster {
 
 // A time on a cluster's clock to look at one of its edges. The edge's two alarms share its gap, so
 // one of them rings by the time that the gap closes. Setting them again makes a new version.
-data Alarm { due: i128, edge: u32, version: u32 }
+data Alarm { due: i128, edge: u32, version: Version }
+
+// A gap starts below 2^64, and has to halve with each version but one. That keeps the work for an
+// edge from growing with the size of the network.
+type Version = u8 where it <= 64
 
 // When a cluster's first alarm rings, unless the cluster has changed since.
 data Turn { time: i128, root: Size }
@@ -45,7 +49,7 @@ data Turn { time: i128, root: Size }
 type Growth {
   clusters: List<Cluster>,
   turns: Heap<Turn> = Heap(),
-  versions: List<u32>,
+  versions: List<Version>,
   now: i128 = 0,
   nesting: Nesting,
 }
@@ -88,7 +92,7 @@ pub fn grow(network: Network, imbalance: Imbalance) -> Forest {
 fn Growth.new(network: Network, imbalance: Imbalance) -> Growth {
   var growth = Growth {
     clusters: List.filled(network.node_count(), Cluster {}),
-    versions: List.filled(network.edges.size, u32(0)),
+    versions: List<Version>.filled(network.edges.size, 0),
     nesting: Nesting(network.node_count()),
   }
 
