@@ -59,25 +59,23 @@ pub fn grow(network: Network, imbalance: Imbalance) -> Forest {
   var growth = Growth(network, imbalance), odd_count = imbalance.nodes.size
   var has_edge = List.filled(network.edges.size, false), least_repeat_cost = i128(0)
   while odd_count > imbalance.free_ends {
-    (time, edge) = growth.next_alarm()
+    began = growth.now
+    covered = growth.cover_more_edges(network)
 
     // A free end is inside at most one of the growing moats, and spares the walk from crossing it.
-    least_repeat_cost += (time - growth.now) * ((odd_count - imbalance.free_ends) / 2)
-    growth.now = time
+    least_repeat_cost += (growth.now - began) * ((odd_count - imbalance.free_ends) / 2)
 
-    (first, first_width) = growth.locate(network.edges[edge].from)
-    (second, second_width) = growth.locate(network.edges[edge].to)
-    if first == second { continue }
+    // Ties go by the edges' order, since the alarms' would depend on the unit that costs are in.
+    for edge in covered.sorted() {
+      (first, _) = growth.locate(network.edges[edge].from)
+      (second, _) = growth.locate(network.edges[edge].to)
+      if first == second { continue }
 
-    gap = 2 * i128(network.edges[edge].cost) - first_width - second_width
-    if gap > 0 {
-      growth.share_gap(edge, gap, first, second)
-      continue
+      if growth.clusters[first].is_odd and growth.clusters[second].is_odd { odd_count -= 2 }
+      growth.merge(first, second)
+      has_edge[edge] = true
+      if odd_count == imbalance.free_ends { break }
     }
-
-    if growth.clusters[first].is_odd and growth.clusters[second].is_odd { odd_count -= 2 }
-    growth.merge(first, second)
-    has_edge[edge] = true
   }
 
   var roots = List<Size>()
@@ -118,6 +116,8 @@ fn Cluster.clock(self, now: i128) -> i128 {
   if @is_odd { now + @reading } else { @reading }
 }
 
+fn Cluster.is_lone_and_even(self) -> Bool { @size == 1 and not @is_odd }
+
 // When the first alarm rings, or none if the clock is stopped.
 fn Cluster.next_time(self) -> i128? {
   if @is_odd { (try @alarms.peek()).due - @reading } else { none }
@@ -128,16 +128,32 @@ fn Growth.schedule(edit self, root: Size) {
   if @clusters[root].next_time() is some(time) { @turns.push(Turn { time, root }, is_sooner) }
 }
 
-// Removes the next alarm to ring, and returns its time and its edge.
-fn Growth.next_alarm(edit self) -> (i128, Size) {
-  loop {
-    turn = @turns.pop(is_sooner) else panic("in a connected network, an odd cluster has a way out")
-    if @clusters[turn.root].next_time() != turn.time { continue }
+// Lets the moats grow until they cover some edges between clusters, and returns those. Every alarm
+// that's due by then rings, since a merge could stop its clock, and the gap would close unnoticed.
+fn Growth.cover_more_edges(edit self, network: Network) -> List<Size> {
+  var covered = List<Size>()
+  while covered.is_empty() or @turns.peek()?.time == @now {
+    edge = @take_turn() else continue
+    (first, first_width) = @locate(network.edges[edge].from)
+    (second, second_width) = @locate(network.edges[edge].to)
+    if first == second { continue }
 
-    alarm = @clusters[turn.root].alarms.pop(is_due_sooner) else panic("it has a next time")
-    @schedule(turn.root)
-    if alarm.version == @versions[alarm.edge] { return (turn.time, alarm.edge) }
+    gap = 2 * i128(network.edges[edge].cost) - first_width - second_width
+    if gap > 0 { @share_gap(edge, gap, first, second) } else { covered.push(edge) }
   }
+
+  covered
+}
+
+// Moves on to the next turn, and returns the edge whose alarm rings, unless that's out of date.
+fn Growth.take_turn(edit self) -> Size? {
+  turn = @turns.pop(is_sooner) else panic("in a connected network, an odd cluster has a way out")
+  @now = turn.time
+  if @clusters[turn.root].next_time() != turn.time { return none }
+
+  alarm = @clusters[turn.root].alarms.pop(is_due_sooner) else panic("it has a next time")
+  @schedule(turn.root)
+  if alarm.version == @versions[alarm.edge] { alarm.edge } else { none }
 }
 
 // The root of a node's cluster, and the total width of the moats around the node.
@@ -151,19 +167,20 @@ fn Growth.locate(self, node: Size) -> (Size, i128) {
   (root, width + @clusters[root].clock(@now))
 }
 
-// Sets an edge's alarms again. A cluster that isn't growing gets no share of the gap, so its alarm
-// rings as soon as it starts to grow.
+// Sets an edge's alarms again, so that its gap has halved by the time that one rings. A cluster
+// that has stopped gets half too, since it may start and stop many times. But a balanced node
+// that's still alone only starts once, so its neighbor can have the whole gap.
 fn Growth.share_gap(edit self, edge: Size, gap: i128, first: Size, second: Size) {
-  first_share = if not @clusters[first].is_odd {
-    0
-  } else if @clusters[second].is_odd {
-    gap / 2
-  } else {
-    gap
-  }
-
   @versions[edge] += 1
-  for (root, share) in [(first, first_share), (second, gap - first_share)] {
+  for (root, other) in [(first, second), (second, first)] {
+    share = if @clusters[root].is_lone_and_even() {
+      1
+    } else if @clusters[other].is_lone_and_even() {
+      gap
+    } else {
+      (gap + 1) / 2
+    }
+
     due = @clusters[root].clock(@now) + share
     @clusters[root].alarms.push(
       Alarm { due, edge: u32(edge), version: @versions[edge] },
