@@ -17,7 +17,8 @@ import ./network { Network }
 import ./search { search }
 
 // How often to repeat each edge, and the price of each node, which shows that nothing is cheaper.
-pub data Flow { repeats: List<Int>, prices: List<i128> }
+// `rounds` is the work that it took, since each round searches the whole network.
+pub data Flow { repeats: List<Int>, prices: List<i128>, rounds: Int }
 
 // A round either pushes surpluses downstream, or pulls toward shortages from upstream. The second
 // is the mirror image of the first, with surpluses and prices negated and the edges reversed.
@@ -35,11 +36,12 @@ type Ranks = List<u32?>
 
 // The network has to be connected, if directions are ignored.
 pub fn cheapest_repeats(network: Network, request: Request<Int>) -> Flow fails DeadEnd {
-  var solver = Solver(network, request)
+  var solver = Solver(network, request), rounds = 0
 
   // A search from the surpluses only finds paths for those that are the nearest to some shortage.
   // Taking turns with a search from the shortages keeps the others from waiting in line.
   while solver.surpluses.any(surplus => surplus != 0) {
+    rounds += 1
     ranks = solver.move_prices(:downstream)
     if not solver.send_all(:downstream, ranks) {
       // The surpluses can't get out of the part that the search reached.
@@ -53,6 +55,7 @@ pub fn cheapest_repeats(network: Network, request: Request<Int>) -> Flow fails D
   Flow {
     repeats: solver.repeats[..network.edges.size],
     prices: solver.whole_prices()[..network.node_count()],
+    rounds,
   }
 }
 

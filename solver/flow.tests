@@ -54,3 +54,13 @@ test "a round trip's repeats cost what the graph library's cheapest flow does" (
   expect network.surpluses(edge => repeats[edge] + 1).all(surplus => surplus == 0)
   expect cost_of(network, repeats) == expected
 }
+
+test "stops that all prefer one of two depots aren't moved to the other one at a time" {
+  var triples = List<(Int, Int, Int)>()
+  for stop in 2..2002 {
+    triples.extend([(stop, 0, stop), (stop, 1, 3 * stop)])
+    for depot in [0, 1, stop % 2] { triples.push((depot, stop, 1_000_000)) }
+  }
+
+  expect cheapest_repeats(network_of(triples), between(0, 0)).rounds <= 200
+}
