@@ -64,3 +64,23 @@ test "stops that all prefer one of two depots aren't moved to the other one at a
 
   expect cheapest_repeats(network_of(triples), between(0, 0)).rounds <= 200
 }
+
+// Each hub's costs have a spread of their own, so the stops crowd into the hubs that are cheapest.
+test "the rounds grow as the square root of the edges, however stops share their hubs" (seed: u32) {
+  var rng = random.new(seed)
+  spreads = List.filled_by(rng.between(2, 3), _ => 1 << rng.between(10, 40))
+  is_reversed = rng.chance(0.5)
+  var triples = List<(Int, Int, Int)>()
+  for stop in spreads.size..1500 {
+    for hub, spread in spreads {
+      triples.extend([(stop, hub, rng.below(spread)), (hub, stop, 1 << 40)])
+    }
+
+    triples.push((stop % spreads.size, stop, 1 << 40))
+  }
+
+  network =
+    network_of(if is_reversed { triples.map(((a, b, cost)) => (b, a, cost)) } else { triples })
+  end: Int? = if rng.chance(0.5) { 0 } else { none }
+  expect cheapest_repeats(network, between(end, end)).rounds <= 2 * triples.size.isqrt()
+}
