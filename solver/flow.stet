@@ -10,11 +10,20 @@
 // Each node has a price, and an edge's *slack* is its weight less the rise in price along it. No
 // slack is ever negative, and only edges without slack are repeated. Each round moves the prices
 // until there are paths without slack, and then sends what it can along them.
+//
+// That usually takes few rounds, but it can take one for each different slack. So if it goes on for
+// too long, the solver starts again by *scaling*. It finds the flow for the weights' highest bits,
+// and then mends it for a few more bits at a time, which leaves few different slacks.
 
 import ../walk { Edge, Request }
 import ./dead_end { DeadEnd }
 import ./network { Network }
 import ./search { search }
+
+// A cost has up to 63 bits, and its parts add up to 30.
+const weight_bits = 93
+
+const bits_at_a_time = 3
 
 // How often to repeat each edge, and the price of each node, which shows that nothing is cheaper.
 // `rounds` is the work that it took, since each round searches the whole network.
@@ -27,35 +36,47 @@ table Heading | sign: Int {
   upstream    | -1
 }
 
-// `surpluses` is what each node has yet to send, and is negative for a shortage. Prices are in
-// parts.
-type Solver { network: Network, surpluses: List<Int>, repeats: List<Int>, prices: List<i128> }
+type Solver {
+  network: Network,
+  // What each node has yet to send, which is negative for a shortage.
+  surpluses: List<Int>,
+  repeats: List<Int>,
+  // These are in parts, less the bits that scaling has yet to bring in.
+  prices: List<i128>,
+  hidden_bits: Int = 0,
+  rounds: Int = 0,
+}
 
-// Where each node came in a round's search, or none if it wasn't reached.
+// How many edges a round's search took to get to each node, or none if it wasn't reached.
 type Ranks = List<u32?>
+
+// The surpluses can't get out of the nodes that are flagged.
+type Stuck { is_trapped: List<Bool> }
 
 // The network has to be connected, if directions are ignored.
 pub fn cheapest_repeats(network: Network, request: Request<Int>) -> Flow fails DeadEnd {
-  var solver = Solver(network, request), rounds = 0
+  solve(network, request, network.edges.size.isqrt()) catch stuck {
+    fail dead_end.find(network, request, stuck.is_trapped[..network.node_count()])
+  }
+}
 
-  // A search from the surpluses only finds paths for those that are the nearest to some shortage.
-  // Taking turns with a search from the shortages keeps the others from waiting in line.
-  while solver.surpluses.any(surplus => surplus != 0) {
-    rounds += 1
-    ranks = solver.move_prices(:downstream)
-    if not solver.send_all(:downstream, ranks) {
-      // The surpluses can't get out of the part that the search reached.
-      is_trapped = ranks[..network.node_count()].map(rank => rank is not none)
-      fail dead_end.find(network, request, is_trapped)
+// Scaling is several times slower for most networks, so it waits for `plain_rounds`.
+fn solve(network: Network, request: Request<Int>, plain_rounds: Int) -> Flow fails Stuck {
+  var solver = Solver(network, request)
+  while not solver.is_balanced() and solver.rounds < plain_rounds { solver.run_round() }
+
+  if not solver.is_balanced() {
+    solver = Solver { ..Solver(network, request), hidden_bits: weight_bits, rounds: solver.rounds }
+    while solver.hidden_bits > 0 {
+      solver.bring_in_bits()
+      while not solver.is_balanced() { solver.run_round() }
     }
-
-    _ = solver.send_all(:upstream, solver.move_prices(:upstream))
   }
 
   Flow {
     repeats: solver.repeats[..network.edges.size],
     prices: solver.whole_prices()[..network.node_count()],
-    rounds,
+    rounds: solver.rounds,
   }
 }
 
@@ -81,7 +102,37 @@ fn Solver.new(network: Network, request: Request<Int>) -> Solver {
   Solver { network: Network(surpluses.size, edges), surpluses, repeats, prices }
 }
 
-fn Solver.parts_per_unit(self) -> Int { @prices.size + 1 }
+fn Solver.is_balanced(self) -> Bool { @surpluses.all(surplus => surplus == 0) }
+
+// A search from the surpluses only finds paths for those that are the nearest to some shortage.
+// Taking turns with a search from the shortages keeps the others from waiting in line.
+fn Solver.run_round(edit self) fails Stuck {
+  @rounds += 1
+  ranks = @move_prices(:downstream)
+  if not @send_all(:downstream, ranks) {
+    fail Stuck { is_trapped: ranks.map(rank => rank is not none) }
+  }
+
+  _ = @send_all(:upstream, @move_prices(:upstream))
+}
+
+// The new bits can only add slack, and an edge that gets any has its repeats taken back.
+fn Solver.bring_in_bits(edit self) {
+  bits = min(bits_at_a_time, @hidden_bits)
+  @hidden_bits -= bits
+  for edit price in @prices { price *= 1 << bits }
+
+  for number, edge in @network.edges {
+    if @slack_along(edge) > 0 {
+      @surpluses[edge.from] += @repeats[number]
+      @surpluses[edge.to] -= @repeats[number]
+      @repeats[number] = 0
+    }
+  }
+}
+
+// With a power of two, most of a weight's lower bits are 0, and scaling has nothing to mend there.
+fn Solver.parts_per_unit(self) -> Int { 1 << @prices.size.bit_width() }
 
 // Rounds the prices to units of cost. The units are divided at a part that no price has, so an
 // edge's extra part never reaches into the next unit, and a slack of 0 or more stays so.
@@ -106,10 +157,12 @@ fn Solver.adds_repeat(self, heading: Heading, edge: Size, node: Size) -> Bool {
 inline fn Solver.slack(self, heading: Heading, edge: Size, node: Size) -> i128? {
   if @repeats[edge] > 0 { return 0 }
   if not @adds_repeat(heading, edge, node) { return none }
+  @slack_along(@network.edges[edge])
+}
 
-  Edge { from, to, cost } = @network.edges[edge]
-  weight = i128(cost) * @parts_per_unit() + 1
-  @prices[from] + weight - @prices[to]
+inline fn Solver.slack_along(self, edge: Edge<Int>) -> i128 {
+  weight = i128(edge.cost) * @parts_per_unit() + 1
+  @prices[edge.from] + (weight >> @hidden_bits) - @prices[edge.to]
 }
 
 // Moves the prices so that each node that a supply can reach has a path to it without slack.
@@ -127,12 +180,18 @@ fn Solver.move_prices(edit self, heading: Heading) -> Ranks {
   for node, distance in paths.distances { @prices[node] += (distance else farthest) * heading.sign }
 
   var ranks = Ranks.filled(@surpluses.size, none)
-  for rank, node in paths.order { ranks[node] = u32(rank) }
+  for node in paths.order {
+    ranks[node] = match paths.last_edges[node] {
+      some(edge) => 1 + (ranks[@network.across(edge, node)] else panic("it was reached earlier"))
+      none => u32(0)
+    }
+  }
+
   ranks
 }
 
 // Sends supplies along paths without slack until every such path is blocked, and returns whether it
-// sent any. A path only goes up in rank, so it can't run in a circle.
+// sent any. A path only goes up in rank, so it can't run in a circle, or take a long way round.
 fn Solver.send_all(edit self, heading: Heading, ranks: Ranks) -> Bool {
   var blocked_at = List.filled(@surpluses.size, 0), path = List<Size>(), has_sent = false
   for source in 0..@surpluses.size {

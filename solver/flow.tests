@@ -1,7 +1,7 @@
 import graph
 import random
 
-import ./helpers { cost_of, network_of }
+import ./helpers { cost_of, network_of, random_request }
 
 fn between(start: Int?, finish: Int?) -> Request<Int> {
   Request { direction: :directed, start, finish }
@@ -83,4 +83,35 @@ test "the rounds grow as the square root of the edges, however stops share their
     network_of(if is_reversed { triples.map(((a, b, cost)) => (b, a, cost)) } else { triples })
   end: Int? = if rng.chance(0.5) { 0 } else { none }
   expect cheapest_repeats(network, between(end, end)).rounds <= 2 * triples.size.isqrt()
+}
+
+// Few networks need scaling, so this forces it, from the start or after some rounds.
+test "scaling finds as good a flow as plain rounds, or is stuck if they are" (seed: u32) {
+  var rng = random.new(seed)
+  for _ in 0..20 {
+    (drawn, ends) = random_request(edit rng, rng.between(2, 20))
+    scale = if rng.chance(0.5) { 1 } else { rng.between(1, Int.max_value() / 100) }
+    var triples = drawn.edges.map(edge => (edge.from, edge.to, edge.cost * scale))
+    for node in 1..drawn.node_count() {
+      if rng.chance(0.9) {
+        triples.push((node, rng.below(node), rng.below(100) * scale))
+      }
+    }
+
+    network = network_of(triples)
+    request = between(ends.start, ends.finish)
+    expect cost_and_count(network, request, rng.below(2))
+      == cost_and_count(network, request, Int.max_value())
+  }
+}
+
+// The repeats' cost and their number, or none if there's no walk.
+fn cost_and_count(network: Network, request: Request<Int>, plain_rounds: Int) -> (i128, Int)? {
+  flow = solve(network, request, plain_rounds) catch _ { return none }
+  for number, edge in network.edges {
+    rise = flow.prices[edge.to] - flow.prices[edge.from]
+    expect rise == edge.cost or (rise < edge.cost and flow.repeats[number] == 0)
+  }
+
+  (cost_of(network, flow.repeats), flow.repeats.sum())
 }
