@@ -32,9 +32,7 @@ pub fn Job.new<Node: Key + Copy + Owned>(edges: [Edge<Node>], request: Request<N
   claim never fails :too_costly
   claim if edges.size > 1 << 28 { fails :too_many_edges }
   claim if succeeds { result.stands_for(edges, request) }
-  claim if succeeds {
-    every edge in edges { edge.cost >= 0 }
-  }
+  claim if succeeds { problems.is_good_input(edges, request) }
 
   if edges.size > max_edges { fail :too_many_edges }
   if edges.find_where(edge => edge.cost < 0) is some(edge) { fail :negative_cost(edge) }
@@ -55,6 +53,14 @@ pub fn Job.new<Node: Key + Copy + Owned>(edges: [Edge<Node>], request: Request<N
     numbered.finish = numbers.get(node) else fail :unknown_finish
   }
 
+  if request.start is some(node) {
+    proof is_touched_if_listed(edges, node)
+  }
+
+  if request.finish is some(node) {
+    proof is_touched_if_listed(edges, node)
+  }
+
   Job { network, request: numbered, numbers }
 }
 
@@ -64,6 +70,12 @@ pub fn flagged_nodes<Node: Key + Copy + Owned>(
   flags: [Bool],
 ) -> Set<Node> {
   Set.of(numbers.filter_map((node, number) => if flags[number] { some(node) } else { none }))
+}
+
+proof fn is_touched_if_listed<Node: Equal>(edges: [Edge<Node>], node: Node) {
+  claim if walk.nodes_of(edges).has(node) { walk.touches(edges, node) }
+
+  if edges.size > 0 { is_touched_if_listed(edges[..edges.size - 1], node) }
 }
 
 // Numbering the nodes doesn't change how many are unbalanced.

@@ -60,6 +60,7 @@ pub fn plan_directed<Node: Key + Copy + Owned>(
     result.lower_bound() == result.cost and walk.is_lower_bound(edges, asked, result.lower_bound())
   }
 
+  claim if succeeds { problems.is_good_input(edges, asked) }
   claim if fails problem { problems.is_true_of(problem, edges, asked) }
   claim if edges.size > 1 << 28 { fails :too_many_edges }
 
@@ -113,6 +114,7 @@ pub fn plan_undirected<Node: Key + Copy + Owned>(
       and result.repeat_cost() <= 2 * (result.lower_bound() - result.edge_total)
   }
 
+  claim if succeeds { problems.is_good_input(edges, asked) }
   claim if fails problem { problems.is_true_of(problem, edges, asked) }
   claim if edges.size > 1 << 28 { fails :too_many_edges }
   claim if fails :too_costly and walk.unbalanced_count(edges, asked) <= exact_limit {

@@ -53,6 +53,13 @@ pub spec fn is_true_of<Node: Equal>(
   }
 }
 
+// Whether no cost is negative, and each end that's given is on an edge.
+pub spec fn is_good_input<Node: Equal>(edges: [Edge<Node>], request: Request<Node>) -> Bool {
+  (every edge in edges { edge.cost >= 0 })
+    and (if request.start is some(node) { walk.touches(edges, node) } else { true })
+    and (if request.finish is some(node) { walk.touches(edges, node) } else { true })
+}
+
 // A request that some walk meets is only refused for its size or its costs.
 pub proof fn rules_out_every_walk<Node: Equal>(
   problem: Problem,

@@ -48,6 +48,7 @@ test "each refusal says what's wrong" {
   expect plan_undirected(edges_of([(0, 1, -1)])) fails :negative_cost(0)
   expect plan_undirected(edges_of([(0, 1, 1)]), start: 2) fails :unknown_start
   expect plan_undirected(edges_of([(0, 1, 1)]), finish: 2) fails :unknown_finish
+  expect plan_undirected(edges_of([]), finish: 0) fails :unknown_finish
   expect plan_undirected(edges_of([(0, 1, 1), (2, 2, 1)])) fails :disconnected(1)
 }
 
