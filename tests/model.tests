@@ -38,7 +38,8 @@ pub fn Case.cheapest_cost(self) -> Int? {
   none
 }
 
-// Expects the plan to be a covering walk whose marks and costs are right.
+// Expects the plan to be a covering walk whose marks and costs are right, and which repeats no
+// undirected edge twice.
 pub fn Case.expect_valid(self, plan: Plan<Int>) {
   var here = @start else plan.steps[0].from, travelled = Set<Int>()
   for step in plan.steps {
@@ -52,6 +53,7 @@ pub fn Case.expect_valid(self, plan: Plan<Int>) {
 
   expect (@finish else here) == here and travelled.size == @edges.size
   expect plan.repeats().size == plan.steps.size - @edges.size
+  expect @is_directed or Set.of(plan.repeats().map(step => step.edge)).size == plan.repeats().size
   expect plan.edge_total == @edges.sum(edge => edge.cost)
   expect plan.repeat_cost() == plan.repeats().sum(step => step.cost)
   expect plan.cost == plan.edge_total + plan.repeat_cost()

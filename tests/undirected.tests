@@ -114,7 +114,6 @@ test "a larger plan is valid, and its repeats are within twice the bound" (seed:
   case.expect_valid(plan)
   least_repeat_cost = plan.lower_bound() - plan.edge_total
   expect least_repeat_cost <= plan.repeat_cost() <= 2 * least_repeat_cost
-  for edge in 0..case.edges.size { expect plan.steps.count(step => step.edge == edge) <= 2 }
 }
 
 // The checks on a plan panic if a solver's moats are unsound, so this tries many ties and cycles,
