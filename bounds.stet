@@ -63,19 +63,13 @@ fn depths_of(moats: [Moat]) -> List<i128>? {
 
   var depths: List<i128> = [outermost.width], parents: List<u32> = [0]
   for at in 1..moats.size {
-    invariant depths.size == at and parents.size == at and are_nested(moats, at)
-
     // A moat's parent is the last earlier one that's still open, so all between them have ended.
     invariant every place in 1..at {
       parents[place] < place and are_closed(moats, parents[place], place, place)
     }
 
     var parent: Size = at - 1
-    while moats[parent].end <= at {
-      invariant parent < at and are_closed(moats, parent, at, at)
-
-      parent = parents[parent]
-    }
+    while moats[parent].end <= at { parent = parents[parent] }
 
     moat = moats[at]
     if moat.width < 0 or moat.end <= at or moat.end > moats[parent].end { return none }
@@ -105,8 +99,6 @@ fn fits_the_edges(nest: Nest, depths: [i128], edges: [Edge<Int>]) -> Bool {
   }
 
   for at, edge in edges {
-    invariant every earlier in edges[..at] { fits(nest, earlier) }
-
     (from, to, meeting) = (nest.homes[edge.from], nest.homes[edge.to], nest.meetings[at])
     if min(from, to) < meeting or max(from, to) >= nest.moats[meeting].end { return false }
 

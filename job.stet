@@ -53,6 +53,7 @@ pub fn Job.new<Node: Key + Copy + Owned>(edges: [Edge<Node>], request: Request<N
     numbered.finish = numbers.get(node) else fail :unknown_finish
   }
 
+  // An end that has a number is on an edge, since only the edges' nodes were numbered.
   if request.start is some(node) {
     proof is_touched_if_listed(edges, node)
   }
