@@ -2,7 +2,7 @@
 
 import postman { Edge, Plan }
 
-import ./shapes { machine, one_way_town, ring, star, town }
+import ./shapes { machine, one_way_town, ring, star, town, two_depots, two_hubs }
 
 fn report(
   name: Str,
@@ -26,6 +26,7 @@ fn main() -> u8 {
   report("undirected town", town(size), edges => postman.plan_undirected(edges, 0, 0))
   report("undirected machine", machine(size), edges => postman.plan_undirected(edges))
   report("undirected star", star(size), edges => postman.plan_undirected(edges))
+  report("undirected two hubs", two_hubs(size), edges => postman.plan_undirected(edges, 0, 0))
   report("undirected ring, 24 unbalanced", ring(size, 24), edges => postman.plan_undirected(edges))
   report(
     "undirected ring, 32 unbalanced",
@@ -35,6 +36,7 @@ fn main() -> u8 {
   report("directed town", one_way_town(size), edges => postman.plan_directed(edges, 0, 0))
   report("directed town, free ends", one_way_town(size), edges => postman.plan_directed(edges))
   report("directed machine", machine(size), edges => postman.plan_directed(edges))
+  report("directed two depots", two_depots(size), edges => postman.plan_directed(edges, 0, 0))
   report("directed ring", ring(size, 24), edges => postman.plan_directed(edges))
   0
 }

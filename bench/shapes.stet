@@ -51,7 +51,7 @@ pub fn machine(size: Int) -> List<Edge<Int>> {
   })
 }
 
-// Spokes of different lengths, which are the hardest shape for the moats.
+// Spokes of different lengths, which are a hard shape for the moats.
 pub fn star(size: Int) -> List<Edge<Int>> {
   List.filled_by(size, i => Edge<Int> { from: 0, to: i + 1, cost: i + 1 })
 }
@@ -79,6 +79,18 @@ pub fn two_hubs(size: Int) -> List<Edge<Int>> {
     now = halfway + turn
     edges.push(Edge { from: 0, to: 2 * turn + 1, cost: now + halfway + (turn + 1) / 2 })
     edges.push(Edge { from: 1, to: 2 * turn + 2, cost: now + turn / 2 })
+  }
+
+  edges
+}
+
+// Stops that each need another trip to one of two depots, and would all choose the same one.
+pub fn two_depots(size: Int) -> List<Edge<Int>> {
+  var edges = List<Edge<Int>>()
+  for stop in 2..2 + size / 5 {
+    edges.push(Edge { from: stop, to: 0, cost: stop })
+    edges.push(Edge { from: stop, to: 1, cost: 3 * stop })
+    for depot in [0, 1, stop % 2] { edges.push(Edge { from: depot, to: stop, cost: size }) }
   }
 
   edges

@@ -21,7 +21,7 @@ test "large undirected networks of other shapes have valid plans" {
 }
 
 test "large directed networks have valid plans" {
-  for edges in [one_way_town(size), machine(size), ring(size, 24)] {
+  for edges in [one_way_town(size), machine(size), ring(size, 24), two_depots(size)] {
     Case { edges, is_directed: true, start: 1, finish: none }.expect_valid(
       plan_directed(edges, start: 1)
     )
