@@ -4,6 +4,8 @@
 - **What does it mean to leave out the start or the finish?** SPEC.md asks for the shortest walk, so an end that's left out is free, and the planner puts it wherever is cheapest. The textbook problem would return to the start instead. Here a caller asks for that by giving the same node for both.
 - **How few is "few enough to pair exactly"?** 24 unbalanced nodes, which a caller can change to any number from 0 to 32.
 - **Is it a breach of rule 7 to refuse a bounded plan as too costly when a cheaper walk would fit?** Above `exact_limit` the cheapest walk isn't known, so the refusal goes by the walk that was found. It only happens if every walk costs 2^62 or more.
+- **Should a directed walk with too many steps be refused?** The cheapest walk along 40,000 edges can need 200 million steps, which take 9 GB. SPEC.md sets no limit, so the plan is built, and the call panics if memory runs out, even where it would then have been refused as too costly. The alternative is a `max_steps` argument, and a new `Problem` that callers would have to match.
+- **Should an undirected plan avoid repeating free edges when it needn't?** SPEC.md only ranks walks by cost, so it may repeat one, though never more than once. A directed plan has the fewest steps of the cheapest walks. The exact pairing could break ties that way too, but a bounded plan couldn't promise it.
 
 ## Rules that must always hold
 1. I can follow the walk. Each step begins where the last one ended, never goes the wrong way along a directed edge, and the walk starts and finishes where I asked.
