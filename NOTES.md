@@ -1,11 +1,7 @@
 # Notes
 
 ## Open questions
-- **What does it mean to leave out the start or the finish?** SPEC.md asks for the shortest walk, so an end that's left out is free, and the planner puts it wherever is cheapest. The textbook problem would return to the start instead. Here a caller asks for that by giving the same node for both.
-- **How few is "few enough to pair exactly"?** 24 unbalanced nodes, which a caller can change to any number from 0 to 32.
-- **Is it a breach of rule 7 to refuse a bounded plan as too costly when a cheaper walk would fit?** Above `exact_limit` the cheapest walk isn't known, so the refusal goes by the walk that was found. It only happens if every walk costs 2^62 or more.
 - **Should a directed walk with too many steps be refused?** The cheapest walk along 40,000 edges can need 200 million steps, which take 9 GB. SPEC.md sets no limit, so the plan is built, and the call panics if memory runs out, even where it would then have been refused as too costly. The alternative is a `max_steps` argument, and a new `Problem` that callers would have to match.
-- **Should an undirected plan avoid repeating free edges when it needn't?** SPEC.md only ranks walks by cost, so it may repeat one, though never more than once. A directed plan has the fewest steps of the cheapest walks. The exact pairing could break ties that way too, but a bounded plan couldn't promise it.
 
 ## Rules that must always hold
 1. I can follow the walk. Each step begins where the last one ended, never goes the wrong way along a directed edge, and the walk starts and finishes where I asked.
@@ -14,12 +10,13 @@
 4. The plan costs exactly the edge total plus the listed repeats.
 5. No walk is cheaper than a plan that's called optimal. Every directed plan is optimal, and an undirected one is called so only if its unbalanced nodes were paired exactly.
 6. No walk is cheaper than a plan's lower bound.
-7. If there's a walk, I get a plan, and if there's none, I'm told why.
+7. If there's a walk, I get a plan, unless it's over the limit on edges or on cost. If there's none, I'm told why.
 
 ## Other rules
 - A network with no edges has an empty, optimal plan. Giving it a start or a finish is refused, since no edge touches that node.
 - A directed network needn't be strongly connected. A part with no way out is fine if the walk can finish there, and one with no way in is fine if it can start there.
 - A dead end names an edge whose way back would help, though a network with several faults needs more than that one. An edge that can't be reached from the start comes first, and then one from which the finish can't be reached.
 - Above `exact_limit`, a plan is `bounded` even if its cost equals its bound.
+- Above `exact_limit`, `:too_costly` goes by the walk that was found, so a cheaper one might have fitted. That only happens if every walk costs 2^62 or more.
 - The same input always gives the same plan. Of several equally cheap walks, a directed plan is one with the fewest steps. Which one an undirected plan is isn't promised, and it may repeat an edge that costs 0 when it needn't.
 - If the input has several faults, the one that's reported is the first of: too many edges, a negative cost, a disconnected edge, an unknown start, an unknown finish, a dead end, too costly.
