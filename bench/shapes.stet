@@ -95,3 +95,10 @@ pub fn two_depots(size: Int) -> List<Edge<Int>> {
 
   edges
 }
+
+// A form whose pages each lead to the next, and back to the first. A round trip from page 0 has to
+// page through to each way back, so its repeats grow as the square of the pages.
+pub fn form(pages: Int, cost: Int) -> List<Edge<Int>> {
+  List.filled_by(pages, page => Edge<Int> { from: page, to: page + 1, cost })
+    + List.filled_by(pages, page => Edge<Int> { from: page + 1, to: 0, cost })
+}
