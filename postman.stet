@@ -64,6 +64,11 @@ pub fn plan_directed<Node: Key + Copy + Owned>(
   claim if fails problem { problems.is_true_of(problem, edges, asked) }
   claim if edges.size > 1 << 28 { fails :too_many_edges }
 
+  // A walk can be far larger than its network, so it's only made if it's going to be returned, and
+  // is within the limit.
+  claim if fails { stitch never called }
+  claim before stitch(_, _, repeats) { repeats.sum() <= 20_000_000 }
+
   request = Request<Node> { direction: :directed, start, finish }
   job = Job<Node>.new(edges, request)
   if edges.is_empty() { return plans.empty() }
