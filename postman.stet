@@ -11,7 +11,7 @@
 pub module
 
 import ./bounds { Nest }
-import ./job as jobs { Job, flagged_nodes }
+import ./job as jobs { Job, by_node, flagged_nodes }
 import ./plan as plans
 import ./prices
 import ./problem as problems
@@ -82,15 +82,15 @@ pub fn plan_directed<Node: Key + Copy + Owned>(
     fail :dead_end(dead_end.edge)
   }
 
-  steps = walk_with(edges, request, job, cheapest.repeats)
-
-  var node_prices = Map<Node, i128>()
-  for node, number in job.numbers { node_prices[node] = cheapest.prices[number] }
-  if not prices.show_cheapest(node_prices, edges, request, steps) {
+  if prices.least_cost(by_node(job.numbers, cheapest.prices), edges, request) != cheapest.cost {
     panic("the flow's prices show that its repeats are the cheapest")
   }
 
-  plans.of_steps(edges, steps, :optimal) else fail :too_costly
+  if cheapest.cost > Int.max_value() { fail :too_costly }
+
+  steps = walk_with(edges, request, job, cheapest.repeats)
+  if walk.cost_of(steps) != cheapest.cost { panic("the walk has the flow's repeats") }
+  plans.of_steps(edges, steps, :optimal) else panic("its cost fits in an Int")
 }
 
 // Plans a walk that travels every edge in either direction, with ends as for `plan_directed`. If no

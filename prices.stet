@@ -1,55 +1,51 @@
-// Checks that a directed walk is the cheapest, given a price for each node.
+// Works out the least that a directed walk can cost, given a price for each node.
 //
 // An edge's *slack* is its cost less the rise in price along it. So any walk costs the slack of its
 // steps, plus the rise in price from its start to its finish. If no slack is negative, a covering
-// walk has at least the slack of all the edges, and one whose repeats have none has no more. That
-// walk is the cheapest, provided that no other choice of ends has a smaller rise.
+// walk has at least the slack of all the edges, and the smallest rise that its ends allow.
 
 import ./lemmas/sums
 import ./walk { Edge, Request, Step, is_covering_walk }
 
-// Returns whether the prices show that no walk is cheaper than these steps.
-pub fn show_cheapest<Node: Key>(
+// Returns a cost that no walk is below, or none if the prices don't show one.
+pub fn least_cost<Node: Key>(
   prices: Map<Node, i128>,
   edges: [Edge<Node>],
   request: Request<Node>,
-  steps: [Step<Node>],
-) -> Bool {
-  proved require request.direction == :directed and is_covering_walk(edges, request, steps)
-  proved require walk.is_marked_truly(steps)
+) -> i128? {
+  proved require request.direction == :directed
 
-  claim if result { walk.is_cheapest(edges, request, steps) }
+  claim if result is some(bound) { walk.is_lower_bound(edges, request, bound) }
 
-  if steps.is_empty() { return true }
-  first = prices.get(steps[0].from) else return false
-  last = prices.get(steps[steps.size - 1].to) else return false
+  // These become the highest price that the walk can start at, and the lowest that it can finish
+  // at.
+  any_edge = try edges.first()
+  var first = try prices.get(request.start else any_edge.from)
+  var last = try prices.get(request.finish else any_edge.to)
 
+  var total_slack = i128(0)
   for at, edge in edges {
-    invariant every earlier in edges[..at] { is_no_shortcut(prices, request, steps, earlier) }
+    invariant every earlier in edges[..at] { is_no_shortcut(prices, request, first, last, earlier) }
+    invariant are_end_prices(prices, request, first, last)
+    invariant total_slack == edges[..at].sum(each => slack(prices, each.from, each.to, each.cost))
 
-    from = prices.get(edge.from) else return false
-    to = prices.get(edge.to) else return false
-    if to - from > edge.cost { return false }
-    if request.start is none and from > first { return false }
-    if request.finish is none and to < last { return false }
+    from = try prices.get(edge.from)
+    to = try prices.get(edge.to)
+    if to - from > edge.cost { return none }
+    total_slack += edge.cost - (to - from)
+    if request.start is none { first = max(first, from) }
+    if request.finish is none { last = min(last, to) }
   }
 
-  for step in steps {
-    if step.visit == :first { continue }
-    from = prices.get(step.from) else return false
-    to = prices.get(step.to) else return false
-    if to - from != step.cost { return false }
-  }
-
-  prove every other: List<Step<Node>> {
-    if is_covering_walk(edges, request, other) {
-      steps.sum(step => step.cost) <= other.sum(step => step.cost)
+  prove every steps: List<Step<Node>> {
+    if is_covering_walk(edges, request, steps) {
+      total_slack + last - first <= steps.sum(step => step.cost)
     }
   } by {
-    costs_no_more(prices, edges, request, steps, other)
+    pays_for_the_slack(prices, edges, request, first, last, steps)
   }
 
-  true
+  total_slack + last - first
 }
 
 spec fn price<Node: Key>(prices: Map<Node, i128>, node: Node) -> Int { prices.get(node) else 0 }
@@ -58,46 +54,49 @@ spec fn slack<Node: Key>(prices: Map<Node, i128>, from: Node, to: Node, cost: In
   cost - (price(prices, to) - price(prices, from))
 }
 
+// Whether these are the prices of the ends that were asked for.
+spec fn are_end_prices<Node: Key>(
+  prices: Map<Node, i128>,
+  request: Request<Node>,
+  first: Int,
+  last: Int,
+) -> Bool {
+  (if request.start is some(node) { price(prices, node) == first } else { true })
+    and (if request.finish is some(node) { price(prices, node) == last } else { true })
+}
+
 // Whether an edge offers nothing cheaper, either along it or as a walk's first or last step.
 spec fn is_no_shortcut<Node: Key>(
   prices: Map<Node, i128>,
   request: Request<Node>,
-  steps: [Step<Node>],
+  first: Int,
+  last: Int,
   edge: Edge<Node>,
 ) -> Bool {
-  steps.size > 0
-    and slack(prices, edge.from, edge.to, edge.cost) >= 0
-    and (request.start is not none or price(prices, edge.from) <= price(prices, steps[0].from))
-    and (request.finish is not none
-      or price(prices, edge.to) >= price(prices, steps[steps.size - 1].to))
+  slack(prices, edge.from, edge.to, edge.cost) >= 0
+    and (request.start is not none or price(prices, edge.from) <= first)
+    and (request.finish is not none or price(prices, edge.to) >= last)
 }
 
-spec fn has_no_slack_if_repeat<Node: Key>(prices: Map<Node, i128>, step: Step<Node>) -> Bool {
-  step.visit == :first or slack(prices, step.from, step.to, step.cost) == 0
-}
-
-proof fn costs_no_more<Node: Key>(
+proof fn pays_for_the_slack<Node: Key>(
   prices: Map<Node, i128>,
   edges: [Edge<Node>],
   request: Request<Node>,
+  first: Int,
+  last: Int,
   steps: [Step<Node>],
-  other: [Step<Node>],
 ) {
-  require request.direction == :directed, steps.size > 0
-  require is_covering_walk(edges, request, steps), walk.is_marked_truly(steps)
-  require every edge in edges { is_no_shortcut(prices, request, steps, edge) }
-  require every step in steps { has_no_slack_if_repeat(prices, step) }
-  require is_covering_walk(edges, request, other)
+  require request.direction == :directed, edges.size > 0, is_covering_walk(edges, request, steps)
+  require are_end_prices(prices, request, first, last)
+  require every edge in edges { is_no_shortcut(prices, request, first, last, edge) }
 
-  claim steps.sum(step => step.cost) <= other.sum(step => step.cost)
+  claim edges.sum(edge => slack(prices, edge.from, edge.to, edge.cost)) + last - first
+    <= steps.sum(step => step.cost)
 
   slacks = edges.map(edge => slack(prices, edge.from, edge.to, edge.cost))
-  prove walk.travels(other, steps[0].edge)
+  prove walk.travels(steps, 0)
   costs_slack_plus_rise(prices, steps, slacks)
-  costs_slack_plus_rise(prices, other, slacks)
-  sums.is_edges_plus_repeats(steps, slacks)
-  sums.is_at_least_edges(other, slacks)
-  prove steps.sum(step => if step.visit == :repeat { sums.weight_of(step, slacks) } else { 0 }) == 0
+  sums.is_at_least_edges(steps, slacks)
 }
 
 proof fn costs_slack_plus_rise<Node: Key>(

@@ -12,9 +12,8 @@ fn can_be_shown(start: Int?, finish: Int?, origin: Int, order: [Size]) -> Bool {
   request = Request { direction: :directed, start, finish }
   steps = walk.follow(edges, request, origin, order) else panic("it's a walk")
   for rise in -9..=9 {
-    if show_cheapest(Map.of_pairs([(0, i128(0)), (1, i128(rise))]), edges, request, steps) {
-      return true
-    }
+    prices = Map.of_pairs([(0, i128(0)), (1, i128(rise))])
+    if least_cost(prices, edges, request) == walk.cost_of(steps) { return true }
   }
 
   false

@@ -25,9 +25,16 @@ const weight_bits = 93
 
 const bits_at_a_time = 3
 
-// How often to repeat each edge, and the price of each node, which shows that nothing is cheaper.
-// `rounds` is the work that it took, since each round searches the whole network.
-pub data Flow { repeats: List<Int>, prices: List<i128>, rounds: Int }
+pub data Flow {
+  // How often to repeat each edge.
+  repeats: List<Int>,
+  // What a walk with those repeats costs, including its first visits.
+  cost: i128,
+  // The price of each node, which shows that nothing is cheaper.
+  prices: List<i128>,
+  // The work that it took, since each round searches the whole network.
+  rounds: Int,
+}
 
 // A round either pushes surpluses downstream, or pulls toward shortages from upstream. The second
 // is the mirror image of the first, with surpluses and prices negated and the edges reversed.
@@ -73,8 +80,12 @@ fn solve(network: Network, request: Request<Int>, plain_rounds: Int) -> Flow fai
     }
   }
 
+  var cost = i128(0)
+  for number, edge in network.edges { cost += i128(edge.cost) * (solver.repeats[number] + 1) }
+
   Flow {
     repeats: solver.repeats[..network.edges.size],
+    cost,
     prices: solver.whole_prices()[..network.node_count()],
     rounds: solver.rounds,
   }
