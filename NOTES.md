@@ -1,8 +1,5 @@
 # Notes
 
-## Open questions
-- **Should a directed walk with too many steps be refused?** The cheapest walk along 40,000 edges can need 200 million steps, which take 9 GB. SPEC.md sets no limit, so the plan is built, and the call panics if memory runs out, even where it would then have been refused as too costly. The alternative is a `max_steps` argument, and a new `Problem` that callers would have to match.
-
 ## Rules that must always hold
 1. I can follow the walk. Each step begins where the last one ended, never goes the wrong way along a directed edge, and the walk starts and finishes where I asked.
 2. No edge is missed.
@@ -10,7 +7,10 @@
 4. The plan costs exactly the edge total plus the listed repeats.
 5. No walk is cheaper than a plan that's called optimal. Every directed plan is optimal, and an undirected one is called so only if its unbalanced nodes were paired exactly.
 6. No walk is cheaper than a plan's lower bound.
-7. If there's a walk, I get a plan, unless it's over the limit on edges or on cost. If there's none, I'm told why.
+7. If there's a walk, I get a plan, unless it's over the limit on edges, on cost or on repeats. If there's none, I'm told why.
+8. A directed plan never has more repeats than I allowed.
+9. If I'm told that the walk needs n repeats, n is over my limit, and no cheapest walk has fewer.
+10. A walk that's refused for its cost or its repeats never runs my program out of memory.
 
 ## Other rules
 - A network with no edges has an empty, optimal plan. Giving it a start or a finish is refused, since no edge touches that node.
@@ -19,4 +19,4 @@
 - Above `exact_limit`, a plan is `bounded` even if its cost equals its bound.
 - Above `exact_limit`, `:too_costly` goes by the walk that was found, so a cheaper one might have fitted. That only happens if every walk costs 2^62 or more.
 - The same input always gives the same plan. Of several equally cheap walks, a directed plan is one with the fewest steps. Which one an undirected plan is isn't promised, and it may repeat an edge that costs 0 when it needn't.
-- If the input has several faults, the one that's reported is the first of: too many edges, a negative cost, a disconnected edge, an unknown start, an unknown finish, a dead end, too costly.
+- If the input has several faults, the one that's reported is the first of: too many edges, a negative cost, a disconnected edge, an unknown start, an unknown finish, a dead end, too costly, too many repeats.

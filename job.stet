@@ -30,6 +30,7 @@ pub fn Job.new<Node: Key + Copy + Owned>(edges: [Edge<Node>], request: Request<N
     fails Problem {
   claim if fails problem { problems.is_true_of(problem, edges, request) }
   claim never fails :too_costly
+  claim never fails :too_many_repeats(_)
   claim if edges.size > 1 << 28 { fails :too_many_edges }
   claim if succeeds { result.stands_for(edges, request) }
   claim if succeeds { problems.is_good_input(edges, request) }

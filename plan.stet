@@ -57,8 +57,10 @@ pub fn of_steps<Node: Copy + Owned>(
   claim (result is none) == ((old steps).sum(step => step.cost) > Int.max_value())
   claim if result is some(plan) { plan.adds_up(edges) }
   claim if result is some(plan) { identical(plan.steps, old steps) and plan.quality == quality }
+  claim if result is some(plan) { plan.repeats().size == plan.steps.size - edges.size }
 
   proof sums.is_edges_plus_repeats(steps, edges.map(edge => edge.cost))
+  proof sums.counts_edges_plus_repeats(steps, edges.size)
 
   prove steps.sum(step => step.cost)
     == edges.sum(edge => edge.cost)

@@ -30,7 +30,8 @@ pub type Visit = walk.Visit
 pub type Plan<Node> = plans.Plan<Node>
 pub type Quality = plans.Quality
 
-// Why there's no plan. A number in one is an edge's position in the caller's list.
+// Why there's no plan. A number in one is an edge's position in the caller's list, except in
+// `too_many_repeats`, where it's how many the plan would have.
 pub type Problem = problems.Problem
 
 pub const max_edges = problems.max_edges
@@ -40,13 +41,20 @@ pub type ExactLimit = Int where 0 <= it <= pairing.max_nodes
 
 pub const default_exact_limit = 24
 
+// The most repeats that a directed plan may have. The caller must have the memory for that many.
+pub type MaxRepeats = Int where it >= 0
+
+pub const default_max_repeats = 20_000_000
+
 // Plans the cheapest walk that travels every edge in its own direction, and of several, one with
 // the fewest steps. An end that's left out is put wherever is cheapest, so for a round trip, give
-// the same node for both.
+// the same node for both. If that walk has more than `max_repeats` repeats, it's refused, even if a
+// dearer one would fit.
 pub fn plan_directed<Node: Key + Copy + Owned>(
   edges: [Edge<Node>],
   start: Node? = none,
   finish: Node? = none,
+  max_repeats: MaxRepeats = default_max_repeats,
 ) -> Plan<Node> fails Problem {
   spec asked = Request<Node> { direction: :directed, start, finish }
 
@@ -63,11 +71,13 @@ pub fn plan_directed<Node: Key + Copy + Owned>(
   claim if succeeds { problems.is_good_input(edges, asked) }
   claim if fails problem { problems.is_true_of(problem, edges, asked) }
   claim if edges.size > 1 << 28 { fails :too_many_edges }
+  claim if succeeds { result.repeats().size <= max_repeats }
+  claim if fails :too_many_repeats(count) { count > max_repeats }
 
   // A walk can be far larger than its network, so it's only made if it's going to be returned, and
   // is within the limit.
   claim if fails { stitch never called }
-  claim before stitch(_, _, repeats) { repeats.sum() <= 20_000_000 }
+  claim before stitch(_, _, repeats) { repeats.sum() <= max_repeats }
 
   request = Request<Node> { direction: :directed, start, finish }
   job = Job<Node>.new(edges, request)
@@ -86,10 +96,15 @@ pub fn plan_directed<Node: Key + Copy + Owned>(
     panic("the flow's prices show that its repeats are the cheapest")
   }
 
+  repeat_count = cheapest.repeats.sum()
   if cheapest.cost > Int.max_value() { fail :too_costly }
+  if repeat_count > max_repeats { fail :too_many_repeats(repeat_count) }
 
   steps = walk_with(edges, request, job, cheapest.repeats)
-  if walk.cost_of(steps) != cheapest.cost { panic("the walk has the flow's repeats") }
+  if walk.cost_of(steps) != cheapest.cost or steps.size - edges.size != repeat_count {
+    panic("the walk has the flow's repeats")
+  }
+
   plans.of_steps(edges, steps, :optimal) else panic("its cost fits in an Int")
 }
 

@@ -5,7 +5,8 @@ import ./walk { Edge, Request }
 // The graph library numbers up to 2^30 edges, and a directed plan adds two for each node.
 pub const max_edges = 1 << 28
 
-// Why there's no plan. A number here is an edge's position in the caller's list.
+// Why there's no plan. A number here is an edge's position in the caller's list, except in
+// `too_many_repeats`, where it's how many the plan would have.
 pub type Problem =
   | negative_cost(Size)
   | unknown_start
@@ -14,6 +15,7 @@ pub type Problem =
   | dead_end(Size)
   | too_costly
   | too_many_edges
+  | too_many_repeats(Int)
 
 pub Problem is Shown {
   fn text(self) -> Text {
@@ -25,6 +27,7 @@ pub Problem is Shown {
       :dead_end(edge) => "there's no way back from edge {edge}, and the walk would need one"
       :too_costly => "the walk would cost more than {Int.max_value()}"
       :too_many_edges => "there are more than {max_edges} edges"
+      :too_many_repeats(count) => "the walk would need {count} repeats"
     }
   }
 }
@@ -50,6 +53,7 @@ pub spec fn is_true_of<Node: Equal>(
       :directed => walk.is_lower_bound(edges, request, Int.max_value() + 1)
       :undirected => walk.is_lower_bound(edges, request, Int.max_value() / 2 + 1)
     }
+    :too_many_repeats(_) => request.direction == :directed
   }
 }
 
@@ -60,7 +64,7 @@ pub spec fn is_good_input<Node: Equal>(edges: [Edge<Node>], request: Request<Nod
     and (if request.finish is some(node) { walk.touches(edges, node) } else { true })
 }
 
-// A request that some walk meets is only refused for its size or its costs.
+// A request that some walk meets is only refused for its size, its costs or its repeats.
 pub proof fn rules_out_every_walk<Node: Equal>(
   problem: Problem,
   edges: [Edge<Node>],
@@ -68,6 +72,6 @@ pub proof fn rules_out_every_walk<Node: Equal>(
 ) {
   require is_true_of(problem, edges, request), edges.size > 0
 
-  claim problem is :too_many_edges | :negative_cost(_) | :too_costly
+  claim problem is :too_many_edges | :negative_cost(_) | :too_costly | :too_many_repeats(_)
     or walk.has_no_walk(edges, request)
 }

@@ -24,6 +24,22 @@ pub proof fn is_edges_plus_repeats<Node>(steps: [Step<Node>], weights: [Int]) {
   is_travelled_plus_repeats(steps, weights)
 }
 
+// A walk along every edge has a step for each, plus its repeats.
+pub proof fn counts_edges_plus_repeats<Node>(steps: [Step<Node>], edge_count: Size) {
+  require every step in steps { step.edge < edge_count }
+  require every edge in 0..edge_count { travels(steps, edge) }
+  require is_marked_truly(steps)
+
+  claim steps.size == edge_count + steps.count(step => step.visit == :repeat)
+
+  ones = range_list(0, edge_count).map(_ => 1)
+  is_edges_plus_repeats(steps, ones)
+  prove ones.sum() == edge_count
+  prove steps.sum(step => weight_of(step, ones)) == steps.size
+  prove steps.sum(step => if step.visit == :repeat { weight_of(step, ones) } else { 0 })
+    == steps.count(step => step.visit == :repeat)
+}
+
 proof fn is_travelled_plus_repeats<Node>(steps: [Step<Node>], weights: [Int]) {
   require every step in steps { step.edge < weights.size }
   require is_marked_truly(steps)

@@ -1,6 +1,7 @@
 import postman { Edge, Plan, plan_directed }
 import random
 
+import ../bench/shapes { form }
 import ./model { Case, edges_of }
 
 type Screen = home | settings | sound
@@ -72,6 +73,31 @@ test "a page is opened from home, and not by paging through the others for the s
   expect plan_directed(edges_of(triples), start: 0, finish: 0).repeats().size == pages
 }
 
+test "a walk may have as many repeats as are allowed, and free ones count" {
+  cost = each(1, 0)
+  plan = plan_directed(form(3, cost), start: 0, finish: 0, max_repeats: each(3, Int.max_value()))
+  expect plan.steps.size == 9 and plan.repeats().size == 3
+  expect plan.cost == 9 * cost and plan.quality == :optimal
+  expect plan_directed(form(3, cost), 0, 0, max_repeats: 2) fails :too_many_repeats(3)
+}
+
+test "a dearer walk isn't given because it has fewer repeats" {
+  edges = edges_of([(0, 1, 1), (0, 1, 1), (0, 1, 1), (1, 2, 1), (2, 0, 1), (1, 0, 10)])
+  plan = plan_directed(edges, start: 0, finish: 0, max_repeats: 2)
+  expect plan.cost == 17 and plan.repeats().map(step => step.edge) == [3, 4]
+  expect plan_directed(edges, start: 0, finish: 0, max_repeats: 1) fails :too_many_repeats(2)
+}
+
+test "first visits don't count against the limit" {
+  ring = edges_of([(0, 1, 1), (1, 2, 1), (2, 0, 1)])
+  expect plan_directed(ring, start: 0, finish: 0, max_repeats: 0).steps.size == 3
+  expect plan_directed(ring, start: 0, finish: 1, max_repeats: 0) fails :too_many_repeats(1)
+  expect plan_directed(edges_of([(0, 1, 1)]), 0, 0, max_repeats: 0) fails :dead_end(0)
+  expect plan_directed(edges_of([]), max_repeats: 0).steps.is_empty()
+}
+
+expect postman.default_max_repeats == 20_000_000
+
 // The same network, with a toll on each step that's too small to outweigh a difference in cost. Its
 // cheapest walk is the one that has the fewest steps of those that were cheapest before.
 fn with_tolls(case: Case) -> Case {
@@ -79,6 +105,17 @@ fn with_tolls(case: Case) -> Case {
 }
 
 fn cost_with_tolls(plan: Plan<Int>) -> Int { plan.cost * 1_000_000 + plan.steps.size }
+
+// Expects the same plan with a limit that it just meets, and a refusal with one less.
+fn expect_exact_limit(case: Case, plan: Plan<Int>) {
+  count = plan.repeats().size
+  expect plan_directed(case.edges, case.start, case.finish, max_repeats: count) == plan
+  if count == 0 { return }
+
+  var refusal: postman.Problem? = none
+  _ = plan_directed(case.edges, case.start, case.finish, count - 1) catch e { refusal = e }
+  expect refusal == :too_many_repeats(count)
+}
 
 // Expects the cheapest walk if there's any, and otherwise a true reason.
 fn expect_cheapest(case: Case) {
@@ -92,6 +129,7 @@ fn expect_cheapest(case: Case) {
   expect plan.cost == case.cheapest_cost() and plan.quality == :optimal
   expect cost_with_tolls(plan) == with_tolls(case).cheapest_cost()
   expect case.has_walk(ways_back: 0)
+  expect_exact_limit(case, plan)
 }
 
 test "every network of three edges on three nodes, with every choice of ends" {

@@ -2,9 +2,9 @@ import postman { Edge, Plan, Problem, plan_directed, plan_undirected }
 
 import ./model { Case, edges_of }
 
-fn plan(case: Case) -> Plan<Int> fails Problem {
+fn plan(case: Case, max_repeats: Int = postman.default_max_repeats) -> Plan<Int> fails Problem {
   if case.is_directed {
-    plan_directed(case.edges, case.start, case.finish)
+    plan_directed(case.edges, case.start, case.finish, max_repeats)
   } else {
     plan_undirected(case.edges, case.start, case.finish)
   }
@@ -18,6 +18,7 @@ test "of any set of faults, the first in NOTES.md's order is reported" {
   finish = each(1, 99)
   has_dead_end = each(false, true)
   is_costly = each(false, true)
+  max_repeats = each(1, 0)
 
   // The edges are in the opposite order to their faults, so the first bad edge isn't the answer.
   edges = edges_of([
@@ -35,11 +36,12 @@ test "of any set of faults, the first in NOTES.md's order is reported" {
     (finish == 99, :unknown_finish),
     (has_dead_end and is_directed, :dead_end(2)),
     (is_costly, :too_costly),
+    (max_repeats == 0 and is_directed, :too_many_repeats(1)),
   ]
 
   case = Case { edges, is_directed, start, finish }
   expected = faults.first_where(fault => fault.0)?.1
-  accepted = plan(case) catch problem {
+  accepted = plan(case, max_repeats) catch problem {
     expect problem == expected
     return
   }
@@ -65,11 +67,12 @@ test "of several edges with the same fault, the first is named" {
 fn message(problem: Problem) -> Text { "{problem}" }
 
 test message {
-  :negative_cost(3) => "edge 3 has a negative cost"
-  :unknown_start    => "the start isn't on any edge"
-  :unknown_finish   => "the finish isn't on any edge"
-  :disconnected(3)  => "edge 3 isn't connected to edge 0"
-  :dead_end(3)      => "there's no way back from edge 3, and the walk would need one"
-  :too_costly       => "the walk would cost more than 9223372036854775807"
-  :too_many_edges   => "there are more than 268435456 edges"
+  :negative_cost(3)              => "edge 3 has a negative cost"
+  :unknown_start                 => "the start isn't on any edge"
+  :unknown_finish                => "the finish isn't on any edge"
+  :disconnected(3)               => "edge 3 isn't connected to edge 0"
+  :dead_end(3)                   => "there's no way back from edge 3, and the walk would need one"
+  :too_costly                    => "the walk would cost more than 9223372036854775807"
+  :too_many_edges                => "there are more than 268435456 edges"
+  :too_many_repeats(199_990_000) => "the walk would need 199990000 repeats"
 }
