@@ -102,3 +102,11 @@ pub fn form(pages: Int, cost: Int) -> List<Edge<Int>> {
   List.filled_by(pages, page => Edge<Int> { from: page, to: page + 1, cost })
     + List.filled_by(pages, page => Edge<Int> { from: page + 1, to: 0, cost })
 }
+
+// A form whose later pages each lead back to a different one of the earlier pages. All those trips
+// have to go through the middle again.
+pub fn long_line(size: Int) -> List<Edge<Int>> {
+  half = size / 3
+  List.filled_by(2 * half, page => Edge<Int> { from: page, to: page + 1, cost: 1 })
+    + List.filled_by(half, page => Edge<Int> { from: half + page + 1, to: page, cost: 1 })
+}
