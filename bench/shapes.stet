@@ -110,3 +110,44 @@ pub fn long_line(size: Int) -> List<Edge<Int>> {
   List.filled_by(2 * half, page => Edge<Int> { from: page, to: page + 1, cost: 1 })
     + List.filled_by(half, page => Edge<Int> { from: half + page + 1, to: page, cost: 1 })
 }
+
+// A long line of pages with a way back from each, which may also let one step back or skip ahead.
+// Its cheapest walk usually has repeats that grow as the square of its edges.
+pub fn drawn_form(edit rng: random.Rng, size: Int) -> List<Edge<Int>> {
+  is_two_way = rng.chance(0.5)
+  longest_skip = rng.below(8)
+  style = rng.below(5)
+  step_limit = 10.pow(rng.below(6))
+  back_limit = 1000.pow(rng.below(4))
+
+  last = size / (2 + Int(is_two_way) + longest_skip.sign())
+  var edges: List<Edge<Int>> = [Edge { from: last, to: 0, cost: back_limit }]
+  for page in 1..=last {
+    edges.push(Edge { from: page - 1, to: page, cost: rng.between(0, step_limit) })
+    if is_two_way {
+      edges.push(Edge { from: page, to: page - 1, cost: rng.between(0, step_limit) })
+    }
+
+    if longest_skip > 0 {
+      from = max(0, page - rng.between(1, longest_skip))
+      edges.push(Edge { from, to: page, cost: rng.between(0, 3 * step_limit) })
+    }
+
+    (from, to) = match style {
+      0 => (page, rng.below(page))
+      1 => (page, page / 2)
+      2 => (page, rng.below(10))
+      3 => (last - rng.below(10), page)
+      else => (rng.between(last / 2, last), rng.below(last / 2))
+    }
+
+    edges.push(Edge { from, to, cost: rng.between(0, back_limit) })
+  }
+
+  if rng.chance(0.5) { rng.shuffle(edit edges) }
+  if rng.chance(0.5) { backward(edges) } else { edges }
+}
+
+pub fn backward(edges: [Edge<Int>]) -> List<Edge<Int>> {
+  edges.map(edge => Edge { ..edge, from: edge.to, to: edge.from })
+}

@@ -1,41 +1,65 @@
 // Asks for walks that would take gigabytes or hours, and checks that they're refused without them.
 
 import postman { Edge, Problem, plan_directed }
+import random
 import unix
 
-import ../bench/shapes { form, long_line }
+import ../bench/shapes { backward, drawn_form, form, long_line }
 
-fn is_refused(edges: [Edge<Int>], expected: Str) -> Bool {
-  plan = plan_directed(edges, start: 0, finish: 0) catch problem {
-    if "{problem}" != expected { Log.line("expected {expected}, and not {problem}") }
-    return "{problem}" == expected
+type Wrong { what: Text }
+
+Wrong is Shown {
+  fn text(self) -> Text { @what }
+}
+
+// The processor time that the program has taken, and the most memory that it has had.
+fn usage() -> (Duration, Int) {
+  :ok(user, system, peak) = Process.resource_usage() else panic("a process can read its own usage")
+  (Duration.from_ms((user + system) / 1000), peak)
+}
+
+// Why there's no plan. It fails if there is one, or if the refusal is slow or large.
+fn refusal(call: fn() -> postman.Plan<Int> fails Problem) -> Problem {
+  (began, _) = usage()
+  plan = call() catch problem {
+    (ended, peak) = usage()
+    if ended - began > 5s or peak >= 200_000_000 {
+      fail Wrong { what: "it took {ended - began} and {peak / 1_000_000} MB to say that {problem}" }
+    }
+
+    return problem
   }
 
-  Log.line("expected {expected}, and not a plan of {plan.steps.size} steps")
-  false
+  fail Wrong { what: "there's a plan of {plan.steps.size} steps" }
 }
 
-// Whether the program has kept within these limits so far.
-fn has_used_under(cpu: Duration, megabytes: Int) -> Bool {
-  :ok(user, system, peak) = Process.resource_usage() else panic("a process can read its own usage")
-  used = Duration.from_ms((user + system) / 1000)
-  if used < cpu and peak < megabytes * 1_000_000 { return true }
-
-  Log.line("the refusals took {used} and {peak / 1_000_000} MB")
-  false
-}
-
-fn main() -> u8 {
-  backward_form = form(100_000, 1).map(edge => Edge { ..edge, from: edge.to, to: edge.from })
-  verdicts = [
-    is_refused(form(20_000, 10.pow(12)), "{Problem.too_costly}"),
-    is_refused(form(20_000, 1), "the walk would need 199990000 repeats"),
-    is_refused(form(6326, 1), "the walk would need 20005975 repeats"),
-    is_refused(form(100_000, 10.pow(12)), "{Problem.too_costly}"),
-    is_refused(backward_form, "the walk would need 4999950000 repeats"),
-    is_refused(long_line(30_000), "the walk would need 99990000 repeats"),
-    has_used_under(cpu: 10s, megabytes: 200),
+fn main() {
+  cases: List<(List<Edge<Int>>, Problem)> = [
+    (form(20_000, 1), :too_many_repeats(199_990_000)),
+    (form(20_000, 10.pow(12)), :too_costly),
+    (form(6326, 1), :too_many_repeats(20_005_975)),
+    (form(100_000, 10.pow(12)), :too_costly),
+    (backward(form(100_000, 1)), :too_many_repeats(4_999_950_000)),
+    (long_line(30_000), :too_many_repeats(99_990_000)),
   ]
 
-  if verdicts.has(false) { 1 } else { 0 }
+  for (edges, expected) in cases {
+    problem = refusal(() => plan_directed(edges, start: 0, finish: 0))
+    if problem != expected {
+      fail Wrong { what: "expected {expected}, and not {problem}" }
+    }
+  }
+
+  // The cost alone has to be enough to stop the walk from being made.
+  _ = refusal(() => plan_directed(form(100_000, 10.pow(12)), max_repeats: Int.max_value()))
+
+  var rng = random.new(1)
+  for _ in 0..60 {
+    edges = drawn_form(edit rng, 60_000)
+    end: Int? = if rng.chance(0.5) { 0 } else { none }
+    problem = refusal(() => plan_directed(edges, end, end, max_repeats: 0))
+    if problem is not :too_many_repeats(_) {
+      fail Wrong { what: "a drawn form has a walk, but {problem}" }
+    }
+  }
 }
