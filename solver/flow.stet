@@ -14,16 +14,24 @@
 // That usually takes few rounds, but it can take one for each different slack. So if it goes on for
 // too long, the solver starts again by *scaling*. It finds the flow for the weights' highest bits,
 // and then mends it for a few more bits at a time, which leaves few different slacks.
+//
+// Sending along paths takes as long as the walk is, which is too long if it's going to be refused.
+// So before the first round whose paths are long, the solver finds that out by sending in *bulk*.
+
+part bulk
 
 import ../walk { Edge, Request }
 import ./dead_end { DeadEnd }
 import ./network { Network }
-import ./search { search }
+import ./search { Paths, search }
 
 // A cost has up to 63 bits, and its parts add up to 30.
 const weight_bits = 93
 
 const bits_at_a_time = 3
+
+// A round's paths are long if they may have more steps than this for each edge of the network.
+const long_path_steps = 32
 
 pub data Flow {
   // How often to repeat each edge.
@@ -60,23 +68,59 @@ type Ranks = List<u32?>
 // The surpluses can't get out of the nodes that are flagged.
 type Stuck { is_trapped: List<Bool> }
 
-// The network has to be connected, if directions are ignored.
-pub fn cheapest_repeats(network: Network, request: Request<Int>) -> Flow fails DeadEnd {
-  solve(network, request, network.edges.size.isqrt()) catch stuck {
-    fail dead_end.find(network, request, stuck.is_trapped[..network.node_count()])
+// A flow whose walk has too many repeats, or costs more than fits in an Int.
+type TooLong { flow: Flow }
+
+// The network has to be connected, if directions are ignored. If the walk is too long to be made,
+// `max_repeats` only lets that be found out sooner.
+pub fn cheapest_repeats(
+  network: Network,
+  request: Request<Int>,
+  max_repeats: Int = Int.max_value(),
+) -> Flow fails DeadEnd {
+  var is_checked = false
+  solve(network, request, network.edges.size.isqrt(), (edit solver) => solver.run_round(() => {
+    if not is_checked { check_length(network, request, max_repeats) }
+    is_checked = true
+  })) catch e {
+    match e {
+      TooLong(too_long) => too_long.flow
+      Stuck(stuck) => fail dead_end.find(network, request, stuck.is_trapped[..network.node_count()])
+    }
   }
 }
 
+// Sending in bulk finds as good a flow, but it breaks ties differently, and may get stuck somewhere
+// else. So that callers keep the plans and the dead ends that they have, it only decides this.
+fn check_length(network: Network, request: Request<Int>, max_repeats: Int) fails TooLong {
+  plain_rounds = network.edges.size.isqrt()
+  flow = solve(
+    network,
+    request,
+    plain_rounds,
+    (edit solver) => solver.run_bulk_round(),
+  ) catch Stuck(_) {
+    return
+  }
+
+  if flow.cost > Int.max_value() or flow.repeats.sum() > max_repeats { fail TooLong { flow } }
+}
+
 // Scaling is several times slower for most networks, so it waits for `plain_rounds`.
-fn solve(network: Network, request: Request<Int>, plain_rounds: Int) -> Flow fails Stuck {
+fn solve<E>(
+  network: Network,
+  request: Request<Int>,
+  plain_rounds: Int,
+  run_round: fn(edit Solver) fails E,
+) -> Flow fails E {
   var solver = Solver(network, request)
-  while not solver.is_balanced() and solver.rounds < plain_rounds { solver.run_round() }
+  while not solver.is_balanced() and solver.rounds < plain_rounds { run_round(edit solver) }
 
   if not solver.is_balanced() {
     solver = Solver { ..Solver(network, request), hidden_bits: weight_bits, rounds: solver.rounds }
     while solver.hidden_bits > 0 {
       solver.bring_in_bits()
-      while not solver.is_balanced() { solver.run_round() }
+      while not solver.is_balanced() { run_round(edit solver) }
     }
   }
 
@@ -117,14 +161,33 @@ fn Solver.is_balanced(self) -> Bool { @surpluses.all(surplus => surplus == 0) }
 
 // A search from the surpluses only finds paths for those that are the nearest to some shortage.
 // Taking turns with a search from the shortages keeps the others from waiting in line.
-fn Solver.run_round(edit self) fails Stuck {
+fn Solver.run_round<E>(edit self, before_long_paths: fn() fails E) fails Stuck | E {
   @rounds += 1
-  ranks = @move_prices(:downstream)
-  if not @send_all(:downstream, ranks) {
-    fail Stuck { is_trapped: ranks.map(rank => rank is not none) }
+  for heading in [Heading.downstream, :upstream] {
+    paths = @move_prices(heading)
+    ranks = @ranks_of(paths)
+    if @has_long_paths(heading, ranks) { before_long_paths() }
+    if not @send_all(heading, ranks) and heading == :downstream {
+      fail Stuck { is_trapped: @flags_for(paths.order) }
+    }
+  }
+}
+
+fn Solver.flags_for(self, nodes: [Size]) -> List<Bool> {
+  var flags = List.filled(@surpluses.size, false)
+  for node in nodes { flags[node] = true }
+  flags
+}
+
+// Whether sending along paths could take far longer than the search did. No path to a node has more
+// edges than the node's rank.
+fn Solver.has_long_paths(self, heading: Heading, ranks: Ranks) -> Bool {
+  var most_steps = i128(0)
+  for node, rank in ranks {
+    most_steps += i128(rank else continue) * max(0, -@supply(heading, node))
   }
 
-  _ = @send_all(:upstream, @move_prices(:upstream))
+  most_steps > long_path_steps * @network.edges.size
 }
 
 // The new bits can only add slack, and an edge that gets any has its repeats taken back.
@@ -177,7 +240,7 @@ inline fn Solver.slack_along(self, edge: Edge<Int>) -> i128 {
 }
 
 // Moves the prices so that each node that a supply can reach has a path to it without slack.
-fn Solver.move_prices(edit self, heading: Heading) -> Ranks {
+fn Solver.move_prices(edit self, heading: Heading) -> Paths {
   var sources = List<Size>()
   for node in 0..@surpluses.size {
     if @supply(heading, node) > 0 { sources.push(node) }
@@ -189,7 +252,10 @@ fn Solver.move_prices(edit self, heading: Heading) -> Ranks {
   var farthest = i128(0)
   for distance in paths.distances { farthest = max(farthest, distance else continue) }
   for node, distance in paths.distances { @prices[node] += (distance else farthest) * heading.sign }
+  paths
+}
 
+fn Solver.ranks_of(self, paths: Paths) -> Ranks {
   var ranks = Ranks.filled(@surpluses.size, none)
   for node in paths.order {
     ranks[node] = match paths.last_edges[node] {
@@ -209,7 +275,7 @@ fn Solver.send_all(edit self, heading: Heading, ranks: Ranks) -> Bool {
     var here: Size = source
     while @supply(heading, source) > 0 {
       if @supply(heading, here) < 0 {
-        @send(heading, source, path, here)
+        @send(heading, source, path, here, min(@supply(heading, source), -@supply(heading, here)))
         has_sent = true
         path.clear()
         here = source
@@ -235,9 +301,9 @@ fn is_ranked_higher(ranks: Ranks, node: Size, other: Size) -> Bool {
   ranks[node] is some(rank) and ranks[other] is some(other_rank) and rank > other_rank
 }
 
-// Sends as much as it can along one path.
-fn Solver.send(edit self, heading: Heading, source: Size, path: [Size], sink: Size) {
-  var amount = min(@supply(heading, source), -@supply(heading, sink)), here = source
+// Sends as much as it can along one path, up to `most`.
+fn Solver.send(edit self, heading: Heading, source: Size, path: [Size], sink: Size, most: Int) {
+  var amount = most, here = source
   for edge in path {
     if not @adds_repeat(heading, edge, here) { amount = min(amount, @repeats[edge]) }
     here = @network.across(edge, here)

@@ -1,6 +1,7 @@
 import graph
 import random
 
+import ../bench/shapes { drawn_form, form }
 import ./helpers { cost_of, network_of, random_request }
 
 fn between(start: Int?, finish: Int?) -> Request<Int> {
@@ -85,8 +86,9 @@ test "the rounds grow as the square root of the edges, however stops share their
   expect cheapest_repeats(network, between(end, end)).rounds <= 2 * triples.size.isqrt()
 }
 
-// Few networks need scaling, so this forces it, from the start or after some rounds.
-test "scaling finds as good a flow as plain rounds, or is stuck if they are" (seed: u32) {
+// Few networks need scaling or bulk, so this forces them, and scales from the start or after a
+// round.
+test "scaling and bulk find as good a flow as plain rounds, or are stuck if they are" (seed: u32) {
   var rng = random.new(seed)
   for _ in 0..20 {
     (drawn, ends) = random_request(edit rng, rng.between(2, 20))
@@ -100,14 +102,52 @@ test "scaling finds as good a flow as plain rounds, or is stuck if they are" (se
 
     network = network_of(triples)
     request = between(ends.start, ends.finish)
-    expect cost_and_count(network, request, rng.below(2))
-      == cost_and_count(network, request, Int.max_value())
+    expected = cost_and_count(network, request, Int.max_value(), by_paths)
+    expect cost_and_count(network, request, rng.below(2), by_paths) == expected
+    expect cost_and_count(
+      network,
+      request,
+      if rng.chance(0.2) { rng.below(2) } else { 1000 },
+      in_bulk,
+    ) == expected
   }
 }
 
+test "a long walk's flow is that of the paths if it's allowed, and as good if it isn't" (
+  seed: u32,
+) {
+  var rng = random.new(seed)
+  network = network_of(drawn_form(edit rng, 1000).map(edge => (edge.from, edge.to, edge.cost)))
+  end: Int? = if rng.chance(0.5) { 0 } else { none }
+  request = between(end, end)
+
+  expected = solve(network, request, network.edges.size.isqrt(), by_paths)
+  count = expected.repeats.sum()
+  expect cheapest_repeats(network, request, max_repeats: count) == expected
+
+  refused = cheapest_repeats(network, request, max_repeats: count - 1)
+  expect refused.cost == expected.cost and refused.repeats.sum() == count
+}
+
+test "a dead end is found at the end of long paths" {
+  network = network_of(form(200, 1).map(edge => (edge.from, edge.to, 1)) + [(200, 201, 1)])
+  expect cheapest_repeats(network, between(0, 0), max_repeats: 0) fails DeadEnd { edge: 400, .. }
+}
+
+fn by_paths(edit solver: Solver) fails Stuck {
+  solver.run_round(() => {})
+}
+
+fn in_bulk(edit solver: Solver) fails Stuck { solver.run_bulk_round() }
+
 // The repeats' cost and their number, or none if there's no walk.
-fn cost_and_count(network: Network, request: Request<Int>, plain_rounds: Int) -> (i128, Int)? {
-  flow = solve(network, request, plain_rounds) catch _ { return none }
+fn cost_and_count(
+  network: Network,
+  request: Request<Int>,
+  plain_rounds: Int,
+  run_round: fn(edit Solver) fails Stuck,
+) -> (i128, Int)? {
+  flow = solve(network, request, plain_rounds, run_round) catch _ { return none }
   for number, edge in network.edges {
     rise = flow.prices[edge.to] - flow.prices[edge.from]
     expect rise == edge.cost or (rise < edge.cost and flow.repeats[number] == 0)
