@@ -3,15 +3,73 @@
 // Each shortage is passed back toward the supplies, and joins any others that it meets, so an edge
 // is crossed once for them all. A supply may be asked for more than it has, and is then short
 // itself. But some shortage always meets a supply, so each round leaves less to be sent.
+//
+// Taking back a repeat is a shortcut that only one unit of flow can use, so a large supply could
+// spend a round on each. A few *coarse* rounds leave out the small supplies and such shortcuts.
 
 part of flow
 
+// A coarse round may leave more to be sent than there was, so there are only a few.
+const coarse_rounds = [8, 16, 32, 64]
+
+// A free end is a shortcut of that kind to every node, so the ends are pinned until the rest of the
+// flow is known. Moving each of them then takes one path.
+fn solve_in_bulk(network: Network, request: Request<Int>, plain_rounds: Int) -> Solver fails Stuck {
+  ends = with_pinned_ends(network, request)
+  pinned = solve(network, ends, plain_rounds, (edit solver) => solver.run_bulk_round())
+
+  var solver = Solver { ..Solver(network, request), rounds: pinned.rounds }
+  for number, edge in network.edges {
+    solver.send(:downstream, edge.from, [number], edge.to, pinned.repeats[number])
+  }
+
+  // These prices for the two added nodes leave their edges with slack.
+  prices = pinned.prices[..network.node_count()]
+  highest = prices.max() else panic("there are nodes")
+  lowest = prices.min() else panic("there are nodes")
+  solver.prices = prices + [highest, lowest]
+
+  while not solver.is_balanced() {
+    solver.run_round(() => {})
+  }
+
+  solver
+}
+
+// If there's a walk, a free start can be at any node of the first strongly connected part, and a
+// free finish at any node of the last.
+fn with_pinned_ends(network: Network, request: Request<Int>) -> Request<Int> {
+  one_way = graph.Graph.from_edges(
+    network.node_count(),
+    network.edges.map(edge => (edge.from, edge.to)),
+  ) else panic("the edges join numbered nodes, and there are at most 2^30 of each")
+
+  // An earlier part has a higher label.
+  labels = one_way.strongly_connected_components().labels
+  Request {
+    ..request,
+    start: request.start else labels.find_max_by(label => label),
+    finish: request.finish else labels.find_min_by(label => label),
+  }
+}
+
 fn Solver.run_bulk_round(edit self) fails Stuck {
   @rounds += 1
+  if coarse_rounds.has(@rounds) { return @run_coarse_round() }
+
   reached = @move_prices(:downstream).order
   if not @gather(:downstream, reached) { fail Stuck { is_trapped: @flags_for(reached) } }
 
   _ = @gather(:upstream, @move_prices(:upstream).order)
+}
+
+fn Solver.run_coarse_round(edit self) {
+  largest = @surpluses.map(surplus => surplus.abs()).max() else panic("there are nodes")
+  for heading in Heading.all {
+    reached = @move_prices(heading, least: largest.ceil_div(2)).order
+    @take_back_slack_repeats()
+    _ = @gather(heading, reached)
+  }
 }
 
 // Passes each shortage to the nodes that a search reached earlier, along edges without slack, and

@@ -20,6 +20,8 @@
 
 part bulk
 
+import graph
+
 import ../walk { Edge, Request }
 import ./dead_end { DeadEnd }
 import ./network { Network }
@@ -78,41 +80,38 @@ pub fn cheapest_repeats(
   request: Request<Int>,
   max_repeats: Int = Int.max_value(),
 ) -> Flow fails DeadEnd {
+  plain_rounds = network.edges.size.isqrt()
   var is_checked = false
-  solve(network, request, network.edges.size.isqrt(), (edit solver) => solver.run_round(() => {
-    if not is_checked { check_length(network, request, max_repeats) }
+  solver = solve(network, request, plain_rounds, (edit solver) => solver.run_round(() => {
+    if not is_checked { check_length(network, request, plain_rounds, max_repeats) }
     is_checked = true
   })) catch e {
     match e {
-      TooLong(too_long) => too_long.flow
+      TooLong(too_long) => return too_long.flow
       Stuck(stuck) => fail dead_end.find(network, request, stuck.is_trapped[..network.node_count()])
     }
   }
+
+  solver.flow_in(network)
 }
 
 // Sending in bulk finds as good a flow, but it breaks ties differently, and may get stuck somewhere
 // else. So that callers keep the plans and the dead ends that they have, it only decides this.
-fn check_length(network: Network, request: Request<Int>, max_repeats: Int) fails TooLong {
-  plain_rounds = network.edges.size.isqrt()
-  flow = solve(
-    network,
-    request,
-    plain_rounds,
-    (edit solver) => solver.run_bulk_round(),
-  ) catch Stuck(_) {
-    return
-  }
-
+fn check_length(network: Network, request: Request<Int>, plain_rounds: Int, max_repeats: Int)
+    fails TooLong {
+  solver = solve_in_bulk(network, request, plain_rounds) catch Stuck(_) { return }
+  flow = solver.flow_in(network)
   if flow.cost > Int.max_value() or flow.repeats.sum() > max_repeats { fail TooLong { flow } }
 }
 
-// Scaling is several times slower for most networks, so it waits for `plain_rounds`.
+// Runs rounds until every node is balanced. Scaling is several times slower for most networks, so
+// it waits for `plain_rounds`.
 fn solve<E>(
   network: Network,
   request: Request<Int>,
   plain_rounds: Int,
   run_round: fn(edit Solver) fails E,
-) -> Flow fails E {
+) -> Solver fails E {
   var solver = Solver(network, request)
   while not solver.is_balanced() and solver.rounds < plain_rounds { run_round(edit solver) }
 
@@ -124,14 +123,19 @@ fn solve<E>(
     }
   }
 
+  solver
+}
+
+// The flow in the caller's network, without the nodes and edges that were added for free ends.
+fn Solver.flow_in(self, network: Network) -> Flow {
   var cost = i128(0)
-  for number, edge in network.edges { cost += i128(edge.cost) * (solver.repeats[number] + 1) }
+  for number, edge in network.edges { cost += i128(edge.cost) * (@repeats[number] + 1) }
 
   Flow {
-    repeats: solver.repeats[..network.edges.size],
+    repeats: @repeats[..network.edges.size],
     cost,
-    prices: solver.whole_prices()[..network.node_count()],
-    rounds: solver.rounds,
+    prices: @whole_prices()[..network.node_count()],
+    rounds: @rounds,
   }
 }
 
@@ -163,7 +167,7 @@ fn Solver.is_balanced(self) -> Bool { @surpluses.all(surplus => surplus == 0) }
 // Taking turns with a search from the shortages keeps the others from waiting in line.
 fn Solver.run_round<E>(edit self, before_long_paths: fn() fails E) fails Stuck | E {
   @rounds += 1
-  for heading in [Heading.downstream, :upstream] {
+  for heading in Heading.all {
     paths = @move_prices(heading)
     ranks = @ranks_of(paths)
     if @has_long_paths(heading, ranks) { before_long_paths() }
@@ -190,12 +194,16 @@ fn Solver.has_long_paths(self, heading: Heading, ranks: Ranks) -> Bool {
   most_steps > long_path_steps * @network.edges.size
 }
 
-// The new bits can only add slack, and an edge that gets any has its repeats taken back.
+// The new bits can only add slack.
 fn Solver.bring_in_bits(edit self) {
   bits = min(bits_at_a_time, @hidden_bits)
   @hidden_bits -= bits
   for edit price in @prices { price *= 1 << bits }
+  @take_back_slack_repeats()
+}
 
+// Takes back the repeats of each edge that has slack.
+fn Solver.take_back_slack_repeats(edit self) {
   for number, edge in @network.edges {
     if @slack_along(edge) > 0 {
       @surpluses[edge.from] += @repeats[number]
@@ -227,9 +235,10 @@ fn Solver.adds_repeat(self, heading: Heading, edge: Size, node: Size) -> Bool {
   (@network.edges[edge].from == node) == (heading == :downstream)
 }
 
-// The slack in crossing an edge from this node, or none if there's no repeat to take back.
-inline fn Solver.slack(self, heading: Heading, edge: Size, node: Size) -> i128? {
-  if @repeats[edge] > 0 { return 0 }
+// The slack in crossing an edge from this node, or none if that would take back repeats, and it
+// has fewer than `least`.
+inline fn Solver.slack(self, heading: Heading, edge: Size, node: Size, least: Int = 1) -> i128? {
+  if @repeats[edge] >= least { return 0 }
   if not @adds_repeat(heading, edge, node) { return none }
   @slack_along(@network.edges[edge])
 }
@@ -239,14 +248,15 @@ inline fn Solver.slack_along(self, edge: Edge<Int>) -> i128 {
   @prices[edge.from] + (weight >> @hidden_bits) - @prices[edge.to]
 }
 
-// Moves the prices so that each node that a supply can reach has a path to it without slack.
-fn Solver.move_prices(edit self, heading: Heading) -> Paths {
+// Moves the prices so that each node that a supply can reach has a path to it without slack. It
+// ignores a supply that's below `least`, and may add slack to an edge that has fewer repeats.
+fn Solver.move_prices(edit self, heading: Heading, least: Int = 1) -> Paths {
   var sources = List<Size>()
   for node in 0..@surpluses.size {
-    if @supply(heading, node) > 0 { sources.push(node) }
+    if @supply(heading, node) >= least { sources.push(node) }
   }
 
-  paths = search(@network, sources, (edge, node) => @slack(heading, edge, node))
+  paths = search(@network, sources, (edge, node) => @slack(heading, edge, node, least))
 
   // A node that wasn't reached moves as far as any that was, so that its edges keep their slack.
   var farthest = i128(0)

@@ -102,14 +102,11 @@ test "scaling and bulk find as good a flow as plain rounds, or are stuck if they
 
     network = network_of(triples)
     request = between(ends.start, ends.finish)
-    expected = cost_and_count(network, request, Int.max_value(), by_paths)
-    expect cost_and_count(network, request, rng.below(2), by_paths) == expected
-    expect cost_and_count(
-      network,
-      request,
-      if rng.chance(0.2) { rng.below(2) } else { 1000 },
-      in_bulk,
-    ) == expected
+    expected = cost_and_count(network, () => solve_by_paths(network, request, Int.max_value()))
+    expect cost_and_count(network, () => solve_by_paths(network, request, rng.below(2))) == expected
+
+    plain_rounds = if rng.chance(0.2) { rng.below(2) } else { Int.max_value() }
+    expect cost_and_count(network, () => solve_in_bulk(network, request, plain_rounds)) == expected
   }
 }
 
@@ -118,10 +115,10 @@ test "a long walk's flow is that of the paths if it's allowed, and as good if it
 ) {
   var rng = random.new(seed)
   network = network_of(drawn_form(edit rng, 1000).map(edge => (edge.from, edge.to, edge.cost)))
-  end: Int? = if rng.chance(0.5) { 0 } else { none }
-  request = between(end, end)
+  ends: List<Int?> = [none, 0, 100]
+  request = between(ends[rng.below(3)], ends[rng.below(3)])
 
-  expected = solve(network, request, network.edges.size.isqrt(), by_paths)
+  expected = solve_by_paths(network, request, network.edges.size.isqrt()).flow_in(network)
   count = expected.repeats.sum()
   expect cheapest_repeats(network, request, max_repeats: count) == expected
 
@@ -134,20 +131,14 @@ test "a dead end is found at the end of long paths" {
   expect cheapest_repeats(network, between(0, 0), max_repeats: 0) fails DeadEnd { edge: 400, .. }
 }
 
-fn by_paths(edit solver: Solver) fails Stuck {
-  solver.run_round(() => {})
+fn solve_by_paths(network: Network, request: Request<Int>, plain_rounds: Int) -> Solver
+    fails Stuck {
+  solve(network, request, plain_rounds, (edit solver) => solver.run_round(() => {}))
 }
 
-fn in_bulk(edit solver: Solver) fails Stuck { solver.run_bulk_round() }
-
 // The repeats' cost and their number, or none if there's no walk.
-fn cost_and_count(
-  network: Network,
-  request: Request<Int>,
-  plain_rounds: Int,
-  run_round: fn(edit Solver) fails Stuck,
-) -> (i128, Int)? {
-  flow = solve(network, request, plain_rounds, run_round) catch _ { return none }
+fn cost_and_count(network: Network, find: fn() -> Solver fails Stuck) -> (i128, Int)? {
+  flow = find().flow_in(network) catch _ { return none }
   for number, edge in network.edges {
     rise = flow.prices[edge.to] - flow.prices[edge.from]
     expect rise == edge.cost or (rise < edge.cost and flow.repeats[number] == 0)
