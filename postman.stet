@@ -71,6 +71,10 @@ pub fn plan_directed<Node: Key + Copy + Owned>(
   claim if succeeds { problems.is_good_input(edges, asked) }
   claim if fails problem { problems.is_true_of(problem, edges, asked) }
   claim if edges.size > 1 << 28 { fails :too_many_edges }
+  claim if succeeds {
+    walk.needs_steps(edges, asked, result.cost, result.steps.size)
+  }
+
   claim if succeeds { result.repeats().size <= max_repeats }
   claim if fails :too_many_repeats(count) { count > max_repeats }
 
@@ -96,12 +100,20 @@ pub fn plan_directed<Node: Key + Copy + Owned>(
     panic("the flow's prices show that its repeats are the cheapest")
   }
 
-  repeat_count = cheapest.repeats.sum()
   if cheapest.cost > Int.max_value() { fail :too_costly }
+
+  cost = Int(cheapest.cost)
+  repeat_count = cheapest.repeats.sum()
+  part_prices = by_node(job.numbers, cheapest.part_prices)
+  least_steps = prices.least_steps(part_prices, cheapest.parts_per_unit, edges, request, cost)
+  if least_steps != edges.size + repeat_count {
+    panic("the flow's prices show that its repeats are the fewest")
+  }
+
   if repeat_count > max_repeats { fail :too_many_repeats(repeat_count) }
 
   steps = walk_with(edges, request, job, cheapest.repeats)
-  if walk.cost_of(steps) != cheapest.cost or steps.size - edges.size != repeat_count {
+  if walk.cost_of(steps) != cost or steps.size - edges.size != repeat_count {
     panic("the walk has the flow's repeats")
   }
 

@@ -1,11 +1,15 @@
-// Works out the least that a directed walk can cost, given a price for each node.
+// Works out the least cost and the fewest steps that a directed walk can have, given a price for
+// each node.
 //
-// An edge's *slack* is its cost less the rise in price along it. So any walk costs the slack of its
-// steps, plus the rise in price from its start to its finish. If no slack is negative, a covering
-// walk has at least the slack of all the edges, and the smallest rise that its ends allow.
+// An edge's *slack* is its weight less the rise in price along it. So any walk weighs the slack of
+// its steps, plus the rise in price from its start to its finish. If no slack is negative, a
+// covering walk has at least the slack of all the edges, and the smallest rise that its ends allow.
 
 import ./lemmas/sums
 import ./walk { Edge, Request, Step, is_covering_walk }
+
+// A step weighs `per_cost` for each unit of its cost, and `per_step` more.
+data Scale { per_cost: Int, per_step: Int }
 
 // Returns a cost that no walk is below, or none if the prices don't show one.
 pub fn least_cost<Node: Key>(
@@ -17,6 +21,40 @@ pub fn least_cost<Node: Key>(
 
   claim if result is some(bound) { walk.is_lower_bound(edges, request, bound) }
 
+  least_weight(prices, Scale { per_cost: 1, per_step: 0 }, edges, request)
+}
+
+// Returns a number of steps that no walk of at most this cost is below, or none if the prices don't
+// show one. They're in parts of a unit of cost, and a step weighs one part more than it costs.
+pub fn least_steps<Node: Key>(
+  prices: Map<Node, i128>,
+  parts_per_unit: Size,
+  edges: [Edge<Node>],
+  request: Request<Node>,
+  cost: Int,
+) -> i128? {
+  proved require request.direction == :directed
+
+  claim if result is some(count) { walk.needs_steps(edges, request, cost, count) }
+
+  weight = try least_weight(prices, Scale { per_cost: parts_per_unit, per_step: 1 }, edges, request)
+  weight - i128(cost) * parts_per_unit
+}
+
+fn least_weight<Node: Key>(
+  prices: Map<Node, i128>,
+  scale: Scale,
+  edges: [Edge<Node>],
+  request: Request<Node>,
+) -> i128? {
+  proved require request.direction == :directed
+
+  claim if result is some(bound) {
+    every steps: List<Step<Node>> {
+      if is_covering_walk(edges, request, steps) { bound <= walk_weight(scale, steps) }
+    }
+  }
+
   // These become the highest price that the walk can start at, and the lowest that it can finish
   // at.
   any_edge = try edges.first()
@@ -25,24 +63,29 @@ pub fn least_cost<Node: Key>(
 
   var total_slack = i128(0)
   for at, edge in edges {
-    invariant every earlier in edges[..at] { is_no_shortcut(prices, request, first, last, earlier) }
+    invariant every earlier in edges[..at] {
+      is_no_shortcut(prices, scale, request, first, last, earlier)
+    }
+
     invariant are_end_prices(prices, request, first, last)
-    invariant total_slack == edges[..at].sum(each => slack(prices, each.from, each.to, each.cost))
+    invariant total_slack
+      == edges[..at].sum(each => slack(prices, scale, each.from, each.to, each.cost))
 
     from = try prices.get(edge.from)
     to = try prices.get(edge.to)
-    if to - from > edge.cost { return none }
-    total_slack += edge.cost - (to - from)
+    weight = i128(edge.cost) * scale.per_cost + scale.per_step
+    if to - from > weight { return none }
+    total_slack += weight - (to - from)
     if request.start is none { first = max(first, from) }
     if request.finish is none { last = min(last, to) }
   }
 
   prove every steps: List<Step<Node>> {
     if is_covering_walk(edges, request, steps) {
-      total_slack + last - first <= steps.sum(step => step.cost)
+      total_slack + last - first <= walk_weight(scale, steps)
     }
   } by {
-    pays_for_the_slack(prices, edges, request, first, last, steps)
+    pays_for_the_slack(prices, scale, edges, request, first, last, steps)
   }
 
   total_slack + last - first
@@ -50,8 +93,18 @@ pub fn least_cost<Node: Key>(
 
 spec fn price<Node: Key>(prices: Map<Node, i128>, node: Node) -> Int { prices.get(node) else 0 }
 
-spec fn slack<Node: Key>(prices: Map<Node, i128>, from: Node, to: Node, cost: Int) -> Int {
-  cost - (price(prices, to) - price(prices, from))
+spec fn walk_weight<Node>(scale: Scale, steps: [Step<Node>]) -> Int {
+  steps.sum(step => step.cost) * scale.per_cost + steps.size * scale.per_step
+}
+
+spec fn slack<Node: Key>(
+  prices: Map<Node, i128>,
+  scale: Scale,
+  from: Node,
+  to: Node,
+  cost: Int,
+) -> Int {
+  cost * scale.per_cost + scale.per_step - (price(prices, to) - price(prices, from))
 }
 
 // Whether these are the prices of the ends that were asked for.
@@ -65,21 +118,23 @@ spec fn are_end_prices<Node: Key>(
     and (if request.finish is some(node) { price(prices, node) == last } else { true })
 }
 
-// Whether an edge offers nothing cheaper, either along it or as a walk's first or last step.
+// Whether an edge offers nothing lighter, either along it or as a walk's first or last step.
 spec fn is_no_shortcut<Node: Key>(
   prices: Map<Node, i128>,
+  scale: Scale,
   request: Request<Node>,
   first: Int,
   last: Int,
   edge: Edge<Node>,
 ) -> Bool {
-  slack(prices, edge.from, edge.to, edge.cost) >= 0
+  slack(prices, scale, edge.from, edge.to, edge.cost) >= 0
     and (request.start is not none or price(prices, edge.from) <= first)
     and (request.finish is not none or price(prices, edge.to) >= last)
 }
 
 proof fn pays_for_the_slack<Node: Key>(
   prices: Map<Node, i128>,
+  scale: Scale,
   edges: [Edge<Node>],
   request: Request<Node>,
   first: Int,
@@ -88,33 +143,34 @@ proof fn pays_for_the_slack<Node: Key>(
 ) {
   require request.direction == :directed, edges.size > 0, is_covering_walk(edges, request, steps)
   require are_end_prices(prices, request, first, last)
-  require every edge in edges { is_no_shortcut(prices, request, first, last, edge) }
+  require every edge in edges { is_no_shortcut(prices, scale, request, first, last, edge) }
 
-  claim edges.sum(edge => slack(prices, edge.from, edge.to, edge.cost)) + last - first
-    <= steps.sum(step => step.cost)
+  claim edges.sum(edge => slack(prices, scale, edge.from, edge.to, edge.cost)) + last - first
+    <= walk_weight(scale, steps)
 
-  slacks = edges.map(edge => slack(prices, edge.from, edge.to, edge.cost))
+  slacks = edges.map(edge => slack(prices, scale, edge.from, edge.to, edge.cost))
   prove walk.travels(steps, 0)
-  costs_slack_plus_rise(prices, steps, slacks)
+  weighs_slack_plus_rise(prices, scale, steps, slacks)
   sums.is_at_least_edges(steps, slacks)
 }
 
-proof fn costs_slack_plus_rise<Node: Key>(
+proof fn weighs_slack_plus_rise<Node: Key>(
   prices: Map<Node, i128>,
+  scale: Scale,
   steps: [Step<Node>],
   slacks: [Int],
 ) {
   require steps.size > 0, walk.is_continuous(steps)
   require every step in steps {
-    sums.weight_of(step, slacks) == slack(prices, step.from, step.to, step.cost)
+    sums.weight_of(step, slacks) == slack(prices, scale, step.from, step.to, step.cost)
   }
 
-  claim steps.sum(step => step.cost)
+  claim walk_weight(scale, steps)
     == steps.sum(step => sums.weight_of(step, slacks))
       + price(prices, steps[steps.size - 1].to)
       - price(prices, steps[0].from)
 
   if steps.size > 1 {
-    costs_slack_plus_rise(prices, steps[..steps.size - 1], slacks)
+    weighs_slack_plus_rise(prices, scale, steps[..steps.size - 1], slacks)
   }
 }

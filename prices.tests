@@ -29,3 +29,12 @@ test "a walk doesn't pass if a free end could be put somewhere better" {
   expect not can_be_shown(0, none, 0, [0, 3, 1, 4, 2, 3])
   expect not can_be_shown(none, 1, 1, [3, 0, 3, 1, 4, 2])
 }
+
+test "prices in parts show how many steps a walk as cheap needs" {
+  request = Request<Int> { direction: :directed, start: 0, finish: 0 }
+  prices = Map.of_pairs([(0, i128(0)), (1, i128(-17))])
+  expect least_steps(prices, 8, edges, request, cost: 12) == 6
+
+  // The way back weighs 17 parts, so these would make it a shortcut.
+  expect least_steps(Map.of_pairs([(0, i128(0)), (1, i128(-18))]), 8, edges, request, 12) is none
+}

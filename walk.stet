@@ -120,6 +120,21 @@ pub spec fn is_lower_bound<Node: Equal>(
   }
 }
 
+// Whether every walk that meets the request, and costs no more than this, has at least `count`
+// steps.
+pub spec fn needs_steps<Node: Equal>(
+  edges: [Edge<Node>],
+  request: Request<Node>,
+  cost: Int,
+  count: Int,
+) -> Bool {
+  every other: List<Step<Node>> {
+    if is_covering_walk(edges, request, other) and other.sum(step => step.cost) <= cost {
+      count <= other.size
+    }
+  }
+}
+
 pub spec fn has_no_walk<Node: Equal>(edges: [Edge<Node>], request: Request<Node>) -> Bool {
   every steps: List<Step<Node>> { not is_covering_walk(edges, request, steps) }
 }

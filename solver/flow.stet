@@ -42,6 +42,9 @@ pub data Flow {
   cost: i128,
   // The price of each node, which shows that nothing is cheaper.
   prices: List<i128>,
+  // The same in parts, which shows that nothing as cheap has fewer steps.
+  part_prices: List<i128>,
+  parts_per_unit: Size,
   // The work that it took, since each round searches the whole network.
   rounds: Int,
 }
@@ -135,6 +138,8 @@ fn Solver.flow_in(self, network: Network) -> Flow {
     repeats: @repeats[..network.edges.size],
     cost,
     prices: @whole_prices()[..network.node_count()],
+    part_prices: @prices[..network.node_count()],
+    parts_per_unit: @parts_per_unit(),
     rounds: @rounds,
   }
 }
