@@ -20,8 +20,9 @@ import ./solver/imbalance
 import ./solver/moats
 import ./solver/pairing
 import ./solver/ripples
-import ./solver/stitch { stitch }
+import ./solver/stitch { origin_of, stitch }
 import ./traps
+import ./trips
 import ./walk { Request }
 
 pub type Edge<Node> = walk.Edge<Node>
@@ -110,7 +111,14 @@ pub fn plan_directed<Node: Key + Copy + Owned>(
     panic("the flow's prices show that its repeats are the fewest")
   }
 
-  if repeat_count > max_repeats { fail :too_many_repeats(repeat_count) }
+  if repeat_count > max_repeats {
+    origin = job.numbers.key_at(origin_of(job.network, job.request, cheapest.repeats))
+    if trips.cost_with(edges, request, origin, cheapest.repeats) != cost {
+      panic("the flow's repeats are balanced, so a walk could have them")
+    }
+
+    fail :too_many_repeats(repeat_count)
+  }
 
   steps = walk_with(edges, request, job, cheapest.repeats)
   if walk.cost_of(steps) != cost or steps.size - edges.size != repeat_count {

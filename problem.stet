@@ -53,7 +53,22 @@ pub spec fn is_true_of<Node: Equal>(
       :directed => walk.is_lower_bound(edges, request, Int.max_value() + 1)
       :undirected => walk.is_lower_bound(edges, request, Int.max_value() / 2 + 1)
     }
-    :too_many_repeats(_) => request.direction == :directed
+    :too_many_repeats(count) => request.direction == :directed
+      and (walk.has_no_walk(edges, request) or is_best_size(edges, request, edges.size + count))
+  }
+}
+
+// Whether the cheapest walk's cost fits in an Int, and of such walks, the shortest has this many
+// steps.
+pub spec fn is_best_size<Node: Equal>(
+  edges: [Edge<Node>],
+  request: Request<Node>,
+  size: Int,
+) -> Bool {
+  any cost: Int {
+    walk.has_walk_of(edges, request, cost, size)
+      and walk.is_lower_bound(edges, request, cost)
+      and walk.needs_steps(edges, request, cost, size)
   }
 }
 

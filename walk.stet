@@ -135,6 +135,23 @@ pub spec fn needs_steps<Node: Equal>(
   }
 }
 
+// A walk that may be too long for any List.
+pub spec data LongWalk<Node> { steps: List<Step<Node>> }
+
+// Whether some walk that meets the request has just this cost and this many steps.
+pub spec fn has_walk_of<Node: Equal>(
+  edges: [Edge<Node>],
+  request: Request<Node>,
+  cost: Int,
+  count: Int,
+) -> Bool {
+  any found: LongWalk<Node> {
+    is_covering_walk(edges, request, found.steps)
+      and found.steps.sum(step => step.cost) == cost
+      and found.steps.size == count
+  }
+}
+
 pub spec fn has_no_walk<Node: Equal>(edges: [Edge<Node>], request: Request<Node>) -> Bool {
   every steps: List<Step<Node>> { not is_covering_walk(edges, request, steps) }
 }

@@ -39,7 +39,7 @@ pub fn stitch(network: Network, request: Request<Int>, repeats: [Int]) -> Route 
 }
 
 // A free start is at a node that the repeats leave unbalanced. If there's none, the walk is closed.
-fn origin_of(network: Network, request: Request<Int>, repeats: [Int]) -> Size {
+pub fn origin_of(network: Network, request: Request<Int>, repeats: [Int]) -> Size {
   if request.start is some(start) { return start }
 
   for node, surplus in network.surpluses(edge => repeats[edge] + 1) {
