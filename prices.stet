@@ -55,19 +55,13 @@ fn least_weight<Node: Key>(
     }
   }
 
-  // These become the highest price that the walk can start at, and the lowest that it can finish
-  // at.
+  // These become the highest price of any possible start, and the lowest of any possible finish.
   any_edge = try edges.first()
   var first = try prices.get(request.start else any_edge.from)
   var last = try prices.get(request.finish else any_edge.to)
 
   var total_slack = i128(0)
   for at, edge in edges {
-    invariant every earlier in edges[..at] {
-      is_no_shortcut(prices, scale, request, first, last, earlier)
-    }
-
-    invariant are_end_prices(prices, request, first, last)
     invariant total_slack
       == edges[..at].sum(each => slack(prices, scale, each.from, each.to, each.cost))
 
@@ -149,7 +143,6 @@ proof fn pays_for_the_slack<Node: Key>(
     <= walk_weight(scale, steps)
 
   slacks = edges.map(edge => slack(prices, scale, edge.from, edge.to, edge.cost))
-  prove walk.travels(steps, 0)
   weighs_slack_plus_rise(prices, scale, steps, slacks)
   sums.is_at_least_edges(steps, slacks)
 }

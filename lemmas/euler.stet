@@ -101,10 +101,7 @@ proof fn fills_the_gap<Node: Equal>(
         tail,
       )
     }
-  } else if pool.is_empty() {
-    is_a_walk(edges, request, walk.LongWalk { steps: joined })
-  } else {
-    prove lead(joined, origin, end)
+  } else if not pool.is_empty() {
     has_a_side_trip(edges, request, known, origin, end, joined, pool, here)
     if pool.find_where(step => visits(origin, joined, step.from)) is some(at) {
       fork = pool[at].from
@@ -114,7 +111,7 @@ proof fn fills_the_gap<Node: Equal>(
         0
       }
 
-      prove joined[..cut] + joined[cut..] == joined
+      // The new gap leads from the fork back to it.
       prove lead(joined[..cut], origin, fork) and lead(joined[cut..], fork, end)
       moves_a_step(edges, origin, joined[..cut], fork, pool, fork, joined[cut..], at)
       fills_the_gap(
@@ -131,16 +128,6 @@ proof fn fills_the_gap<Node: Equal>(
       )
     }
   }
-}
-
-proof fn is_a_walk<Node: Equal>(
-  edges: [Edge<Node>],
-  request: Request<Node>,
-  found: walk.LongWalk<Node>,
-) {
-  require is_covering_walk(edges, request, found.steps)
-
-  claim walk.has_walk_of(edges, request, found.steps.sum(step => step.cost), found.steps.size)
 }
 
 proof fn moves_a_step<Node: Equal>(
@@ -163,8 +150,6 @@ proof fn moves_a_step<Node: Equal>(
   claim are_balanced(pool.without(at), pool[at].to, there)
   claim are_covering(edges, after)
   claim after.sum(step => step.cost) == before.sum(step => step.cost)
-
-  prove is_permutation(before, after)
 }
 
 proof fn has_a_way_out<Node: Equal>(pool: [Step<Node>], node: Node) {
@@ -198,10 +183,6 @@ proof fn has_a_side_trip<Node: Equal>(
       has_a_way_out(pool, step.to)
     }
 
-    prove every step in steps {
-      visits(origin, steps, step.from) and visits(origin, steps, step.to)
-    }
-
     prove every step in known {
       visits(origin, steps, step.from) == visits(origin, steps, step.to)
     } by {
@@ -209,8 +190,6 @@ proof fn has_a_side_trip<Node: Equal>(
     }
 
     stays_on_one_side(origin, steps, known)
-    if edges.find_where(edge => edge.from == origin) is some(edge) { prove travels(known, edge) }
-    prove (steps + pool)[steps.size] == pool[0]
     prove travels(known, pool[0].edge)
   }
 }

@@ -35,9 +35,6 @@ pub proof fn counts_edges_plus_repeats<Node>(steps: [Step<Node>], edge_count: Si
   ones = range_list(0, edge_count).map(_ => 1)
   is_edges_plus_repeats(steps, ones)
   prove ones.sum() == edge_count
-  prove steps.sum(step => weight_of(step, ones)) == steps.size
-  prove steps.sum(step => if step.visit == :repeat { weight_of(step, ones) } else { 0 })
-    == steps.count(step => step.visit == :repeat)
 }
 
 proof fn is_travelled_plus_repeats<Node>(steps: [Step<Node>], weights: [Int]) {
