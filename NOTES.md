@@ -1,5 +1,8 @@
 # Notes
 
+## Open questions
+- **May a directed plan break its ties differently, to be faster?** Sending the flow in bulk can take milliseconds where a plan within the limit now takes many seconds, but it may choose another of the walks that tie in cost and steps. Such plans have to stay as they were, so bulk only decides refusals.
+
 ## Rules that must always hold
 1. I can follow the walk. Each step begins where the last one ended, never goes the wrong way along a directed edge, and the walk starts and finishes where I asked.
 2. No edge is missed.
