@@ -88,7 +88,7 @@ pub fn plan_directed<Node: Key + Copy + Owned>(
   job = Job<Node>.new(edges, request)
   if edges.is_empty() { return plans.empty() }
 
-  cheapest = flow.cheapest_repeats(job.network, job.request, max_repeats) catch dead_end {
+  cheapest = flow.cheapest_repeats(job.network, job.request) catch dead_end {
     trap = flagged_nodes(job.numbers, dead_end.is_trapped)
     if not traps.shows_dead_end(trap, edges, request, dead_end.edge) {
       panic("the flow only gets stuck in a trap that rules out a walk")

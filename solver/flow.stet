@@ -15,8 +15,8 @@
 // too long, the solver starts again by *scaling*. It finds the flow for the weights' highest bits,
 // and then mends it for a few more bits at a time, which leaves few different slacks.
 //
-// Sending along paths takes as long as the walk is, which is too long if it's going to be refused.
-// So before the first round whose paths are long, the solver finds that out by sending in *bulk*.
+// Sending along paths takes as long as the walk is, which can be far longer than the network. So
+// before the first round whose paths are long, the solver starts again, and sends in *bulk*.
 
 part bulk
 
@@ -73,24 +73,19 @@ type Ranks = List<u32?>
 // The surpluses can't get out of the nodes that are flagged.
 type Stuck { is_trapped: List<Bool> }
 
-// A flow whose walk has too many repeats, or costs more than fits in an Int.
-type TooLong { flow: Flow }
+// The rounds aren't needed any more, since this flow was found in bulk.
+type Overtaken { flow: Flow }
 
-// The network has to be connected, if directions are ignored. If the walk is too long to be made,
-// `max_repeats` only lets that be found out sooner.
-pub fn cheapest_repeats(
-  network: Network,
-  request: Request<Int>,
-  max_repeats: Int = Int.max_value(),
-) -> Flow fails DeadEnd {
+// The network has to be connected, if directions are ignored.
+pub fn cheapest_repeats(network: Network, request: Request<Int>) -> Flow fails DeadEnd {
   plain_rounds = network.edges.size.isqrt()
-  var is_checked = false
+  var has_tried_bulk = false
   solver = solve(network, request, plain_rounds, (edit solver) => solver.run_round(() => {
-    if not is_checked { check_length(network, request, plain_rounds, max_repeats) }
-    is_checked = true
+    if not has_tried_bulk { overtake(network, request, plain_rounds) }
+    has_tried_bulk = true
   })) catch e {
     match e {
-      TooLong(too_long) => return too_long.flow
+      Overtaken(overtaken) => return overtaken.flow
       Stuck(stuck) => fail dead_end.find(network, request, stuck.is_trapped[..network.node_count()])
     }
   }
@@ -98,13 +93,11 @@ pub fn cheapest_repeats(
   solver.flow_in(network)
 }
 
-// Sending in bulk finds as good a flow, but it breaks ties differently, and may get stuck somewhere
-// else. So that callers keep the plans and the dead ends that they have, it only decides this.
-fn check_length(network: Network, request: Request<Int>, plain_rounds: Int, max_repeats: Int)
-    fails TooLong {
+// Sending in bulk may get stuck somewhere else than the paths do. So that callers keep the dead
+// ends that they have, it leaves those to the paths.
+fn overtake(network: Network, request: Request<Int>, plain_rounds: Int) fails Overtaken {
   solver = solve_in_bulk(network, request, plain_rounds) catch Stuck(_) { return }
-  flow = solver.flow_in(network)
-  if flow.cost > Int.max_value() or flow.repeats.sum() > max_repeats { fail TooLong { flow } }
+  fail Overtaken { flow: solver.flow_in(network) }
 }
 
 // Runs rounds until every node is balanced. Scaling is several times slower for most networks, so

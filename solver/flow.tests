@@ -110,25 +110,20 @@ test "scaling and bulk find as good a flow as plain rounds, or are stuck if they
   }
 }
 
-test "a long walk's flow is that of the paths if it's allowed, and as good if it isn't" (
-  seed: u32,
-) {
+test "a long walk's flow is as good as that of the paths" (seed: u32) {
   var rng = random.new(seed)
   network = network_of(drawn_form(edit rng, 1000).map(edge => (edge.from, edge.to, edge.cost)))
   ends: List<Int?> = [none, 0, 100]
   request = between(ends[rng.below(3)], ends[rng.below(3)])
 
   expected = solve_by_paths(network, request, network.edges.size.isqrt()).flow_in(network)
-  count = expected.repeats.sum()
-  expect cheapest_repeats(network, request, max_repeats: count) == expected
-
-  refused = cheapest_repeats(network, request, max_repeats: count - 1)
-  expect refused.cost == expected.cost and refused.repeats.sum() == count
+  found = cheapest_repeats(network, request)
+  expect found.cost == expected.cost and found.repeats.sum() == expected.repeats.sum()
 }
 
 test "a dead end is found at the end of long paths" {
   network = network_of(form(200, 1).map(edge => (edge.from, edge.to, 1)) + [(200, 201, 1)])
-  expect cheapest_repeats(network, between(0, 0), max_repeats: 0) fails DeadEnd { edge: 400, .. }
+  expect cheapest_repeats(network, between(0, 0)) fails DeadEnd { edge: 400, .. }
 }
 
 fn solve_by_paths(network: Network, request: Request<Int>, plain_rounds: Int) -> Solver
