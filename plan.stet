@@ -7,18 +7,35 @@ import ./walk { Edge, Step }
 // walk costs less than the number that it holds.
 pub type Quality = optimal | bounded(Int)
 
-// `cost` is what all the steps cost, and `edge_total` is what all the edges cost, once each.
-pub data Plan<Node> { steps: List<Step<Node>>, cost: Int, edge_total: Int, quality: Quality }
+// `cost` is what all the steps cost, `edge_total` is what the required edges cost, once each, and
+// `transit_total` is what `transit_cost` returns.
+pub data Plan<Node> {
+  steps: List<Step<Node>>,
+  cost: Int,
+  edge_total: Int,
+  quality: Quality,
+  transit_total: Int = 0,
+}
 
-// The steps along an edge that was travelled earlier, in the order of the walk.
+// The steps along a required edge that was travelled earlier, in the order of the walk.
 pub fn Plan.repeats<Node: Copy + Owned>(self) -> List<Step<Node>> {
   claim identical(result, @steps.filter(step => step.visit == :repeat))
 
   @steps.filter(step => step.visit == :repeat)
 }
 
+// The steps along optional edges, in the order of the walk.
+pub fn Plan.transits<Node: Copy + Owned>(self) -> List<Step<Node>> {
+  claim identical(result, @steps.filter(step => step.visit == :transit))
+
+  @steps.filter(step => step.visit == :transit)
+}
+
 // What the repeats add to the edge total.
-pub fn Plan.repeat_cost(self) -> Int { @cost - @edge_total }
+pub fn Plan.repeat_cost(self) -> Int { @cost - @edge_total - @transit_total }
+
+// What the transits add to the edge total.
+pub fn Plan.transit_cost(self) -> Int { @transit_total }
 
 // No walk costs less than this. For an optimal plan, it's the plan's own cost.
 pub fn Plan.lower_bound(self) -> Int {
@@ -30,14 +47,18 @@ pub fn Plan.lower_bound(self) -> Int {
   }
 }
 
-// Whether the plan's cost is what its steps cost, and also the edge total plus the listed repeats,
-// and whether `repeat_cost` returns what those cost, with no overflow.
+// Whether the plan's cost is what its steps cost, and also the edge total plus the listed repeats
+// and transits, and whether `repeat_cost` and `transit_cost` return what those cost, with no
+// overflow.
 pub spec fn Plan.adds_up<Node: Copy + Owned>(self, edges: [Edge<Node>]) -> Bool {
   @cost == @steps.sum(step => step.cost)
-    and @edge_total == edges.sum(edge => edge.cost)
-    and @cost == @edge_total + @repeats().sum(step => step.cost)
+    and @edge_total == edges.sum(edge => if edge.is_optional { 0 } else { edge.cost })
+    and @cost
+      == @edge_total + @repeats().sum(step => step.cost) + @transits().sum(step => step.cost)
     and 0 <= @edge_total <= @cost
+    and 0 <= @transit_total <= @cost - @edge_total
     and @repeat_cost() == @repeats().sum(step => step.cost)
+    and @transit_cost() == @transits().sum(step => step.cost)
 }
 
 // Adds up the costs of a walk. It returns none if they don't fit in an Int.
@@ -50,30 +71,26 @@ pub fn of_steps<Node: Copy + Owned>(
     step.edge < edges.size and step.cost == edges[step.edge].cost
   }
 
-  proved require every edge in 0..edges.size { walk.travels(steps, edge) }
-  proved require walk.is_marked_truly(steps)
+  proved require walk.covers(edges, steps) and walk.is_marked_truly(edges, steps)
   proved require every edge in edges { edge.cost >= 0 }
 
   claim (result is none) == ((old steps).sum(step => step.cost) > Int.max_value())
   claim if result is some(plan) { plan.adds_up(edges) }
   claim if result is some(plan) { identical(plan.steps, old steps) and plan.quality == quality }
-  claim if result is some(plan) { plan.repeats().size == plan.steps.size - edges.size }
+  claim if result is some(plan) {
+    plan.repeats().size + plan.transits().size == plan.steps.size - walk.required_count(edges)
+  }
 
-  proof sums.is_edges_plus_repeats(steps, edges.map(edge => edge.cost))
-  proof sums.counts_edges_plus_repeats(steps, edges.size)
-
-  prove steps.sum(step => step.cost)
-    == edges.sum(edge => edge.cost)
-      + steps.filter(step => step.visit == :repeat).sum(step => step.cost)
-
-  prove steps.filter(step => step.visit == :repeat).sum(step => step.cost) >= 0
+  proof sums.costs_edges_plus_extras(edges, steps)
+  proof sums.counts_edges_plus_extras(edges, steps)
 
   cost = try Int.of(walk.cost_of(steps))
-  edge_total = try Int.of(edges.sum(edge => i128(edge.cost)))
-  Plan { steps, cost, edge_total, quality }
+  edge_total = try Int.of(walk.edge_total(edges))
+  transit_total = steps.sum(step => if step.visit == :transit { step.cost } else { 0 })
+  Plan { steps, cost, edge_total, quality, transit_total }
 }
 
-// The plan for a network that has no edges.
+// The plan for a walk that needn't go anywhere.
 pub fn empty<Node>() -> Plan<Node> {
   Plan { steps: [], cost: 0, edge_total: 0, quality: :optimal }
 }

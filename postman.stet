@@ -60,7 +60,10 @@ pub fn plan_directed<Node: Key + Copy + Owned>(
   spec asked = Request<Node> { direction: :directed, start, finish }
 
   claim if succeeds { walk.is_covering_walk(edges, asked, result.steps) }
-  claim if succeeds { walk.is_marked_truly(result.steps) and result.adds_up(edges) }
+  claim if succeeds {
+    walk.is_marked_truly(edges, result.steps) and result.adds_up(edges)
+  }
+
   claim if succeeds {
     result.quality == :optimal and walk.is_cheapest(edges, asked, result.steps)
   }
@@ -140,7 +143,10 @@ pub fn plan_undirected<Node: Key + Copy + Owned>(
   spec asked = Request<Node> { direction: :undirected, start, finish }
 
   claim if succeeds { walk.is_covering_walk(edges, asked, result.steps) }
-  claim if succeeds { walk.is_marked_truly(result.steps) and result.adds_up(edges) }
+  claim if succeeds {
+    walk.is_marked_truly(edges, result.steps) and result.adds_up(edges)
+  }
+
   claim if succeeds {
     (result.quality == :optimal) == (walk.unbalanced_count(edges, asked) <= exact_limit)
   }
@@ -212,7 +218,7 @@ fn walk_with<Node: Key + Copy + Owned>(
   job: Job<Node>,
   repeats: [Int],
 ) -> List<Step<Node>> {
-  claim walk.is_covering_walk(edges, request, result) and walk.is_marked_truly(result)
+  claim walk.is_covering_walk(edges, request, result) and walk.is_marked_truly(edges, result)
 
   route = stitch(job.network, job.request, repeats)
   walk.follow(edges, request, job.numbers.key_at(route.origin), route.order)

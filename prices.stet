@@ -144,7 +144,7 @@ proof fn pays_for_the_slack<Node: Key>(
 
   slacks = edges.map(edge => slack(prices, scale, edge.from, edge.to, edge.cost))
   weighs_slack_plus_rise(prices, scale, steps, slacks)
-  sums.is_at_least_edges(steps, slacks)
+  sums.is_at_least_edges(edges, steps, slacks)
 }
 
 proof fn weighs_slack_plus_rise<Node: Key>(

@@ -1,27 +1,32 @@
 // Edges, the steps of a walk along them, and the rules that every plan's steps obey.
 
-pub data Edge<Node> { from: Node, to: Node, cost: Int }
+// A walk has to travel each *required* edge. It may travel an optional one as often as helps.
+pub data Edge<Node> { from: Node, to: Node, cost: Int, is_optional: Bool = false }
 
 pub type Direction = directed | undirected
 
 // What a caller asks of the walk. An end that's none may be anywhere.
 pub data Request<Node> { direction: Direction, start: Node?, finish: Node? }
 
-pub type Visit = first | repeat
+// Every step along an optional edge is a transit.
+pub type Visit = first | repeat | transit
 
 // One trip along an edge, where `edge` is its position in the caller's list. `from` and `to` are in
 // the order of travel, which for an undirected edge may be the reverse of how it was given.
 pub data Step<Node> { edge: Size, from: Node, to: Node, cost: Int, visit: Visit }
 
-// Whether the steps are a continuous walk along every edge, with the ends that were asked for.
+// Whether the steps are a continuous walk along every required edge, with the ends that were asked
+// for.
 pub spec fn is_covering_walk<Node: Equal>(
   edges: [Edge<Node>],
   request: Request<Node>,
   steps: [Step<Node>],
 ) -> Bool {
-  is_walk(edges, request.direction, steps)
-    and has_ends(request, steps)
-    and every edge in 0..edges.size { travels(steps, edge) }
+  is_walk(edges, request.direction, steps) and has_ends(request, steps) and covers(edges, steps)
+}
+
+pub spec fn covers<Node>(edges: [Edge<Node>], steps: [Step<Node>]) -> Bool {
+  every edge in 0..edges.size { edges[edge].is_optional or travels(steps, edge) }
 }
 
 pub spec fn is_walk<Node: Equal>(
@@ -48,7 +53,10 @@ pub spec fn is_continuous<Node: Equal>(steps: [Step<Node>]) -> Bool {
 }
 
 pub spec fn has_ends<Node: Equal>(request: Request<Node>, steps: [Step<Node>]) -> Bool {
-  if steps.is_empty() { return true }
+  if steps.is_empty() {
+    return request.start is none or request.finish is none or request.start == request.finish
+  }
+
   (request.start is none or request.start == steps[0].from)
     and (request.finish is none or request.finish == steps[steps.size - 1].to)
 }
@@ -89,10 +97,14 @@ pub spec fn unbalanced_count<Node: Equal>(edges: [Edge<Node>], request: Request<
   nodes_of(edges).count(node => is_unbalanced(edges, request, node))
 }
 
-// Whether the repeats are exactly the steps whose edge was travelled earlier.
-pub spec fn is_marked_truly<Node>(steps: [Step<Node>]) -> Bool {
+// Whether the transits are exactly the steps along optional edges, and the repeats are exactly the
+// other steps whose edge was travelled earlier.
+pub spec fn is_marked_truly<Node>(edges: [Edge<Node>], steps: [Step<Node>]) -> Bool {
   every i in 0..steps.size {
-    (steps[i].visit == :repeat) == travels(steps[..i], steps[i].edge)
+    steps[i].edge < edges.size
+      and (steps[i].visit == :transit) == edges[steps[i].edge].is_optional
+      and (steps[i].visit == :repeat)
+        == (not edges[steps[i].edge].is_optional and travels(steps[..i], steps[i].edge))
   }
 }
 
@@ -176,6 +188,22 @@ pub spec fn travels_at_most_once<Node>(steps: [Step<Node>], edge: Int) -> Bool {
   }
 }
 
+// How often a walk has to travel the edge.
+pub fn Edge.first_visits(self) -> Int { Int(not @is_optional) }
+
+pub fn required_count<Node>(edges: [Edge<Node>]) -> Int {
+  claim result == edges.count(edge => not edge.is_optional)
+
+  edges.count(edge => not edge.is_optional)
+}
+
+// What the required edges cost, once each, which may not fit in an Int.
+pub fn edge_total<Node>(edges: [Edge<Node>]) -> i128 {
+  claim result == edges.sum(edge => if edge.is_optional { 0 } else { edge.cost })
+
+  edges.sum(edge => if edge.is_optional { 0 } else { i128(edge.cost) })
+}
+
 // What the steps cost, which may not fit in an Int.
 pub fn cost_of<Node>(steps: [Step<Node>]) -> i128 {
   claim result == steps.sum(step => step.cost)
@@ -193,7 +221,7 @@ pub fn follow<Node: Equal + Copy + Owned>(
   order: [Size],
 ) -> List<Step<Node>>? {
   claim if result is some(steps) { is_covering_walk(edges, request, steps) }
-  claim if result is some(steps) { is_marked_truly(steps) and steps.size == order.size }
+  claim if result is some(steps) { is_marked_truly(edges, steps) and steps.size == order.size }
 
   if request.start is some(start) and start != origin { return none }
 
@@ -209,14 +237,24 @@ pub fn follow<Node: Equal + Copy + Owned>(
 
     edge = try edges.get(number)
     there = try leads_to(edge, request.direction, here)
-    visit: Visit = if is_travelled[number] { :repeat } else { :first }
+    visit: Visit = if edge.is_optional {
+      :transit
+    } else if is_travelled[number] {
+      :repeat
+    } else {
+      :first
+    }
+
     steps.push(Step { edge: number, from: here, to: there, cost: edge.cost, visit })
     is_travelled[number] = true
     here = there
   }
 
   if request.finish is some(finish) and finish != here { return none }
-  if is_travelled.has(false) { return none }
+  for number, edge in edges {
+    if not edge.is_optional and not is_travelled[number] { return none }
+  }
+
   steps
 }
 

@@ -38,3 +38,11 @@ test "the ends have to be those that were asked for" {
   steps = follow(kite, Request { direction: :directed, start, finish }, 2, [2, 0, 1, 3])
   expect (steps is not none) == (start == 2 and finish == 3)
 }
+
+test "each trip along an optional edge is a transit, and there needn't be any" {
+  edges = kite.map(edge => Edge { ..edge, is_optional: edge.to == 3 })
+  steps = follow(edges, anywhere(:undirected), 0, [0, 1, 3, 3, 2, 0]) else panic("it's a walk")
+  expect steps.map(step => step.visit) == [:first, :first, :transit, :transit, :first, :repeat]
+  expect follow(edges, anywhere(:undirected), 0, [0, 1, 2]) is not none
+  expect follow(edges, anywhere(:undirected), 0, [0, 1, 3]) is none
+}

@@ -167,7 +167,7 @@ proof fn pays_for_the_moats(
       - (if request.finish is none { deepest } else { 0 })
 
   slacks = edges.map(edge => 2 * edge.cost - crossed(nest, all, edge.from, edge.to))
-  sums.is_at_least_edges(steps, slacks)
+  sums.is_at_least_edges(edges, steps, slacks)
   prove every step in steps {
     sums.weight_of(step, slacks) == 2 * step.cost - crossed(nest, all, step.from, step.to)
   }

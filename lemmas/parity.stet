@@ -39,7 +39,7 @@ pub proof fn repeats_cross(
     >= edges.sum(edge => crossing(inside, edge.from, edge.to)) + Int(not has_free_end)
 
   crossings = edges.map(edge => crossing(inside, edge.from, edge.to))
-  sums.is_at_least_edges(steps, crossings)
+  sums.is_at_least_edges(edges, steps, crossings)
   prove every step in steps {
     sums.weight_of(step, crossings) == crossing(inside, step.from, step.to)
   }

@@ -62,7 +62,8 @@ pub spec fn is_numbering<Node: Key>(
     and every at, edge in edges {
       numbers.get(edge.from) is some(from)
         and numbers.get(edge.to) is some(to)
-        and numbered_edges[at] == Edge<Int> { from, to, cost: edge.cost }
+        and numbered_edges[at]
+          == Edge<Int> { from, to, cost: edge.cost, is_optional: edge.is_optional }
     }
 }
 
@@ -78,7 +79,7 @@ pub fn numbered<Node: Key + Copy + Owned>(edges: [Edge<Node>]) -> (Network, Map<
 
     from: Int = numbers.get_or_insert(edge.from, numbers.size)
     to: Int = numbers.get_or_insert(edge.to, numbers.size)
-    numbered_edges.push(Edge { from, to, cost: edge.cost })
+    numbered_edges.push(Edge { from, to, cost: edge.cost, is_optional: edge.is_optional })
   }
 
   (Network(numbers.size, numbered_edges), numbers)

@@ -75,7 +75,7 @@ fn level_of(paths: Paths, node: Size) -> i128 {
 // A link for each two ripples that meet along an edge, at the lowest level that they do.
 fn first_meetings(network: Network, paths: Paths, ripples: [u8]) -> List<Link> {
   var levels = Map<(u8, u8), i128>()
-  for Edge { from, to, cost } in network.edges {
+  for Edge { from, to, cost, .. } in network.edges {
     if ripples[from] == ripples[to] { continue }
     level = level_of(paths, from) + cost + level_of(paths, to)
     edit lowest = levels.get_or_insert((ripples[from], ripples[to]), level)
