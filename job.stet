@@ -40,8 +40,9 @@ pub fn Job.new<Node: Key + Copy + Owned>(edges: [Edge<Node>], request: Request<N
 
   (network, numbers) = networks.numbered(edges)
   if network.first_detached_edge() is some(edge) {
-    attached = flagged_nodes(numbers, network.attached_to(network.edges[0].from))
-    if not traps.shows_disconnected(attached, edges, edge) {
+    is_detached = network.attached_to(network.edges[edge].from)
+    attached = flagged_nodes(numbers, is_detached.map(flag => not flag))
+    if edges[edge].is_optional or not traps.shows_disconnected(attached, edges, edge) {
       panic("no edge joins one connected part to another")
     }
 
@@ -63,7 +64,42 @@ pub fn Job.new<Node: Key + Copy + Owned>(edges: [Edge<Node>], request: Request<N
     proof is_touched_if_listed(edges, node)
   }
 
-  Job { network, request: numbered, numbers }
+  job = Job { network, request: numbered, numbers }
+  if job.is_cut_off(edges, request, request.start) { fail :start_cut_off }
+  if job.is_cut_off(edges, request, request.finish) { fail :finish_cut_off }
+  job
+}
+
+// The required edges have to be connected already, so that only an end that's off them is in doubt.
+fn Job.is_cut_off<Node: Key + Copy + Owned>(
+  self,
+  edges: [Edge<Node>],
+  request: Request<Node>,
+  end: Node?,
+) -> Bool {
+  claim if result { problems.is_cut_off(edges, request, end) }
+
+  node = end else return false
+  if @network.is_on_piece[@number_of(node)] { return false }
+
+  anchor = if walk.first_required(edges) is some(first) {
+    edges[first].from
+  } else {
+    request.start else return false
+  }
+
+  is_attached = @network.attached_to(@number_of(anchor))
+  if is_attached[@number_of(node)] { return false }
+
+  if not traps.shows_apart(flagged_nodes(@numbers, is_attached), edges, anchor, node) {
+    panic("no edge joins one connected part to another")
+  }
+
+  true
+}
+
+fn Job.number_of(self, node: Node) -> Size {
+  @numbers.get(node) else panic("the node is on an edge")
 }
 
 // The caller's nodes whose numbers are flagged.

@@ -16,6 +16,8 @@ pub type Problem =
   | too_costly
   | too_many_edges
   | too_many_repeats(Int)
+  | start_cut_off
+  | finish_cut_off
 
 pub Problem is Shown {
   fn text(self) -> Text {
@@ -23,7 +25,9 @@ pub Problem is Shown {
       :negative_cost(edge) => "edge {edge} has a negative cost"
       :unknown_start => "the start isn't on any edge"
       :unknown_finish => "the finish isn't on any edge"
-      :disconnected(edge) => "edge {edge} isn't connected to edge 0"
+      :disconnected(edge) => "edge {edge} isn't connected to the first required edge"
+      :start_cut_off => "the start is cut off"
+      :finish_cut_off => "the finish is cut off"
       :dead_end(edge) => "there's no way back from edge {edge}, and the walk would need one"
       :too_costly => "the walk would cost more than {Int.max_value()}"
       :too_many_edges => "there are more than {max_edges} edges"
@@ -43,7 +47,12 @@ pub spec fn is_true_of<Node: Equal>(
     :negative_cost(edge) => edge < edges.size and edges[edge].cost < 0
     :unknown_start => request.start is some(node) and not walk.touches(edges, node)
     :unknown_finish => request.finish is some(node) and not walk.touches(edges, node)
-    :disconnected(edge) => edge < edges.size and walk.are_disconnected(edges, 0, edge)
+    :disconnected(edge) => edge < edges.size
+      and not edges[edge].is_optional
+      and walk.first_required(edges) is some(first)
+      and walk.are_disconnected(edges, first, edge)
+    :start_cut_off => is_cut_off(edges, request, request.start)
+    :finish_cut_off => is_cut_off(edges, request, request.finish)
     :dead_end(edge) => request.direction == :directed
       and edge < edges.size
       and walk.has_no_way_back(edges, edge)
@@ -55,6 +64,20 @@ pub spec fn is_true_of<Node: Equal>(
     }
     :too_many_repeats(count) => request.direction == :directed
       and (walk.has_no_walk(edges, request) or is_best_size(edges, request, edges.size + count))
+  }
+}
+
+// Whether nothing joins this end to the first required edge, or if there's none, to the start.
+pub spec fn is_cut_off<Node: Equal>(
+  edges: [Edge<Node>],
+  request: Request<Node>,
+  end: Node?,
+) -> Bool {
+  node = end else return false
+  if walk.first_required(edges) is some(first) {
+    walk.are_apart(edges, edges[first].from, node)
+  } else {
+    request.start is some(start) and walk.are_apart(edges, start, node)
   }
 }
 

@@ -2,19 +2,34 @@
 
 import ./walk { Edge, Request, Step }
 
-// Returns whether the trap shows that an edge isn't connected to the first, in either direction.
+// Returns whether the trap shows that an edge isn't connected to the first required edge, in either
+// direction.
 pub fn shows_disconnected<Node: Key>(trap: Set<Node>, edges: [Edge<Node>], edge: Size) -> Bool {
-  claim if result { edge < edges.size and walk.are_disconnected(edges, 0, edge) }
-
-  if edge >= edges.size or not trap.has(edges[0].from) or trap.has(edges[edge].from) {
-    return false
+  claim if result {
+    edge < edges.size
+      and walk.first_required(edges) is some(first)
+      and walk.are_disconnected(edges, first, edge)
   }
 
+  first = walk.first_required(edges) else return false
+  edge < edges.size and shows_apart(trap, edges, edges[first].from, edges[edge].from)
+}
+
+// Returns whether the trap shows that two nodes aren't connected, in either direction.
+pub fn shows_apart<Node: Key>(
+  trap: Set<Node>,
+  edges: [Edge<Node>],
+  inner: Node,
+  outer: Node,
+) -> Bool {
+  claim if result { walk.are_apart(edges, inner, outer) }
+
+  if not trap.has(inner) or trap.has(outer) { return false }
   if edges.any(each => trap.has(each.from) != trap.has(each.to)) { return false }
 
   prove every steps: List<Step<Node>> {
     if walk.is_walk(edges, :undirected, steps) {
-      not (walk.travels(steps, 0) and walk.travels(steps, edge))
+      not (walk.passes(steps, inner) and walk.passes(steps, outer))
     }
   } by {
     stays_on_one_side(trap, steps)

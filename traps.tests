@@ -31,3 +31,9 @@ test "a set with a way out isn't a trap, and the edge has to lead into it" {
   expect not shows_dead_end(Set.of([2]), edges, between(none, none), 0)
   expect not shows_dead_end(Set.of([2, 3]), edges, between(none, none), each(2, 4, 5))
 }
+
+test "only a set that no edge crosses shows that two nodes are apart" {
+  expect shows_apart(Set.of([4]), edges, 4, 2)
+  expect not shows_apart(Set.of([4]), edges, each(2, 4), 4)
+  expect not shows_apart(Set.of([2, 3]), edges, 2, 4)
+}

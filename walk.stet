@@ -175,6 +175,17 @@ pub spec fn are_disconnected<Node: Equal>(edges: [Edge<Node>], first: Int, secon
   }
 }
 
+// Whether no walk passes both nodes, even if directions are ignored.
+pub spec fn are_apart<Node: Equal>(edges: [Edge<Node>], first: Node, second: Node) -> Bool {
+  first != second and every steps: List<Step<Node>> {
+    if is_walk(edges, :undirected, steps) { not (passes(steps, first) and passes(steps, second)) }
+  }
+}
+
+pub spec fn passes<Node: Equal>(steps: [Step<Node>], node: Node) -> Bool {
+  any step in steps { step.from == node or step.to == node }
+}
+
 // Whether no directed walk can get back to take this edge again.
 pub spec fn has_no_way_back<Node: Equal>(edges: [Edge<Node>], edge: Int) -> Bool {
   every steps: List<Step<Node>> {
@@ -190,6 +201,12 @@ pub spec fn travels_at_most_once<Node>(steps: [Step<Node>], edge: Int) -> Bool {
 
 // How often a walk has to travel the edge.
 pub fn Edge.first_visits(self) -> Int { Int(not @is_optional) }
+
+pub fn first_required<Node>(edges: [Edge<Node>]) -> Size? {
+  claim result == edges.find_where(edge => not edge.is_optional)
+
+  edges.find_where(edge => not edge.is_optional)
+}
 
 pub fn required_count<Node>(edges: [Edge<Node>]) -> Int {
   claim result == edges.count(edge => not edge.is_optional)

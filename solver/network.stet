@@ -5,7 +5,12 @@ import graph
 import ../walk { Edge }
 
 // Edges keep their positions in the list that the network was made from, and are known by those.
-pub type Network { pub readonly edges: List<Edge<Int>>, both_ways: graph.Network }
+// Taken alone, the required edges form connected *pieces*, and `is_on_piece` flags their nodes.
+pub type Network {
+  pub readonly edges: List<Edge<Int>>,
+  pub readonly is_on_piece: List<Bool>,
+  both_ways: graph.Network,
+}
 
 pub fn Network.new(node_count: Size, take edges: List<Edge<Int>>) -> Network {
   claim result.node_count() == node_count and identical(result.edges, old edges)
@@ -13,7 +18,14 @@ pub fn Network.new(node_count: Size, take edges: List<Edge<Int>>) -> Network {
   both_ways = graph.Network.undirected(node_count, edges.map(edge => (edge.from, edge.to)))
     else panic("the edges join numbered nodes, and there are at most 2^30 of each")
 
-  Network { edges, both_ways }
+  var is_on_piece = List.filled(node_count, false)
+  for edge in edges {
+    if edge.is_optional { continue }
+    is_on_piece[edge.from] = true
+    is_on_piece[edge.to] = true
+  }
+
+  Network { edges, is_on_piece, both_ways }
 }
 
 pub fn Network.node_count(self) -> Size { @both_ways.graph.node_count }
@@ -26,11 +38,10 @@ pub fn Network.across(self, edge: Size, node: Size) -> Size {
   if @edges[edge].from == node { @edges[edge].to } else { @edges[edge].from }
 }
 
-// The first edge that isn't connected to edge 0, even if directions are ignored.
+// The first required edge that isn't connected to the first of all, even if directions are ignored.
 pub fn Network.first_detached_edge(self) -> Size? {
-  first = try @edges.first()
-  is_attached = @attached_to(first.from)
-  @edges.find_where(edge => not is_attached[edge.from])
+  is_attached = @attached_to(@edges[try walk.first_required(@edges)].from)
+  @edges.find_where(edge => not edge.is_optional and not is_attached[edge.from])
 }
 
 // Flags the nodes that are connected to this one, if directions are ignored.

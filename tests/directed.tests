@@ -36,7 +36,7 @@ test "each refusal says what's wrong" {
   expect plan_directed(edges_of([(0, 1, 1), (1, 0, 1), (2, 3, 1)])) fails :disconnected(2)
   expect plan_directed(edges_of([(0, 1, 1), (1, 2, 1), (1, 2, 1)])) fails :dead_end(1)
   expect plan_directed(edges_of([(0, 1, 1)]), start: 1) fails :dead_end(0)
-  expect "{postman.Problem.disconnected(2)}" == "edge 2 isn't connected to edge 0"
+  expect "{postman.Problem.disconnected(2)}" == "edge 2 isn't connected to the first required edge"
 }
 
 test "a dead end names an edge whose way back would help" {

@@ -10,6 +10,10 @@ pub fn edges_of(triples: [(Int, Int, Int)]) -> List<Edge<Int>> {
   triples.map(((from, to, cost)) => Edge { from, to, cost })
 }
 
+pub fn optional_edges_of(triples: [(Int, Int, Int)]) -> List<Edge<Int>> {
+  triples.map(((from, to, cost)) => Edge { from, to, cost, is_optional: true })
+}
+
 pub fn Case.has_node(self, node: Int) -> Bool {
   @edges.any(edge => edge.from == node or edge.to == node)
 }

@@ -1,6 +1,6 @@
 import postman { Edge, Plan, Problem, plan_directed, plan_undirected }
 
-import ./model { Case, edges_of }
+import ./model { Case, edges_of, optional_edges_of }
 
 fn plan(case: Case, max_repeats: Int = postman.default_max_repeats) -> Plan<Int> fails Problem {
   if case.is_directed {
@@ -64,13 +64,40 @@ test "of several edges with the same fault, the first is named" {
   expect plan(Case { edges: apart, is_directed, start: none, finish: none }) fails :disconnected(2)
 }
 
+test "only required edges and given ends have to be connected" {
+  is_directed = each(true, false)
+  edges = optional_edges_of([(8, 9, 1)]) + edges_of([(0, 1, 1), (2, 3, 1)])
+  case = Case { edges, is_directed, start: none, finish: none }
+  expect plan(case) fails :disconnected(2)
+  expect plan(Case { ..case, start: 8, finish: 9 }) fails :disconnected(2)
+
+  one_piece = Case { ..case, edges: edges[..2] }
+  expect plan(Case { ..one_piece, start: 8, finish: 7 }) fails :unknown_finish
+  expect plan(Case { ..one_piece, start: 8, finish: 9 }) fails :start_cut_off
+
+  // A directed walk from 1 would meet a dead end too.
+  expect plan(Case { ..one_piece, start: each(0, 1), finish: 9 }) fails :finish_cut_off
+
+  negative = optional_edges_of([(8, 9, -1)]) + edges[1..2]
+  expect plan(Case { ..case, edges: negative }) fails :negative_cost(0)
+}
+
+test "with no required edge, the finish has to be joined to the start" {
+  edges = optional_edges_of([(0, 1, 1), (2, 3, 1)])
+  case = Case { edges, is_directed: each(true, false), start: 2, finish: 1 }
+  expect plan(case) fails :finish_cut_off
+  expect plan(Case { ..case, start: 7, finish: none }) fails :unknown_start
+}
+
 fn message(problem: Problem) -> Text { "{problem}" }
 
 test message {
   :negative_cost(3)              => "edge 3 has a negative cost"
   :unknown_start                 => "the start isn't on any edge"
   :unknown_finish                => "the finish isn't on any edge"
-  :disconnected(3)               => "edge 3 isn't connected to edge 0"
+  :disconnected(3)               => "edge 3 isn't connected to the first required edge"
+  :start_cut_off                 => "the start is cut off"
+  :finish_cut_off                => "the finish is cut off"
   :dead_end(3)                   => "there's no way back from edge 3, and the walk would need one"
   :too_costly                    => "the walk would cost more than 9223372036854775807"
   :too_many_edges                => "there are more than 268435456 edges"
