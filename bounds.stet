@@ -24,7 +24,7 @@ pub data Nest { moats: List<Moat>, homes: List<u32>, offsets: List<i128>, meetin
 
 // Returns a cost that no walk is cheaper than, or none if the moats break the rules above.
 pub fn least_cost(nest: Nest, edges: [Edge<Int>], request: Request<Int>) -> i128? {
-  require edges.size > 0
+  require not walk.can_stay(edges, request)
 
   claim if result is some(bound) { walk.is_lower_bound(edges, request, bound) }
 
@@ -37,7 +37,7 @@ pub fn least_cost(nest: Nest, edges: [Edge<Int>], request: Request<Int>) -> i128
   start_saving = if request.start is none { deepest } else { 0 }
   finish_saving = if request.finish is none { deepest } else { 0 }
   halves = nest.moats.sum(moat => moat.width) - start_saving - finish_saving
-  bound = edges.sum(edge => i128(edge.cost)) + halves / 2
+  bound = walk.edge_total(edges) + halves / 2
 
   prove every steps: List<Step<Int>> {
     if walk.is_covering_walk(edges, request, steps) { bound <= steps.sum(step => step.cost) }

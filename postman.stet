@@ -10,16 +10,14 @@
 
 pub module
 
-import ./bounds { Nest }
+import ./balance { Balance }
 import ./job as jobs { Job, by_node, flagged_nodes }
 import ./plan as plans
 import ./prices
 import ./problem as problems
 import ./solver/flow
 import ./solver/imbalance
-import ./solver/moats
 import ./solver/pairing
-import ./solver/ripples
 import ./solver/stitch { origin_of, stitch }
 import ./traps
 import ./trips
@@ -148,7 +146,8 @@ pub fn plan_undirected<Node: Key + Copy + Owned>(
   }
 
   claim if succeeds {
-    (result.quality == :optimal) == (walk.unbalanced_count(edges, asked) <= exact_limit)
+    (result.quality == :optimal)
+      == (walk.first_required(edges) is none or walk.unbalanced_count(edges, asked) <= exact_limit)
   }
 
   claim if succeeds and result.quality == :optimal { walk.is_cheapest(edges, asked, result.steps) }
@@ -157,7 +156,8 @@ pub fn plan_undirected<Node: Key + Copy + Owned>(
   // The bound isn't far off, and nor is the plan.
   claim if succeeds {
     result.edge_total <= result.lower_bound() <= result.cost
-      and result.repeat_cost() <= 2 * (result.lower_bound() - result.edge_total)
+      and result.repeat_cost() + result.transit_cost()
+        <= 2 * (result.lower_bound() - result.edge_total)
   }
 
   claim if succeeds { problems.is_good_input(edges, asked) }
@@ -169,46 +169,27 @@ pub fn plan_undirected<Node: Key + Copy + Owned>(
 
   request = Request<Node> { direction: :undirected, start, finish }
   job = Job<Node>.new(edges, request)
-  if edges.is_empty() { return plans.empty() }
+  if walk.can_stay(edges, request) { return plans.empty() }
 
   proof jobs.has_same_imbalance(job, edges, request)
-  needs = imbalance.of_network(job.network, job.request)
-  if needs.nodes.size <= exact_limit {
-    cheapest = pairing.cheapest_repeats(job.network, needs)
-    steps = walk_with(edges, request, job, cheapest.repeats)
-    nest = ripples.moats(job.network, needs, cheapest.rest_costs)
-    check_bound(edges, request, job, nest, walk.cost_of(steps))
+  is_exact = walk.first_required(edges) is none
+    or imbalance.of_network(job.network, job.request).nodes.size <= exact_limit
+  Balance { repeats, bound } = balance.undirected(job.network, job.request, is_exact)
+  proof jobs.has_same_bound(job, edges, request, bound)
+
+  steps = walk_with(edges, request, job, repeats)
+  excess = walk.cost_of(steps) - bound
+  if is_exact {
+    if excess > 0 { panic("an exact pairing meets its bound") }
     return plans.of_steps(edges, steps, :optimal) else fail :too_costly
   }
 
-  forest = moats.grow(job.network, needs)
-  bound = edges.sum(edge => i128(edge.cost)) + forest.least_repeat_cost
-  check_bound(edges, request, job, forest.nest, bound)
-
-  steps = walk_with(edges, request, job, forest.repeats(job.network, needs))
-  if walk.cost_of(steps) - bound > forest.least_repeat_cost {
+  if excess > bound - walk.edge_total(edges) {
     panic("the forest's repeats cost at most twice its bound")
   }
 
   quality = Quality.bounded(Int.of(bound) else fail :too_costly)
   plans.of_steps(edges, steps, quality) else fail :too_costly
-}
-
-// Panics unless the moats show that no walk is cheaper than the bound.
-fn check_bound<Node: Key + Copy + Owned>(
-  edges: [Edge<Node>],
-  request: Request<Node>,
-  job: Job<Node>,
-  nest: Nest,
-  bound: i128,
-) {
-  proved require job.stands_for(edges, request)
-
-  claim walk.is_lower_bound(edges, request, bound)
-
-  least = bounds.least_cost(nest, job.network.edges, job.request) else panic("the moats are sound")
-  if bound > least { panic("the moats are as wide as the bound") }
-  proof jobs.has_same_bound(job, edges, request, bound)
 }
 
 // Makes the walk that has the given number of repeats of each edge.

@@ -79,12 +79,14 @@ pub spec fn with_node<Node: Equal>(nodes: [Node], node: Node) -> [Node] {
   if nodes.has(node) { nodes } else { nodes + [node] }
 }
 
-// The number of edges at a node, where a loop counts as two.
+// The number of required edges at a node, where a loop counts as two.
 pub spec fn degree<Node: Equal>(edges: [Edge<Node>], node: Node) -> Int {
-  edges.count(edge => edge.from == node) + edges.count(edge => edge.to == node)
+  edges.count(edge => not edge.is_optional and edge.from == node)
+    + edges.count(edge => not edge.is_optional and edge.to == node)
 }
 
-// Whether a node has an odd number of edges, where a given start or finish counts as one more.
+// Whether a node has an odd number of required edges, where a given start or finish counts as one
+// more.
 pub spec fn is_unbalanced<Node: Equal>(
   edges: [Edge<Node>],
   request: Request<Node>,
@@ -206,6 +208,14 @@ pub fn first_required<Node>(edges: [Edge<Node>]) -> Size? {
   claim result == edges.find_where(edge => not edge.is_optional)
 
   edges.find_where(edge => not edge.is_optional)
+}
+
+// Whether the empty walk meets the request.
+pub fn can_stay<Node: Equal>(edges: [Edge<Node>], request: Request<Node>) -> Bool {
+  claim result == is_covering_walk(edges, request, [])
+
+  edges.all(edge => edge.is_optional)
+    and (request.start is none or request.finish is none or request.start == request.finish)
 }
 
 pub fn required_count<Node>(edges: [Edge<Node>]) -> Int {

@@ -3,10 +3,10 @@
 import ../walk { Edge, Request }
 import ./network { Network }
 
-// A walk leaves each node as often as it arrives, so a node with an odd number of edges needs an
-// odd number of repeats. At the start and the finish, it's the other way around. `nodes` are those
-// that need an odd number, but each of the `free_ends` lets one of them off, by ending the walk
-// there.
+// A walk leaves each node as often as it arrives, so a node with an odd number of required edges
+// needs an odd number of repeats. At the start and the finish, it's the other way around. `nodes`
+// are those that need an odd number, but each of the `free_ends` lets one of them off, by ending
+// the walk there.
 pub data Imbalance { nodes: List<Size>, free_ends: Size }
   where free_ends <= 2, (nodes.size + free_ends) % 2 == 0
 
@@ -31,6 +31,7 @@ pub fn unbalanced_flags(node_count: Size, edges: [Edge<Int>], request: Request<I
   for at, edge in edges {
     invariant every node, flag in flags { flag == (walk.degree(edges[..at], node) % 2 == 1) }
 
+    if edge.is_optional { continue }
     flags[edge.from] = not flags[edge.from]
     flags[edge.to] = not flags[edge.to]
   }

@@ -54,7 +54,7 @@ type Growth {
   nesting: Nesting,
 }
 
-// The network has to be connected.
+// The unbalanced nodes have to be connected.
 pub fn grow(network: Network, imbalance: Imbalance) -> Forest {
   var growth = Growth(network, imbalance), odd_count = imbalance.nodes.size
   var has_edge = List.filled(network.edges.size, false), least_repeat_cost = i128(0)

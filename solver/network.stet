@@ -33,6 +33,11 @@ pub fn Network.node_count(self) -> Size { @both_ways.graph.node_count }
 // The edges that leave a node or arrive at it.
 pub fn Network.edges_at(self, node: Size) -> [u32] { @both_ways.out_edges(node) }
 
+// How often a walk with these repeats travels an edge.
+pub fn Network.trips(self, repeats: [Int], edge: Size) -> Int {
+  @edges[edge].first_visits() + repeats[edge]
+}
+
 // The node at the other end of an edge from `node`.
 pub fn Network.across(self, edge: Size, node: Size) -> Size {
   if @edges[edge].from == node { @edges[edge].to } else { @edges[edge].from }

@@ -13,7 +13,7 @@ pub const max_nodes = 32
 // two.
 pub data Pairing { repeats: List<Int>, rest_costs: List<i128> }
 
-// The network has to be connected.
+// The unbalanced nodes have to be connected.
 pub fn cheapest_repeats(network: Network, imbalance: Imbalance) -> Pairing {
   require imbalance.nodes.size <= max_nodes
 
@@ -26,7 +26,7 @@ pub fn cheapest_repeats(network: Network, imbalance: Imbalance) -> Pairing {
     paths = search(network, [nodes[row - free_ends]], (edge, _) => i128(network.edges[edge].cost))
     for column in row + 1..count {
       distances[row][column] =
-        paths.distances[nodes[column - free_ends]] else panic("the network is connected")
+        paths.distances[nodes[column - free_ends]] else panic("they are connected")
     }
 
     trees.push(take paths.last_edges)

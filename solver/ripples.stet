@@ -21,7 +21,7 @@ import ./search { Paths, search }
 // partner's position, and the ground comes after the last.
 data Link { level: i128, first: Size, second: Size }
 
-// `rest_costs` is from the Pairing for this imbalance. The network has to be connected.
+// `rest_costs` is from the Pairing for this imbalance. The unbalanced nodes have to be connected.
 pub fn moats(network: Network, imbalance: Imbalance, rest_costs: [i128]) -> Nest {
   if imbalance.nodes.size <= imbalance.free_ends { return no_moats(network) }
 
@@ -54,7 +54,12 @@ pub fn moats(network: Network, imbalance: Imbalance, rest_costs: [i128]) -> Nest
   parents = List.filled_by(moats.size, moat => around_both(moats, max(moat - 1, 0), moat))
   var homes = List<u32>(), offsets = List<i128>()
   for node, ripple in ripples {
-    var home = innermost[ripple], offset = 2 * (level_of(paths, node) - delays[ripple])
+    // A node that no ripple reaches is outside all the moats.
+    var home = u32(0), offset = i128(0)
+    if paths.distances[node] is some(level) {
+      (home, offset) = (innermost[ripple], 2 * (level - delays[ripple]))
+    }
+
     while home > 0 and offset >= moats[home].width {
       offset -= moats[home].width
       home = parents[home]
@@ -69,7 +74,7 @@ pub fn moats(network: Network, imbalance: Imbalance, rest_costs: [i128]) -> Nest
 }
 
 fn level_of(paths: Paths, node: Size) -> i128 {
-  paths.distances[node] else panic("the network is connected")
+  paths.distances[node] else panic("the node is connected to the unbalanced ones")
 }
 
 // A link for each two ripples that meet along an edge, at the lowest level that they do.

@@ -6,11 +6,12 @@ import ./network { Network }
 // A walk, as the node where it begins and the edges that it takes.
 pub data Route { origin: Size, order: List<Size> }
 
-// Returns a route that takes each edge once, and then `repeats[edge]` more times. The network has
-// to be connected, and the repeats have to balance every node but the walk's ends.
+// Returns a route that takes each required edge once, and each edge `repeats[edge]` more times.
+// Those trips have to balance every node but the walk's ends. Any that aren't connected to the
+// origin are left out.
 pub fn stitch(network: Network, request: Request<Int>, repeats: [Int]) -> Route {
   origin = origin_of(network, request, repeats)
-  var trips_left = repeats.map(count => count + 1)
+  var trips_left = List.filled_by(repeats.size, edge => network.trips(repeats, edge))
   var used_up_at = List.filled(network.node_count(), 0)
 
   // Walk until there's no way on, and then back up, looking for a side trip that was passed. The
@@ -42,7 +43,7 @@ pub fn stitch(network: Network, request: Request<Int>, repeats: [Int]) -> Route 
 pub fn origin_of(network: Network, request: Request<Int>, repeats: [Int]) -> Size {
   if request.start is some(start) { return start }
 
-  for node, surplus in network.surpluses(edge => repeats[edge] + 1) {
+  for node, surplus in network.surpluses(edge => network.trips(repeats, edge)) {
     can_start = match request.direction {
       :directed => surplus < 0
       :undirected => surplus % 2 != 0 and request.finish != node
@@ -51,5 +52,5 @@ pub fn origin_of(network: Network, request: Request<Int>, repeats: [Int]) -> Siz
     if can_start { return node }
   }
 
-  request.finish else 0
+  request.finish else network.is_on_piece.find(true) else panic("an empty walk has no origin")
 }

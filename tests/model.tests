@@ -18,49 +18,80 @@ pub fn Case.has_node(self, node: Int) -> Bool {
   @edges.any(edge => edge.from == node or edge.to == node)
 }
 
+pub fn Case.required(self) -> List<Edge<Int>> { @edges.filter(edge => not edge.is_optional) }
+
+// How many connected pieces the required edges form, taken alone.
+pub fn Case.piece_count(self) -> Int {
+  required = @required()
+  var firsts = List<Int>()
+  for edge in required {
+    if not firsts.any(first => leads(required, first, edge.from, true)) { firsts.push(edge.from) }
+  }
+
+  firsts.size
+}
+
 // The least that any covering walk costs, or none if there isn't one. It searches every walk, by
-// where it has got to and the set of edges that it has travelled, so it's only for a few edges.
+// where it has got to and the set of required edges that it has travelled, so it's only for a few
+// of those.
 pub fn Case.cheapest_cost(self) -> Int? {
-  var frontier = Heap<(Int, Int, Int)>(), seen = Set<(Int, Int)>()
+  var frontier = Heap<(Int, Int, Int)>(), seen = Set<(Int, Int)>(), bits = List<Int>(), all = 0
   for edge in @edges {
+    bit = if edge.is_optional { 0 } else { all + 1 }
+    bits.push(bit)
+    all |= bit
     for node in [edge.from, edge.to] {
       if (@start else node) == node { frontier.push((0, node, 0), (a, b) => a < b) }
     }
   }
 
   while frontier.pop((a, b) => a < b) is some((cost, here, travelled)) {
-    if travelled == (1 << @edges.size) - 1 and (@finish else here) == here { return cost }
+    if travelled == all and (@finish else here) == here { return cost }
     if not seen.add((here, travelled)) { continue }
 
     for number, edge in @edges {
       if edge.from != here and (@is_directed or edge.to != here) { continue }
       there = if edge.from == here { edge.to } else { edge.from }
-      frontier.push((cost + edge.cost, there, travelled | (1 << number)), (a, b) => a < b)
+      frontier.push((cost + edge.cost, there, travelled | bits[number]), (a, b) => a < b)
     }
   }
 
   none
 }
 
-// Expects the plan to be a covering walk whose marks and costs are right, and which repeats no
-// undirected edge twice.
+// Expects the plan to be a covering walk whose marks and costs are right, and which takes no
+// undirected edge more than twice.
 pub fn Case.expect_valid(self, plan: Plan<Int>) {
-  var here = @start else plan.steps[0].from, travelled = Set<Int>()
+  var here = @start else plan.steps.first()?.from else @finish, trips = List.filled(@edges.size, 0)
   for step in plan.steps {
     edge = @edges[step.edge]
     expect step.from == here and step.cost == edge.cost
     expect (step.from, step.to) == (edge.from, edge.to)
       or (not @is_directed and (step.to, step.from) == (edge.from, edge.to))
-    expect (step.visit == :first) == travelled.add(step.edge)
+    expect (step.visit == :transit) == edge.is_optional
+    expect (step.visit == :first) == (not edge.is_optional and trips[step.edge] == 0)
+    trips[step.edge] += 1
     here = step.to
   }
 
-  expect (@finish else here) == here and travelled.size == @edges.size
-  expect plan.repeats().size == plan.steps.size - @edges.size
-  expect @is_directed or Set.of(plan.repeats().map(step => step.edge)).size == plan.repeats().size
-  expect plan.edge_total == @edges.sum(edge => edge.cost)
+  expect (@finish else here) == here
+  for number, edge in @edges {
+    expect edge.is_optional or trips[number] > 0
+    expect @is_directed or trips[number] <= 2
+  }
+
+  expect plan.repeats().size + plan.transits().size == plan.steps.size - @required().size
+  expect plan.transits() == plan.steps.filter(step => @edges[step.edge].is_optional)
+  expect plan.edge_total == @required().sum(edge => edge.cost)
   expect plan.repeat_cost() == plan.repeats().sum(step => step.cost)
-  expect plan.cost == plan.edge_total + plan.repeat_cost()
+  expect plan.transit_cost() == plan.transits().sum(step => step.cost)
+  expect plan.cost == plan.edge_total + plan.repeat_cost() + plan.transit_cost()
+  expect plan.edge_total <= plan.lower_bound() <= plan.cost
+}
+
+// Whether any edges join a node to the first required edge, or if there's none, to the start.
+fn Case.is_joined(self, node: Int) -> Bool {
+  leads(@edges, @required().first()?.from else @start else node, node, true)
 }
 
 // Expects a refusal to name something that's really wrong.
@@ -68,7 +99,10 @@ pub fn Case.expect_true_reason(self, problem: Problem) {
   expect match problem {
     :unknown_start => @start is some(node) and not @has_node(node)
     :unknown_finish => @finish is some(node) and not @has_node(node)
-    :disconnected(edge) => not leads(@edges, @edges[edge].to, @edges[0].from, true)
+    :disconnected(edge) =>
+      @edges.find_where(each => not each.is_optional and not @is_joined(each.to)) == edge
+    :start_cut_off => @start is some(node) and not @is_joined(node)
+    :finish_cut_off => @finish is some(node) and not @is_joined(node)
     :dead_end(edge) => @is_directed
       and not leads(@edges, @edges[edge].to, @edges[edge].from, false)
       and @needs_way_back(edge)
@@ -142,6 +176,19 @@ pub fn random_case(edit rng: random.Rng, is_directed: Bool, node_count: Int, ext
   start: Int? = if rng.chance(0.5) { rng.below(node_count) } else { none }
   finish: Int? = if rng.chance(0.5) { rng.below(node_count) } else { none }
   Case { edges: edges_of(triples), is_directed, start, finish }
+}
+
+// The same network, with some edges made optional. It may gain one that's apart from the rest.
+pub fn with_some_optional(edit rng: random.Rng, take case: Case) -> Case {
+  share = rng.float()
+  for edit edge in case.edges { edge.is_optional = rng.chance(share) }
+  if rng.chance(0.2) {
+    apart = (case.edges.map(edge => max(edge.from, edge.to)).max() else 0) + 1
+    edge = Edge { from: apart, to: apart + 1, cost: rng.below(9), is_optional: true }
+    case.edges.insert(rng.between(0, case.edges.size), edge)
+  }
+
+  case
 }
 
 // Every network of three edges on three nodes, connected or not, with every choice of ends.

@@ -1,7 +1,7 @@
 import postman { Edge, plan_undirected }
 import random
 
-import ./model { Case, edges_of }
+import ./model { Case, edges_of, optional_edges_of }
 
 test "the bridges of Königsberg need one repeat, or two for a round trip" {
   bridges: List<Edge<Text>> = [
@@ -89,11 +89,12 @@ fn expect_both_plans(case: Case) {
   rough = plan_undirected(case.edges, case.start, case.finish, exact_limit: 0)
   case.expect_valid(rough)
   expect rough.lower_bound() <= cheapest <= rough.cost
-  expect (rough.quality == :optimal) == (unbalanced_count(case) == 0)
+  expect (rough.quality == :optimal) == (unbalanced_count(case) == 0 or case.piece_count() == 0)
+  expect rough.cost - rough.edge_total <= 2 * (rough.lower_bound() - rough.edge_total)
 }
 
 fn unbalanced_count(case: Case) -> Int {
-  var ends = case.edges.flat_map(edge => [edge.from, edge.to])
+  var ends = case.required().flat_map(edge => [edge.from, edge.to])
   for end in [case.start, case.finish] { ends.push(end else continue) }
   Set.of(ends).count(node => ends.count(end => end == node) % 2 == 1)
 }
@@ -129,4 +130,38 @@ test "a dense network's two plans agree, whatever the scale of its costs" (seed:
   for edit edge in case.edges { edge.cost *= scale }
   expect plan_undirected(case.edges, case.start, case.finish).cost == exact.cost * scale
   expect plan_undirected(case.edges, case.start, case.finish, 0).cost == rough.cost * scale
+}
+
+test "an optional edge is only taken if it helps" {
+  road = edges_of([(0, 1, 4), (1, 2, 4)])
+  ring = plan_undirected(road + optional_edges_of([(2, 0, 3), (2, 3, 1)]), 0, 0)
+  expect ring.quality == :optimal and ring.edge_total == 8 and ring.cost == 11
+  expect ring.repeats().size == 0 and ring.transits().size == 1
+
+  back = plan_undirected(road + optional_edges_of([(2, 0, 9), (2, 3, 1)]), 0, 0)
+  expect back.cost == 16 and back.repeats().size == 2 and back.transits().size == 0
+}
+
+test "with no required edge, the plan is a cheapest way, whatever the limit" {
+  edges = optional_edges_of([(0, 1, 2), (1, 2, 2), (0, 2, 5)])
+  plan = plan_undirected(edges, 2, 0, exact_limit: 0)
+  expect plan.quality == :optimal and plan.cost == 4 and plan.transits().size == 2
+
+  ends: List<Int?> = [none, 1]
+  stay = plan_undirected(edges, each(ends), each(ends), exact_limit: 0)
+  expect stay.steps.is_empty() and stay.quality == :optimal
+}
+
+test "no walk is cheaper, whichever optional edges it uses" (seed: u32) {
+  var rng = random.new(seed)
+  for _ in 0..10 {
+    drawn = model.random_case(edit rng, false, rng.between(2, 7), rng.between(0, 3))
+    case = model.with_some_optional(edit rng, drawn)
+    on_piece = Case { ..case, edges: case.required() }
+    if [case.start, case.finish].any(end => end is some(node) and not on_piece.has_node(node)) {
+      continue
+    }
+
+    if case.piece_count() <= 1 { expect_both_plans(case) }
+  }
 }
