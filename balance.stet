@@ -3,6 +3,7 @@
 // Here and in the solvers, a *repeat* is any trip along an edge but a required edge's first, so a
 // transit is one too.
 
+import ./approach
 import ./bounds { Nest }
 import ./solver/imbalance
 import ./solver/moats
@@ -17,6 +18,14 @@ pub data Balance { repeats: List<Int>, bound: i128 }
 // If `is_exact`, the repeats are meant to meet the bound. Otherwise they're meant to cost at most
 // twice what it adds to the edge total.
 pub fn undirected(network: Network, request: Request<Int>, is_exact: Bool) -> Balance {
+  claim walk.is_lower_bound(network.edges, request, result.bound)
+
+  shadowed = approach.with_shadow(network, request) else return paired(network, request, is_exact)
+  found = paired(shadowed.network, shadowed.request, is_exact)
+  Balance { ..found, repeats: approach.without_shadow(found.repeats) }
+}
+
+fn paired(network: Network, request: Request<Int>, is_exact: Bool) -> Balance {
   claim walk.is_lower_bound(network.edges, request, result.bound)
 
   needs = imbalance.of_network(network, request)

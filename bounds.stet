@@ -1,9 +1,10 @@
 // Checks a lower bound on the cost of an undirected walk, given some moats.
 //
 // A *moat* surrounds a set of nodes, and has a width. If an odd number of those nodes are
-// unbalanced, a walk has to repeat an edge that crosses it, unless a free end is inside. So if no
-// edge is cheaper than the moats that it crosses are wide, the repeats cost at least the width of
-// all the moats, less that of the moats around each free end.
+// unbalanced, a walk has to cross it by a repeat or a transit, unless a free end is inside. So if
+// no edge is cheaper than the moats that it crosses are wide, those cost at least the width of all
+// the moats, less that of the moats around each free end. Nothing is gained by having a free end
+// anywhere but on a required edge.
 //
 // Widths are in halves of a unit of cost.
 
@@ -33,11 +34,11 @@ pub fn least_cost(nest: Nest, edges: [Edge<Int>], request: Request<Int>) -> i128
   if not fits_the_edges(nest, depths, edges) { return none }
   if not has_only_odd_moats(nest, edges, request) { return none }
 
-  deepest = try depths.max()
+  deepest = deepest_end(nest, depths, edges)
   start_saving = if request.start is none { deepest } else { 0 }
   finish_saving = if request.finish is none { deepest } else { 0 }
   halves = nest.moats.sum(moat => moat.width) - start_saving - finish_saving
-  bound = walk.edge_total(edges) + halves / 2
+  bound = walk.edge_total(edges) + (halves + 1) / 2
 
   prove every steps: List<Step<Int>> {
     if walk.is_covering_walk(edges, request, steps) { bound <= steps.sum(step => step.cost) }
@@ -47,6 +48,19 @@ pub fn least_cost(nest: Nest, edges: [Edge<Int>], request: Request<Int>) -> i128
   }
 
   bound
+}
+
+// The greatest width of the moats around either end of a required edge.
+fn deepest_end(nest: Nest, depths: [i128], edges: [Edge<Int>]) -> i128 {
+  var deepest = i128(0)
+  for edge in edges {
+    if edge.is_optional { continue }
+    from_depth = depths[nest.homes[edge.from]] - nest.offsets[edge.from]
+    to_depth = depths[nest.homes[edge.to]] - nest.offsets[edge.to]
+    deepest = max(deepest, max(from_depth, to_depth))
+  }
+
+  deepest
 }
 
 // The total width of each moat and those around it. It's none unless the moats are nested.

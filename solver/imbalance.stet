@@ -7,7 +7,10 @@ import ./network { Network }
 // needs an odd number of repeats. At the start and the finish, it's the other way around. `nodes`
 // are those that need an odd number, but each of the `free_ends` lets one of them off, by ending
 // the walk there.
-pub data Imbalance { nodes: List<Size>, free_ends: Size }
+//
+// A free end has to be on a piece, or the walk might never get to one. So if the other end is off
+// the pieces, it's a `stray`, and can only be let off by way of a path to one.
+pub data Imbalance { nodes: List<Size>, free_ends: Size, stray: Size? = none }
   where free_ends <= 2, (nodes.size + free_ends) % 2 == 0
 
 pub fn of_network(network: Network, request: Request<Int>) -> Imbalance {
@@ -20,7 +23,14 @@ pub fn of_network(network: Network, request: Request<Int>) -> Imbalance {
     if is_unbalanced { nodes.push(node) }
   }
 
-  Imbalance { nodes, free_ends: Int(request.start is none) + Int(request.finish is none) }
+  free_ends = Int(request.start is none) + Int(request.finish is none)
+  stray: Size? = if free_ends > 0 {
+    nodes.first_where(node => not network.is_on_piece[node])
+  } else {
+    none
+  }
+
+  Imbalance { nodes, free_ends, stray }
 }
 
 pub fn unbalanced_flags(node_count: Size, edges: [Edge<Int>], request: Request<Int>) -> List<Bool> {

@@ -28,6 +28,7 @@ type Cluster {
   offset: i128 = 0,
   size: Size = 1,
   is_odd: Bool = false,
+  is_on_piece: Bool = false,
   // The time on the clock if it's stopped. If it's running, how far it is ahead of `Growth.now`.
   reading: i128 = 0,
   // The time on the clock when the cluster formed, and its own moat began to grow.
@@ -57,13 +58,11 @@ type Growth {
 // The unbalanced nodes have to be connected.
 pub fn grow(network: Network, imbalance: Imbalance) -> Forest {
   var growth = Growth(network, imbalance), odd_count = imbalance.nodes.size
-  var has_edge = List.filled(network.edges.size, false), least_repeat_cost = i128(0)
-  while odd_count > imbalance.free_ends {
+  var has_edge = List.filled(network.edges.size, false), total_width = i128(0)
+  while not growth.can_stop(imbalance, odd_count) {
     began = growth.now
     covered = growth.cover_more_edges(network)
-
-    // A free end is inside at most one of the growing moats, and spares the walk from crossing it.
-    least_repeat_cost += (growth.now - began) * ((odd_count - imbalance.free_ends) / 2)
+    total_width += (growth.now - began) * odd_count
 
     // Ties go by the edges' order, since the alarms' would depend on the unit that costs are in.
     for edge in covered.sorted() {
@@ -74,7 +73,7 @@ pub fn grow(network: Network, imbalance: Imbalance) -> Forest {
       if growth.clusters[first].is_odd and growth.clusters[second].is_odd { odd_count -= 2 }
       growth.merge(first, second)
       has_edge[edge] = true
-      if odd_count == imbalance.free_ends { break }
+      if growth.can_stop(imbalance, odd_count) { break }
     }
   }
 
@@ -83,13 +82,22 @@ pub fn grow(network: Network, imbalance: Imbalance) -> Forest {
     if cluster.parent is none { roots.push(node) }
   }
 
+  // A free end spares the walk from crossing the moats around it. Unless there's a stray, some node
+  // of the piece has been in an odd cluster all along.
+  deepest = if imbalance.stray is none {
+    growth.now
+  } else {
+    network.piece_nodes().map(node => growth.locate(node).1).max() else panic("there's a piece")
+  }
+
+  least_repeat_cost = (total_width - deepest * imbalance.free_ends + 1) / 2
   for root in roots { growth.end_moat(root) }
   Forest { has_edge, roots, least_repeat_cost, nest: growth.nesting.finish(network.edges) }
 }
 
 fn Growth.new(network: Network, imbalance: Imbalance) -> Growth {
   var growth = Growth {
-    clusters: List.filled(network.node_count(), Cluster {}),
+    clusters: network.is_on_piece.map(is_on_piece => Cluster { is_on_piece }),
     versions: List<Version>.filled(network.edges.size, 0),
     nesting: Nesting(network.node_count()),
   }
@@ -106,6 +114,13 @@ fn Growth.new(network: Network, imbalance: Imbalance) -> Growth {
   }
 
   growth
+}
+
+// Whether each odd cluster that's left can have a free end.
+fn Growth.can_stop(self, imbalance: Imbalance, odd_count: Int) -> Bool {
+  if odd_count > imbalance.free_ends { return false }
+  stray = imbalance.stray else return true
+  @clusters[@locate(stray).0].is_on_piece
 }
 
 fn is_due_sooner(a: Alarm, b: Alarm) -> Bool { a.due < b.due }
@@ -213,6 +228,7 @@ fn Growth.merge(edit self, first: Size, second: Size) {
 
   edit merged = @clusters[large]
   merged.size += joining.size
+  merged.is_on_piece = merged.is_on_piece or joining.is_on_piece
   merged.formed_at = clock
   merged.is_odd = merged.is_odd != joining.is_odd
   merged.reading = if merged.is_odd { clock - @now } else { clock }
@@ -232,9 +248,12 @@ pub fn Forest.repeats(self, network: Network, imbalance: Imbalance) -> List<Int>
   for node in imbalance.nodes { is_odd[node] = true }
 
   // From the leaves up, an odd node is balanced by repeating the edge to its parent. `best_ends`
-  // has the node below each that it would save the most to end the walk at, and what that would
-  // save.
-  var best_ends = List.filled_by(network.node_count(), node => (node, i128(0)))
+  // has the node of a piece below each that it would save the most to end the walk at, and what
+  // that would save.
+  var best_ends = List<(Size, i128)?>.filled_by(
+    network.node_count(),
+    node => if network.is_on_piece[node] { (node, i128(0)) } else { none },
+  )
   for node in reverse trees.order {
     edge = trees.last_edges[node] else continue
     parent = network.across(edge, node)
@@ -244,14 +263,17 @@ pub fn Forest.repeats(self, network: Network, imbalance: Imbalance) -> List<Int>
     }
 
     cost = network.edges[edge].cost
-    saving = best_ends[node].1 + if is_odd[node] { cost } else { -cost }
-    if saving > best_ends[parent].1 { best_ends[parent] = (best_ends[node].0, saving) }
+    (end, below) = best_ends[node] else continue
+    saving = below + if is_odd[node] { cost } else { -cost }
+    if best_ends[parent] is some((_, best)) and best >= saving { continue }
+    best_ends[parent] = (end, saving)
   }
 
   // A root that's still odd is a free end. Flipping the repeats on a path moves that end along it.
   for root in @roots {
     if is_odd[root] {
-      flip_path(network, trees.last_edges, best_ends[root].0, edit repeats)
+      (end, _) = best_ends[root] else panic("an odd tree has a node of a piece")
+      flip_path(network, trees.last_edges, end, edit repeats)
     }
   }
 

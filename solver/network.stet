@@ -30,6 +30,15 @@ pub fn Network.new(node_count: Size, take edges: List<Edge<Int>>) -> Network {
 
 pub fn Network.node_count(self) -> Size { @both_ways.graph.node_count }
 
+pub fn Network.piece_nodes(self) -> List<Size> {
+  var nodes = List<Size>()
+  for node, is_on_piece in @is_on_piece {
+    if is_on_piece { nodes.push(node) }
+  }
+
+  nodes
+}
+
 // The edges that leave a node or arrive at it.
 pub fn Network.edges_at(self, node: Size) -> [u32] { @both_ways.out_edges(node) }
 

@@ -15,11 +15,12 @@ pub data Pairing { repeats: List<Int>, rest_costs: List<i128> }
 
 // The unbalanced nodes have to be connected.
 pub fn cheapest_repeats(network: Network, imbalance: Imbalance) -> Pairing {
-  require imbalance.nodes.size <= max_nodes
+  // Ends that are off the piece take the place of free ones.
+  require imbalance.nodes.size + imbalance.free_ends <= max_nodes + 2
 
-  // A free end is at no distance from any other item. A pair's distance is only read from its lower
-  // row, so the last node needs no search.
-  Imbalance { nodes, free_ends } = imbalance
+  // A free end is at no distance from any item but a stray. A pair's distance is only read from its
+  // lower row, so the last node needs no search.
+  Imbalance { nodes, free_ends, stray } = imbalance
   count = free_ends + nodes.size
   var distances = List.filled(count, List.filled(count, i128(0))), trees = List<List<u32?>>()
   for row in free_ends..count - 1 {
@@ -32,10 +33,20 @@ pub fn cheapest_repeats(network: Network, imbalance: Imbalance) -> Pairing {
     trees.push(take paths.last_edges)
   }
 
+  var from_piece = List<u32?>()
+  if stray is some(node) {
+    paths = search(network, network.piece_nodes(), (edge, _) => i128(network.edges[edge].cost))
+    column = free_ends + (nodes.find(node) else panic("a stray is unbalanced"))
+    distances[0][column] = paths.distances[node] else panic("it isn't cut off")
+    from_piece = take paths.last_edges
+  }
+
   var known = Map<u64, Choice>(), repeats = List.filled(network.edges.size, 0)
   for (first, second) in best_pairs(distances, edit known) {
     if first >= free_ends {
       flip_path(network, trees[first - free_ends], nodes[second - free_ends], edit repeats)
+    } else if stray is some(node) and nodes[second - free_ends] == node {
+      flip_path(network, from_piece, node, edit repeats)
     }
   }
 

@@ -8,7 +8,7 @@
 //
 // The exception is a patch that has touched the *ground*, which is even from then on. With no free
 // end, the ground is the first item's own node. With two, it's the second of them, which is at no
-// distance from any unbalanced node.
+// distance from any unbalanced node. A stray that's alone spreads until it gets to the piece.
 
 import ../bounds { Moat, Nest }
 import ../walk { Edge }
@@ -23,7 +23,9 @@ data Link { level: i128, first: Size, second: Size }
 
 // `rest_costs` is from the Pairing for this imbalance. The unbalanced nodes have to be connected.
 pub fn moats(network: Network, imbalance: Imbalance, rest_costs: [i128]) -> Nest {
-  if imbalance.nodes.size <= imbalance.free_ends { return no_moats(network) }
+  if imbalance.nodes.size <= imbalance.free_ends and imbalance.stray is none {
+    return no_moats(network)
+  }
 
   partners = imbalance.nodes[if imbalance.free_ends == 0 { 1 } else { 0 }..]
   delays = rest_costs.last_items(partners.size)
@@ -45,6 +47,10 @@ pub fn moats(network: Network, imbalance: Imbalance, rest_costs: [i128]) -> Nest
     for first, delay in delays {
       links.push(Link { level: rest_costs[0] + delay, first, second: ground })
     }
+  } else if partners.size == 1 {
+    nearest =
+      paths.order.first_where(node => network.is_on_piece[node]) else panic("it isn't cut off")
+    links.push(Link { level: 2 * level_of(paths, nearest), first: 0, second: ground })
   }
 
   Nest { moats, homes: innermost, .. } = around_patches(delays, links)

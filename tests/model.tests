@@ -191,6 +191,22 @@ pub fn with_some_optional(edit rng: random.Rng, take case: Case) -> Case {
   case
 }
 
+// The same network, with up to `size` required edges, which are connected.
+pub fn with_one_piece(edit rng: random.Rng, take case: Case, size: Int) -> Case {
+  for edit edge in case.edges { edge.is_optional = true }
+  var piece = Set.of([case.edges[rng.below(case.edges.size)].from])
+  for _ in 0..size {
+    touching = List
+      .filled_by(case.edges.size, at => at)
+      .filter(at => piece.has(case.edges[at].from) or piece.has(case.edges[at].to))
+    edit edge = case.edges[touching[rng.below(touching.size)]]
+    edge.is_optional = false
+    piece.extend([edge.from, edge.to])
+  }
+
+  case
+}
+
 // Every network of three edges on three nodes, connected or not, with every choice of ends.
 pub fn tiny_cases(is_directed: Bool) -> List<Case> {
   ends: List<Int?> = [none, 0, 1, 2]

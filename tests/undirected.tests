@@ -157,11 +157,33 @@ test "no walk is cheaper, whichever optional edges it uses" (seed: u32) {
   for _ in 0..10 {
     drawn = model.random_case(edit rng, false, rng.between(2, 7), rng.between(0, 3))
     case = model.with_some_optional(edit rng, drawn)
-    on_piece = Case { ..case, edges: case.required() }
-    if [case.start, case.finish].any(end => end is some(node) and not on_piece.has_node(node)) {
-      continue
-    }
-
     if case.piece_count() <= 1 { expect_both_plans(case) }
+  }
+}
+
+test "a walk goes to the required edges and back, from ends that are off them" {
+  edges = edges_of([(0, 1, 2), (1, 2, 2), (2, 0, 2)]) + optional_edges_of([(3, 0, 5), (1, 3, 6)])
+  round = plan_undirected(edges, 3, 3, exact_limit: 0)
+  expect round.cost == 16 and round.transits().map(step => step.edge) == [3, 3]
+
+  plans = [round, plan_undirected(edges, start: 3), plan_undirected(edges)]
+  expect plans.map(plan => plan.cost) == [16, 11, 6] and plans.all(plan => plan.quality == :optimal)
+}
+
+// The checks on a plan panic if it misses its bound, so this tries larger networks, with many ties.
+test "a district's two plans agree, wherever the ends are" (seed: u32) {
+  var rng = random.new(seed)
+  for _ in 0..5 {
+    drawn = model.random_case(edit rng, false, rng.between(5, 40), rng.between(0, 30))
+    case = model.with_one_piece(edit rng, drawn, rng.between(1, 14))
+    count = unbalanced_count(case)
+    exact = plan_undirected(case.edges, case.start, case.finish, exact_limit: count)
+    case.expect_valid(exact)
+    expect exact.quality == :optimal
+    if count == 0 { continue }
+
+    rough = plan_undirected(case.edges, case.start, case.finish, exact_limit: count - 1)
+    case.expect_valid(rough)
+    expect rough.quality is :bounded(_) and rough.lower_bound() <= exact.cost <= rough.cost
   }
 }
