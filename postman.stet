@@ -15,6 +15,7 @@ import ./job as jobs { Job, by_node, flagged_nodes }
 import ./plan as plans
 import ./prices
 import ./problem as problems
+import ./solver/dead_end { DeadEnd }
 import ./solver/flow
 import ./solver/imbalance
 import ./solver/pairing
@@ -87,15 +88,17 @@ pub fn plan_directed<Node: Key + Copy + Owned>(
 
   request = Request<Node> { direction: :directed, start, finish }
   job = Job<Node>.new(edges, request)
-  if edges.is_empty() { return plans.empty() }
+  if walk.can_stay(edges, request) { return plans.empty() }
 
-  cheapest = flow.cheapest_repeats(job.network, job.request) catch dead_end {
-    trap = flagged_nodes(job.numbers, dead_end.is_trapped)
-    if not traps.shows_dead_end(trap, edges, request, dead_end.edge) {
-      panic("the flow only gets stuck in a trap that rules out a walk")
+  // If every edge is required, then there's a walk whenever there's a flow.
+  if walk.required_count(edges) < edges.size {
+    dead_end.check(job.network, job.request) catch found {
+      fail checked_dead_end(edges, request, job, found)
     }
+  }
 
-    fail :dead_end(dead_end.edge)
+  cheapest = flow.cheapest_repeats(job.network, job.request) catch found {
+    fail checked_dead_end(edges, request, job, found)
   }
 
   if prices.least_cost(by_node(job.numbers, cheapest.prices), edges, request) != cheapest.cost {
@@ -190,6 +193,34 @@ pub fn plan_undirected<Node: Key + Copy + Owned>(
 
   quality = Quality.bounded(Int.of(bound) else fail :too_costly)
   plans.of_steps(edges, steps, quality) else fail :too_costly
+}
+
+// Panics unless the traps show that there's no walk, and no way back from the edge.
+fn checked_dead_end<Node: Key + Copy + Owned>(
+  edges: [Edge<Node>],
+  request: Request<Node>,
+  job: Job<Node>,
+  found: DeadEnd,
+) -> Problem {
+  proved require request.direction == :directed
+
+  claim result is :dead_end(_) and problems.is_true_of(result, edges, request)
+
+  trap = flagged_nodes(job.numbers, found.is_trapped)
+  is_shown = if found.other_traps is some((first, second)) {
+    traps.shows_no_way_back(trap, edges, found.edge)
+      and traps.shows_no_walk(
+        flagged_nodes(job.numbers, first),
+        flagged_nodes(job.numbers, second),
+        edges,
+        request,
+      )
+  } else {
+    traps.shows_dead_end(trap, edges, request, found.edge)
+  }
+
+  if not is_shown { panic("a dead end comes with traps that rule out a walk") }
+  :dead_end(found.edge)
 }
 
 // Makes the walk that has the given number of repeats of each edge.

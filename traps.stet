@@ -53,8 +53,15 @@ pub fn shows_dead_end<Node: Key>(
     walk.has_no_way_back(edges, edge) and walk.has_no_walk(edges, request)
   }
 
+  shows_no_way_back(trap, edges, edge) and shows_no_walk(trap, trap, edges, request)
+}
+
+// Returns whether this edge leads into the trap.
+pub fn shows_no_way_back<Node: Key>(trap: Set<Node>, edges: [Edge<Node>], edge: Size) -> Bool {
+  claim if result { edge < edges.size and walk.has_no_way_back(edges, edge) }
+
   if edge >= edges.size or not leads_into(trap, edges[edge]) { return false }
-  if edges.any(each => trap.has(each.from) and not trap.has(each.to)) { return false }
+  if has_way_out(trap, edges) { return false }
 
   prove every steps: List<Step<Node>> {
     if walk.is_walk(edges, :directed, steps) { walk.travels_at_most_once(steps, edge) }
@@ -62,21 +69,57 @@ pub fn shows_dead_end<Node: Key>(
     stays_inside(trap, steps)
   }
 
+  true
+}
+
+// Returns whether a directed walk would have to get out of the first trap to meet its ends, or out
+// of one of the two to take some two required edges in either order. The traps may be the same.
+pub fn shows_no_walk<Node: Key>(
+  trap: Set<Node>,
+  other: Set<Node>,
+  edges: [Edge<Node>],
+  request: Request<Node>,
+) -> Bool {
+  proved require request.direction == :directed
+
+  claim if result { walk.has_no_walk(edges, request) }
+
+  if has_way_out(trap, edges) or has_way_out(other, edges) { return false }
+
   starts_inside = request.start is some(start) and trap.has(start)
   finishes_outside = request.finish is some(finish) and not trap.has(finish)
-  has_another_way_in = edges[..edge].any(each => leads_into(trap, each))
-    or edges[edge + 1..].any(each => leads_into(trap, each))
+  is_blocked = (starts_inside and finishes_outside)
+    or (starts_inside and edges.any(edge => not edge.is_optional and not trap.has(edge.from)))
+    or (finishes_outside and edges.any(edge => not edge.is_optional and trap.has(edge.to)))
+    or has_rivals(trap, other, edges)
+    or has_rivals(other, trap, edges)
 
-  if not (starts_inside or finishes_outside or has_another_way_in) { return false }
-
-  prove every steps: List<Step<Node>> { not walk.is_covering_walk(edges, request, steps) } by {
+  prove every steps: List<Step<Node>> {
+    if is_blocked { not walk.is_covering_walk(edges, request, steps) }
+  } by {
     if walk.is_covering_walk(edges, request, steps) {
       stays_inside(trap, steps)
-      prove walk.travels(steps, edge)
+      stays_inside(other, steps)
     }
   }
 
-  true
+  is_blocked
+}
+
+// Whether there's a required edge that ends in one trap and begins outside the other, and a later
+// one that does the opposite.
+fn has_rivals<Node: Key>(trap: Set<Node>, other: Set<Node>, edges: [Edge<Node>]) -> Bool {
+  first = edges.find_where(
+    edge => not edge.is_optional and trap.has(edge.to) and not other.has(edge.from)
+  ) else return false
+  second = edges.find_last_where(
+    edge => not edge.is_optional and other.has(edge.to) and not trap.has(edge.from)
+  ) else return false
+  first < second
+}
+
+fn has_way_out<Node: Key>(trap: Set<Node>, edges: [Edge<Node>]) -> Bool {
+  edges.any(edge => trap.has(edge.from) and not trap.has(edge.to))
 }
 
 fn leads_into<Node: Key>(trap: Set<Node>, edge: Edge<Node>) -> Bool {

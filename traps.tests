@@ -37,3 +37,17 @@ test "only a set that no edge crosses shows that two nodes are apart" {
   expect not shows_apart(Set.of([4]), edges, each(2, 4), 4)
   expect not shows_apart(Set.of([2, 3]), edges, 2, 4)
 }
+
+test "an optional edge needn't be reached, but two required ones may each trap the walk" {
+  fork = [
+    Edge { from: 0, to: 1, cost: 1, is_optional: true },
+    Edge { from: 0, to: 2, cost: 1, is_optional: true },
+    Edge { from: 1, to: 1, cost: 1 },
+    Edge { from: 2, to: 2, cost: 1 },
+  ]
+  (left, right) = (Set.of([1]), Set.of([2]))
+  expect shows_no_walk(left, right, fork, between(0, none))
+  expect not shows_no_walk(left, left, fork, between(0, none))
+  expect not shows_no_walk(left, right, fork[..3], between(each(0, 1), none))
+  expect shows_no_walk(left, left, fork[..2], between(1, 0))
+}

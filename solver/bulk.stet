@@ -39,13 +39,7 @@ fn solve_in_bulk(network: Network, request: Request<Int>, plain_rounds: Int) -> 
 // If there's a walk, a free start can be at any node of the first strongly connected part, and a
 // free finish at any node of the last.
 fn with_pinned_ends(network: Network, request: Request<Int>) -> Request<Int> {
-  one_way = graph.Graph.from_edges(
-    network.node_count(),
-    network.edges.map(edge => (edge.from, edge.to)),
-  ) else panic("the edges join numbered nodes, and there are at most 2^30 of each")
-
-  // An earlier part has a higher label.
-  labels = one_way.strongly_connected_components().labels
+  labels = network.districts()
   Request {
     ..request,
     start: request.start else labels.find_max_by(label => label),

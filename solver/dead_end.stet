@@ -1,29 +1,99 @@
 // Chooses the edge to blame when a directed network has no walk.
 //
-// A *trap* is a part of the network that no edge leads out of. It rules out a walk if the walk
-// starts in it, finishes outside it, or has two ways into it. But not every edge into such a trap
-// is at fault: the walk may be able to begin with one, and then a way back from it wouldn't help.
+// A *trap* is a part of the network that no edge leads out of. It rules out a walk that has to get
+// out of it, to a required edge or the finish. But not every edge into such a trap is at fault:
+// the walk may be able to begin with one, and then a way back from it wouldn't help.
 
 import graph
 
-import ../walk { Request }
+import ../walk { Edge, Request }
+import ./itinerary { Leg }
 import ./network { Network }
 import ./search { search }
 
-// An edge that needs a way back, and a flag for each node of the trap that it leads into.
-pub data DeadEnd { edge: Size, is_trapped: List<Bool> }
+// An edge that needs a way back, and a flag for each node of the trap that it leads into. That
+// trap rules out a walk, unless there are two `other_traps` that do.
+pub data DeadEnd {
+  edge: Size,
+  is_trapped: List<Bool>,
+  other_traps: (List<Bool>, List<Bool>)? = none,
+}
 
-// `is_trapped` is any trap that rules out a walk. The network has to be connected.
-pub fn find(network: Network, request: Request<Int>, is_trapped: [Bool]) -> DeadEnd {
+// Fails unless there's a walk. The required edges and the ends have to be connected, if directions
+// are ignored.
+pub fn check(network: Network, request: Request<Int>) fails DeadEnd {
+  _ = itinerary.crossings(network, request) catch leg {
+    edge = first_cure(network, request, suspects(network, request, leg))
+    fail DeadEnd {
+      edge,
+      is_trapped: downstream(network, network.edges[edge].to),
+      other_traps: (downstream(network, leg.from), downstream(network, leg.beyond)),
+    }
+  }
+}
+
+// An optional edge may lead into a trap and be of no use, so the blame is found by trial. This
+// gives the suspects a way back one after another, and returns the one that makes a walk possible.
+fn first_cure(network: Network, request: Request<Int>, suspects: [Size]) -> Size {
+  ways_back = suspects.map(number => {
+    edge = network.edges[number]
+    Edge { from: edge.to, to: edge.from, cost: 0, is_optional: true }
+  })
+
+  suspects[
+    List.filled_by(suspects.size, at => at + 1).partition_point(count => {
+      not has_walk(Network(network.node_count(), network.edges + ways_back[..count]), request)
+    })
+  ]
+}
+
+fn has_walk(network: Network, request: Request<Int>) -> Bool {
+  _ = itinerary.crossings(network, request) catch _ { return false }
+  true
+}
+
+// The edges that have no way back. If an end is at fault, then those into its trap come last, so
+// that one of them is blamed. Otherwise, those that would mend the leg soonest come first.
+fn suspects(network: Network, request: Request<Int>, leg: Leg) -> List<Size> {
+  paths = search(network, [leg.from], (edge, node) => i128(Int(network.edges[edge].from != node)))
+  var is_on_path = List.filled(network.edges.size, false), here = leg.to
+  while paths.last_edges[here] is some(edge) {
+    is_on_path[edge] = true
+    here = network.across(edge, here)
+  }
+
+  districts = network.districts()
+  is_trapped = trap_of_an_end(network, request)
+  var found = List<(Bool, Bool, Size)>()
+  for number, edge in network.edges {
+    if districts[edge.from] == districts[edge.to] { continue }
+    is_way_in = is_trapped is some(flags) and flags[edge.to] and not flags[edge.from]
+    found.push((is_way_in, not is_on_path[number], number))
+  }
+
+  found.sorted().map(suspect => suspect.2)
+}
+
+// A trap that keeps the start from a required edge or the finish, or else one that keeps a required
+// edge from the finish.
+fn trap_of_an_end(network: Network, request: Request<Int>) -> List<Bool>? {
   if request.start is some(start) {
-    is_reached = reached(network, start, edge => network.edges[edge].from)
-    if first_way_in(network, is_reached) is some(dead_end) { return dead_end }
+    is_reached = downstream(network, start)
+    if network.piece_nodes().any(node => not is_reached[node])
+        or not is_reached[request.finish else start] {
+      return is_reached
+    }
   }
 
-  if request.finish is some(finish) {
-    can_finish = reached(network, finish, edge => network.edges[edge].to)
-    if first_way_in(network, can_finish.map(can => not can)) is some(dead_end) { return dead_end }
-  }
+  can_finish = reached(network, try request.finish, edge => network.edges[edge].to)
+  if network.piece_nodes().all(node => can_finish[node]) { return none }
+  can_finish.map(can => not can)
+}
+
+// This is for a network that has no optional edge, where `is_trapped` is any trap that rules out a
+// walk. The network has to be connected.
+pub fn find(network: Network, request: Request<Int>, is_trapped: [Bool]) -> DeadEnd {
+  if trap_of_an_end(network, request) is some(trap) { return first_way_in(network, trap) }
 
   // The ends aren't at fault, so the trap has several ways in. Two that join the same parts can't
   // both be taken, whatever else is mended, so one of those is blamed if there are any.
@@ -42,7 +112,11 @@ pub fn find(network: Network, request: Request<Int>, is_trapped: [Bool]) -> Dead
     }
   }
 
-  first_way_in(network, is_trapped) else panic("a connected network has an edge into each trap")
+  first_way_in(network, is_trapped)
+}
+
+fn downstream(network: Network, origin: Size) -> List<Bool> {
+  reached(network, origin, edge => network.edges[edge].from)
 }
 
 // Flags the nodes that can be reached from one, if each edge is only taken from its `near_end`.
@@ -52,7 +126,9 @@ fn reached(network: Network, origin: Size, near_end: fn(Size) -> Int) -> List<Bo
   paths.distances.map(distance => distance is not none)
 }
 
-fn first_way_in(network: Network, is_trapped: [Bool]) -> DeadEnd? {
-  edge = try network.edges.find_where(edge => not is_trapped[edge.from] and is_trapped[edge.to])
+fn first_way_in(network: Network, is_trapped: [Bool]) -> DeadEnd {
+  edge = network.edges.find_where(edge => not is_trapped[edge.from] and is_trapped[edge.to])
+    else panic("a connected network has an edge into each trap")
+
   DeadEnd { edge, is_trapped }
 }

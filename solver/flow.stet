@@ -20,8 +20,6 @@
 
 part bulk
 
-import graph
-
 import ../walk { Edge, Request }
 import ./dead_end { DeadEnd }
 import ./network { Network }

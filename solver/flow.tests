@@ -26,6 +26,7 @@ test "a dead end is fine only as the finish" {
   expect cheapest_repeats(network, between(0, 0)) fails DeadEnd {
     edge: 2,
     is_trapped: [false, false, true],
+    other_traps: none,
   }
 }
 

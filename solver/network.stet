@@ -64,6 +64,14 @@ pub fn Network.attached_to(self, node: Size) -> List<Bool> {
   parts.map(part => part == parts[node])
 }
 
+// Numbers each node's strongly connected part. One that leads to another has a higher number.
+pub fn Network.districts(self) -> List<u32> {
+  one_way = graph.Graph.from_edges(@node_count(), @edges.map(edge => (edge.from, edge.to)))
+    else panic("the edges join numbered nodes, and there are at most 2^30 of each")
+
+  one_way.strongly_connected_components().labels
+}
+
 // For each node, its arrivals less its departures, if each edge is travelled as it was given and as
 // often as `trips` says.
 pub fn Network.surpluses(self, trips: fn(Size) -> Int) -> List<Int> {

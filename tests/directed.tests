@@ -2,7 +2,7 @@ import postman { Edge, Plan, plan_directed }
 import random
 
 import ../bench/shapes { form }
-import ./model { Case, edges_of }
+import ./model { Case, edges_of, optional_edges_of }
 
 type Screen = home | settings | sound
 
@@ -177,4 +177,25 @@ test "of the cheapest walks, a larger plan has the fewest steps" (seed: u32) {
   plan = plan_directed(case.edges, case.start, case.finish)
   expect cost_with_tolls(plan)
     == plan_directed(with_tolls(case).edges, case.start, case.finish).cost
+}
+
+test "a dead end may name an optional edge, but not one that's of no use" {
+  fork = optional_edges_of([(0, 1, 1), (0, 2, 1)]) + edges_of([(1, 1, 1), (2, 2, 1)])
+  expect plan_directed(fork, start: 0) fails :dead_end(0 | 1)
+  expect plan_directed(optional_edges_of([(0, 1, 2), (1, 2, 2), (0, 2, 5)]), 2, 0) fails :dead_end(
+    2
+  )
+
+  // Nothing leads to node 3, and nothing leads on from node 4.
+  spurs = optional_edges_of([(3, 0, 1), (0, 4, 1), (1, 0, 1)]) + edges_of([(1, 1, 1)])
+  expect plan_directed(spurs, start: 0) fails :dead_end(2)
+}
+
+test "a network with optional edges and no walk is refused for a true reason" (seed: u32) {
+  var rng = random.new(seed)
+  for _ in 0..20 {
+    drawn = model.random_case(edit rng, true, rng.between(2, 6), rng.between(0, 2))
+    case = model.with_some_optional(edit rng, drawn)
+    if case.cheapest_cost() is none { expect_cheapest(case) }
+  }
 }

@@ -106,8 +106,24 @@ pub fn Case.expect_true_reason(self, problem: Problem) {
     :dead_end(edge) => @is_directed
       and not leads(@edges, @edges[edge].to, @edges[edge].from, false)
       and @needs_way_back(edge)
+      and @blames_the_ends_first(@edges[edge])
     else => false
   }
+}
+
+// If the start can't reach all that the walk needs, the edge has to be out of its reach. Otherwise,
+// if a required edge can't reach the finish, this one can't.
+fn Case.blames_the_ends_first(self, blamed: Edge<Int>) -> Bool {
+  if @start is some(start) {
+    needed = @required().map(edge => edge.from) + [@finish else start]
+    if needed.any(node => not leads(@edges, start, node, false)) {
+      return not leads(@edges, start, blamed.from, false)
+    }
+  }
+
+  finish = @finish else return true
+  @required().all(edge => leads(@edges, edge.to, finish, false))
+    or not leads(@edges, blamed.to, finish, false)
 }
 
 // Whether a way back from this edge is what makes a directed walk possible. A network with several
@@ -121,7 +137,8 @@ pub fn Case.needs_way_back(self, edge: Size) -> Bool {
 }
 
 // Whether there'd be a directed walk if the edges in the set `ways_back` could be taken backward.
-// There is if each edge can lie between the ends, and of any two, one can come after the other.
+// There is if the start leads to the finish, each required edge can lie between them, and of any
+// two, one can come after the other.
 pub fn Case.has_walk(self, ways_back: Int) -> Bool {
   // Each node has a bit for each node that it leads to.
   node_count = (@edges.map(edge => max(edge.from, edge.to)).max() else 0) + 1
@@ -133,10 +150,13 @@ pub fn Case.has_walk(self, ways_back: Int) -> Bool {
     }
   }
 
-  for number, edge in @edges {
+  if @start is some(start) and not has_bit(reach[start], @finish else start) { return false }
+
+  required = @required()
+  for number, edge in required {
     if not has_bit(reach[@start else edge.from], edge.from) { return false }
     if not has_bit(reach[edge.to], @finish else edge.to) { return false }
-    for other in @edges[..number] {
+    for other in required[..number] {
       if not has_bit(reach[edge.to], other.from) and not has_bit(reach[other.to], edge.from) {
         return false
       }
