@@ -110,16 +110,6 @@ pub fn flagged_nodes<Node: Key + Copy + Owned>(
   Set.of(numbers.filter_map((node, number) => if flags[number] { some(node) } else { none }))
 }
 
-// Gives each of the caller's nodes the value that's listed for its number.
-pub fn by_node<Node: Key + Copy + Owned>(
-  numbers: Map<Node, Size>,
-  values: [i128],
-) -> Map<Node, i128> {
-  var node_values = Map<Node, i128>()
-  for node, number in numbers { node_values[node] = values[number] }
-  node_values
-}
-
 proof fn is_touched_if_listed<Node: Equal>(edges: [Edge<Node>], node: Node) {
   claim if walk.nodes_of(edges).has(node) { walk.touches(edges, node) }
 

@@ -11,15 +11,13 @@
 pub module
 
 import ./balance { Balance }
-import ./job as jobs { Job, by_node, flagged_nodes }
+import ./job as jobs { Job, flagged_nodes }
 import ./plan as plans
-import ./prices
 import ./problem as problems
 import ./solver/dead_end { DeadEnd }
-import ./solver/flow
 import ./solver/imbalance
 import ./solver/pairing
-import ./solver/stitch { origin_of, stitch }
+import ./solver/stitch as stitches { origin_of, stitch }
 import ./traps
 import ./trips
 import ./walk { Request }
@@ -78,7 +76,10 @@ pub fn plan_directed<Node: Key + Copy + Owned>(
     walk.needs_steps(edges, asked, result.cost, result.steps.size)
   }
 
-  claim if succeeds { result.repeats().size <= max_repeats }
+  claim if succeeds {
+    result.repeats().size + result.transits().size <= max_repeats
+  }
+
   claim if fails :too_many_repeats(count) { count > max_repeats }
 
   // A walk can be far larger than its network, so it's only made if it's going to be returned, and
@@ -90,44 +91,29 @@ pub fn plan_directed<Node: Key + Copy + Owned>(
   job = Job<Node>.new(edges, request)
   if walk.can_stay(edges, request) { return plans.empty() }
 
-  // If every edge is required, then there's a walk whenever there's a flow.
-  if walk.required_count(edges) < edges.size {
-    dead_end.check(job.network, job.request) catch found {
-      fail checked_dead_end(edges, request, job, found)
-    }
-  }
-
-  cheapest = flow.cheapest_repeats(job.network, job.request) catch found {
+  best = balance.directed(job.network, job.request) catch found {
     fail checked_dead_end(edges, request, job, found)
   }
 
-  if prices.least_cost(by_node(job.numbers, cheapest.prices), edges, request) != cheapest.cost {
-    panic("the flow's prices show that its repeats are the cheapest")
-  }
-
-  if cheapest.cost > Int.max_value() { fail :too_costly }
-
-  cost = Int(cheapest.cost)
-  repeat_count = cheapest.repeats.sum()
-  part_prices = by_node(job.numbers, cheapest.part_prices)
-  least_steps = prices.least_steps(part_prices, cheapest.parts_per_unit, edges, request, cost)
-  if least_steps != edges.size + repeat_count {
+  cost = Int.of(best.bound) else fail :too_costly
+  repeat_count = best.repeats.sum()
+  step_count = walk.required_count(edges) + repeat_count
+  if best.least_steps != step_count {
     panic("the flow's prices show that its repeats are the fewest")
   }
 
   if repeat_count > max_repeats {
-    origin = job.numbers.key_at(origin_of(job.network, job.request, cheapest.repeats))
-    if trips.cost_with(edges, request, origin, cheapest.repeats) != cost {
-      panic("the flow's repeats are balanced, so a walk could have them")
+    origin = origin_of(job.network, job.request, best.repeats)
+    tree = stitches.spanning_tree(job.network, origin, best.repeats)
+    if trips.cost_with(edges, request, job.numbers.key_at(origin), best.repeats, tree) != cost {
+      panic("the repeats are balanced and connected, so a walk could have them")
     }
 
     fail :too_many_repeats(repeat_count)
   }
 
-  steps = walk_with(edges, request, job, cheapest.repeats)
-  if walk.cost_of(steps) != cost or steps.size - edges.size != repeat_count {
-    panic("the walk has the flow's repeats")
-  }
+  steps = walk_with(edges, request, job, best.repeats)
+  if walk.cost_of(steps) != cost or steps.size != step_count { panic("the walk has those repeats") }
 
   plans.of_steps(edges, steps, :optimal) else panic("its cost fits in an Int")
 }
@@ -177,7 +163,7 @@ pub fn plan_undirected<Node: Key + Copy + Owned>(
   proof jobs.has_same_imbalance(job, edges, request)
   is_exact = walk.first_required(edges) is none
     or imbalance.of_network(job.network, job.request).nodes.size <= exact_limit
-  Balance { repeats, bound } = balance.undirected(job.network, job.request, is_exact)
+  Balance { repeats, bound, .. } = balance.undirected(job.network, job.request, is_exact)
   proof jobs.has_same_bound(job, edges, request, bound)
 
   steps = walk_with(edges, request, job, repeats)

@@ -3,7 +3,8 @@
 //
 // An edge's *slack* is its weight less the rise in price along it. So any walk weighs the slack of
 // its steps, plus the rise in price from its start to its finish. If no slack is negative, a
-// covering walk has at least the slack of all the edges, and the smallest rise that its ends allow.
+// covering walk has at least the slack of the required edges, and the smallest rise that its ends
+// allow. Nothing is gained by having a free end anywhere but on a required edge.
 
 import ./lemmas/sums
 import ./walk { Edge, Request, Step, is_covering_walk }
@@ -12,11 +13,7 @@ import ./walk { Edge, Request, Step, is_covering_walk }
 data Scale { per_cost: Int, per_step: Int }
 
 // Returns a cost that no walk is below, or none if the prices don't show one.
-pub fn least_cost<Node: Key>(
-  prices: Map<Node, i128>,
-  edges: [Edge<Node>],
-  request: Request<Node>,
-) -> i128? {
+pub fn least_cost(prices: [i128], edges: [Edge<Int>], request: Request<Int>) -> i128? {
   proved require request.direction == :directed
 
   claim if result is some(bound) { walk.is_lower_bound(edges, request, bound) }
@@ -26,11 +23,11 @@ pub fn least_cost<Node: Key>(
 
 // Returns a number of steps that no walk of at most this cost is below, or none if the prices don't
 // show one. They're in parts of a unit of cost, and a step weighs one part more than it costs.
-pub fn least_steps<Node: Key>(
-  prices: Map<Node, i128>,
+pub fn least_steps(
+  prices: [i128],
   parts_per_unit: Size,
-  edges: [Edge<Node>],
-  request: Request<Node>,
+  edges: [Edge<Int>],
+  request: Request<Int>,
   cost: Int,
 ) -> i128? {
   proved require request.direction == :directed
@@ -41,40 +38,36 @@ pub fn least_steps<Node: Key>(
   weight - i128(cost) * parts_per_unit
 }
 
-fn least_weight<Node: Key>(
-  prices: Map<Node, i128>,
-  scale: Scale,
-  edges: [Edge<Node>],
-  request: Request<Node>,
-) -> i128? {
+fn least_weight(prices: [i128], scale: Scale, edges: [Edge<Int>], request: Request<Int>) -> i128? {
   proved require request.direction == :directed
 
   claim if result is some(bound) {
-    every steps: List<Step<Node>> {
+    every steps: List<Step<Int>> {
       if is_covering_walk(edges, request, steps) { bound <= walk_weight(scale, steps) }
     }
   }
 
   // These become the highest price of any possible start, and the lowest of any possible finish.
-  any_edge = try edges.first()
-  var first = try prices.get(request.start else any_edge.from)
-  var last = try prices.get(request.finish else any_edge.to)
+  any_edge = walk.first_required(edges).map(at => edges[at])
+  var first = try prices.get(try (request.start else any_edge?.from))
+  var last = try prices.get(try (request.finish else any_edge?.to))
 
   var total_slack = i128(0)
   for at, edge in edges {
-    invariant total_slack
-      == edges[..at].sum(each => slack(prices, scale, each.from, each.to, each.cost))
+    invariant total_slack == edges[..at].sum(each => required_slack(prices, scale, each))
 
     from = try prices.get(edge.from)
     to = try prices.get(edge.to)
     weight = i128(edge.cost) * scale.per_cost + scale.per_step
-    if to - from > weight { return none }
+    if edge.cost < 0 or to - from > weight { return none }
+    if edge.is_optional { continue }
+
     total_slack += weight - (to - from)
     if request.start is none { first = max(first, from) }
     if request.finish is none { last = min(last, to) }
   }
 
-  prove every steps: List<Step<Node>> {
+  prove every steps: List<Step<Int>> {
     if is_covering_walk(edges, request, steps) {
       total_slack + last - first <= walk_weight(scale, steps)
     }
@@ -85,55 +78,48 @@ fn least_weight<Node: Key>(
   total_slack + last - first
 }
 
-spec fn price<Node: Key>(prices: Map<Node, i128>, node: Node) -> Int { prices.get(node) else 0 }
+spec fn price(prices: [i128], node: Int) -> Int { prices.get(node) else 0 }
 
-spec fn walk_weight<Node>(scale: Scale, steps: [Step<Node>]) -> Int {
+spec fn walk_weight(scale: Scale, steps: [Step<Int>]) -> Int {
   steps.sum(step => step.cost) * scale.per_cost + steps.size * scale.per_step
 }
 
-spec fn slack<Node: Key>(
-  prices: Map<Node, i128>,
-  scale: Scale,
-  from: Node,
-  to: Node,
-  cost: Int,
-) -> Int {
+spec fn slack(prices: [i128], scale: Scale, from: Int, to: Int, cost: Int) -> Int {
   cost * scale.per_cost + scale.per_step - (price(prices, to) - price(prices, from))
 }
 
+spec fn required_slack(prices: [i128], scale: Scale, edge: Edge<Int>) -> Int {
+  if edge.is_optional { 0 } else { slack(prices, scale, edge.from, edge.to, edge.cost) }
+}
+
 // Whether these are the prices of the ends that were asked for.
-spec fn are_end_prices<Node: Key>(
-  prices: Map<Node, i128>,
-  request: Request<Node>,
-  first: Int,
-  last: Int,
-) -> Bool {
+spec fn are_end_prices(prices: [i128], request: Request<Int>, first: Int, last: Int) -> Bool {
   (if request.start is some(node) { price(prices, node) == first } else { true })
     and (if request.finish is some(node) { price(prices, node) == last } else { true })
 }
 
 // Whether an edge offers nothing lighter, either along it or as a walk's first or last step.
-spec fn is_no_shortcut<Node: Key>(
-  prices: Map<Node, i128>,
+spec fn is_no_shortcut(
+  prices: [i128],
   scale: Scale,
-  request: Request<Node>,
+  request: Request<Int>,
   first: Int,
   last: Int,
-  edge: Edge<Node>,
+  edge: Edge<Int>,
 ) -> Bool {
   slack(prices, scale, edge.from, edge.to, edge.cost) >= 0
     and (request.start is not none or price(prices, edge.from) <= first)
     and (request.finish is not none or price(prices, edge.to) >= last)
 }
 
-proof fn pays_for_the_slack<Node: Key>(
-  prices: Map<Node, i128>,
+proof fn pays_for_the_slack(
+  prices: [i128],
   scale: Scale,
-  edges: [Edge<Node>],
-  request: Request<Node>,
+  edges: [Edge<Int>],
+  request: Request<Int>,
   first: Int,
   last: Int,
-  steps: [Step<Node>],
+  steps: [Step<Int>],
 ) {
   require request.direction == :directed, edges.size > 0, is_covering_walk(edges, request, steps)
   require are_end_prices(prices, request, first, last)
@@ -147,12 +133,7 @@ proof fn pays_for_the_slack<Node: Key>(
   sums.is_at_least_edges(edges, steps, slacks)
 }
 
-proof fn weighs_slack_plus_rise<Node: Key>(
-  prices: Map<Node, i128>,
-  scale: Scale,
-  steps: [Step<Node>],
-  slacks: [Int],
-) {
+proof fn weighs_slack_plus_rise(prices: [i128], scale: Scale, steps: [Step<Int>], slacks: [Int]) {
   require steps.size > 0, walk.is_continuous(steps)
   require every step in steps {
     sums.weight_of(step, slacks) == slack(prices, scale, step.from, step.to, step.cost)

@@ -63,7 +63,8 @@ pub spec fn is_true_of<Node: Equal>(
       :undirected => walk.is_lower_bound(edges, request, Int.max_value() / 2 + 1)
     }
     :too_many_repeats(count) => request.direction == :directed
-      and (walk.has_no_walk(edges, request) or is_best_size(edges, request, edges.size + count))
+      and (walk.has_no_walk(edges, request)
+        or is_best_size(edges, request, walk.required_count(edges) + count))
   }
 }
 

@@ -3,24 +3,25 @@
 import ./lemmas/euler { outflow }
 import ./walk { Edge, Request, Step }
 
-// Returns what a walk from `origin` would cost if it took each edge once, and then `repeats[edge]`
-// more times. It returns none if those trips don't balance, or lead to the wrong ends.
+// Returns what a walk from `origin` would cost if it took each required edge once, and each edge
+// `repeats[edge]` more times. It returns none if those trips don't balance, or lead to the wrong
+// ends, or if the edges in `tree` don't show that they can all be reached.
 pub fn cost_with<Node: Key + Copy + Owned>(
   edges: [Edge<Node>],
   request: Request<Node>,
   origin: Node,
   repeats: [Int],
+  tree: [Size],
 ) -> i128? {
   proved require request.direction == :directed
 
   claim if result is some(cost) {
-    walk.has_no_walk(edges, request)
-      or walk.has_walk_of(edges, request, cost, edges.size + repeats.sum())
+    walk.has_walk_of(edges, request, cost, walk.required_count(edges) + repeats.sum())
   }
 
   if repeats.size != edges.size or repeats.any(count => count < 0) { return none }
   if request.start is some(start) and start != origin { return none }
-  if not edges.any(edge => edge.from == origin) { return none }
+  if not reaches_every_trip(edges, origin, repeats, tree) { return none }
 
   // Each node's arrivals less its departures, where the start is one more arrival.
   var surpluses = Map<Node, Int>(), cost = i128(0)
@@ -32,7 +33,7 @@ pub fn cost_with<Node: Key + Copy + Owned>(
         == Int(node == origin) - outflow(steps_for(edges, repeats, at), node)
     }
 
-    count = repeats[at] + 1
+    count = edge.first_visits() + repeats[at]
     surpluses.get_or_insert(edge.from, 0) -= count
     surpluses.get_or_insert(edge.to, 0) += count
     cost += i128(edge.cost) * count
@@ -55,6 +56,29 @@ pub fn cost_with<Node: Key + Copy + Owned>(
   }
 
   cost
+}
+
+fn reaches_every_trip<Node: Key + Copy + Owned>(
+  edges: [Edge<Node>],
+  origin: Node,
+  repeats: [Int],
+  tree: [Size],
+) -> Bool {
+  proved require repeats.size == edges.size
+
+  var reached = Set<Node>()
+  _ = reached.add(origin)
+  for number in tree {
+    edge = edges.get(number) else return false
+    if (edge.is_optional and repeats[number] <= 0) or not reached.has(edge.from) { return false }
+    _ = reached.add(edge.to)
+  }
+
+  for number, edge in edges {
+    if (not edge.is_optional or repeats[number] > 0) and not reached.has(edge.from) { return false }
+  }
+
+  true
 }
 
 // A step for each trip along the first `count` edges.

@@ -6,7 +6,9 @@ const edges: List<Edge<Int>> = [
 ]
 
 fn cost(start: Int?, finish: Int?, origin: Int, repeats: [Int]) -> i128? {
-  cost_with(edges, Request { direction: :directed, start, finish }, origin, repeats)
+  cost_with(edges, Request { direction: :directed, start, finish }, origin, repeats, [
+    if origin == 0 { 0 } else { 2 },
+  ])
 }
 
 test "balanced repeats have a cost, however many there are" {
@@ -21,4 +23,12 @@ test "repeats that no walk could have don't" {
   expect cost(none, 0, 0, [0, 0, 0]) is none
   expect cost(1, none, 0, [0, 0, 0]) is none
   expect cost(none, none, 7, [0, 0, 1]) is none
+}
+
+test "an optional edge is only paid for if it's taken, and trips have to be connected" {
+  loops = [Edge { from: 0, to: 0, cost: 1 }, Edge { from: 1, to: 1, cost: 2 }]
+  all = loops + edges[1..].map(edge => Edge { ..edge, is_optional: true })
+  request = Request<Int> { direction: :directed, start: 0, finish: 0 }
+  expect cost_with(all, request, 0, [0, 0, 1, 1], [2]) == 15
+  expect cost_with(all, request, 0, [0, 0, 0, 0], [each(0, 1, 2, 4)]) is none
 }

@@ -36,14 +36,15 @@ fn solve_in_bulk(network: Network, request: Request<Int>, plain_rounds: Int) -> 
   solver
 }
 
-// If there's a walk, a free start can be at any node of the first strongly connected part, and a
-// free finish at any node of the last.
+// If there's a walk, a free start can be on a piece anywhere in the first district that has one,
+// and a free finish in the last.
 fn with_pinned_ends(network: Network, request: Request<Int>) -> Request<Int> {
-  labels = network.districts()
+  districts = network.districts()
+  nodes = network.piece_nodes()
   Request {
     ..request,
-    start: request.start else labels.find_max_by(label => label),
-    finish: request.finish else labels.find_min_by(label => label),
+    start: request.start else nodes.max_by(node => districts[node]),
+    finish: request.finish else nodes.min_by(node => districts[node]),
   }
 }
 

@@ -74,7 +74,8 @@ type Stuck { is_trapped: List<Bool> }
 // The rounds aren't needed any more, since this flow was found in bulk.
 type Overtaken { flow: Flow }
 
-// The network has to be connected, if directions are ignored.
+// If any edge is optional, there has to be a walk. Otherwise the network has to be connected, if
+// directions are ignored.
 pub fn cheapest_repeats(network: Network, request: Request<Int>) -> Flow fails DeadEnd {
   plain_rounds = network.edges.size.isqrt()
   var has_tried_bulk = false
@@ -123,7 +124,7 @@ fn solve<E>(
 // The flow in the caller's network, without the nodes and edges that were added for free ends.
 fn Solver.flow_in(self, network: Network) -> Flow {
   var cost = i128(0)
-  for number, edge in network.edges { cost += i128(edge.cost) * (@repeats[number] + 1) }
+  for number, edge in network.edges { cost += i128(edge.cost) * network.trips(@repeats, number) }
 
   Flow {
     repeats: @repeats[..network.edges.size],
@@ -136,19 +137,24 @@ fn Solver.flow_in(self, network: Network) -> Flow {
 }
 
 // The start is one more arrival, and the finish is one more departure. An end that may be anywhere
-// is put at a new node, which is joined to every other by a free edge that needn't be travelled.
+// is put at a new node, which is joined to every node of a piece by a free, optional edge.
 fn Solver.new(network: Network, request: Request<Int>) -> Solver {
   node_count = network.node_count()
   start = request.start else node_count
   finish = request.finish else node_count + 1
 
   var edges = network.edges
-  for node in 0..node_count {
-    if request.start is none { edges.push(Edge { from: start, to: node, cost: 0 }) }
-    if request.finish is none { edges.push(Edge { from: node, to: finish, cost: 0 }) }
+  for node in network.piece_nodes() {
+    if request.start is none {
+      edges.push(Edge { from: start, to: node, cost: 0, is_optional: true })
+    }
+
+    if request.finish is none {
+      edges.push(Edge { from: node, to: finish, cost: 0, is_optional: true })
+    }
   }
 
-  var surpluses = network.surpluses(_ => 1) + [0, 0]
+  var surpluses = network.surpluses(edge => network.edges[edge].first_visits()) + [0, 0]
   surpluses[start] += 1
   surpluses[finish] -= 1
 

@@ -108,7 +108,7 @@ fn cost_with_tolls(plan: Plan<Int>) -> Int { plan.cost * 1_000_000 + plan.steps.
 
 // Expects the same plan with a limit that it just meets, and a refusal with one less.
 fn expect_exact_limit(case: Case, plan: Plan<Int>) {
-  count = plan.repeats().size
+  count = plan.repeats().size + plan.transits().size
   expect plan_directed(case.edges, case.start, case.finish, max_repeats: count) == plan
   if count == 0 { return }
 
@@ -191,11 +191,54 @@ test "a dead end may name an optional edge, but not one that's of no use" {
   expect plan_directed(spurs, start: 0) fails :dead_end(2)
 }
 
-test "a network with optional edges and no walk is refused for a true reason" (seed: u32) {
+test "with optional edges, there's a cheapest plan or a true reason" (seed: u32) {
   var rng = random.new(seed)
   for _ in 0..20 {
     drawn = model.random_case(edit rng, true, rng.between(2, 6), rng.between(0, 2))
     case = model.with_some_optional(edit rng, drawn)
-    if case.cheapest_cost() is none { expect_cheapest(case) }
+    if case.piece_count() <= 1 or case.cheapest_cost() is none { expect_cheapest(case) }
   }
+}
+
+test "no walk is cheaper than a district's plan, wherever the ends are" (seed: u32) {
+  var rng = random.new(seed)
+  node_count = rng.between(4, 12)
+  var drawn = model.random_case(edit rng, true, node_count, rng.between(0, node_count))
+  for node in 0..node_count {
+    drawn.edges.push(Edge { from: node, to: (node + 1) % node_count, cost: rng.below(100) })
+  }
+
+  expect_cheapest(model.with_one_piece(edit rng, drawn, rng.between(1, 5)))
+}
+
+test "a walk goes to the required edges and back, from ends that are off them" {
+  edges = edges_of([(0, 1, 2), (1, 2, 2), (2, 0, 2)]) + optional_edges_of([(3, 0, 5), (1, 3, 6)])
+  round = plan_directed(edges, 3, 3)
+  expect round.repeats().map(step => step.edge) == [0] and round.transits().size == 2
+
+  plans = [round, plan_directed(edges, start: 3), plan_directed(edges)]
+  expect plans.map(plan => plan.cost) == [19, 11, 6] and plans.all(plan => plan.quality == :optimal)
+}
+
+test "transits count against the limit on repeats" {
+  edges = edges_of([(0, 1, 1), (0, 2, 1)]) + optional_edges_of([(1, 0, 2), (2, 0, 3), (0, 3, 1)])
+  round = plan_directed(edges, 0, 0, max_repeats: 2)
+  expect round.quality == :optimal and round.cost == 7 and round.steps.size == 4
+  expect plan_directed(edges, 0, 0, max_repeats: 1) fails :too_many_repeats(2)
+
+  open = plan_directed(edges, start: 0)
+  expect open.steps.map(step => (step.edge, step.visit))
+    == [(0, :first), (2, :transit), (1, :first)]
+  expect open.cost == 4
+}
+
+test "with no required edge, the plan is a cheapest way" {
+  edges = optional_edges_of([(0, 1, 2), (1, 2, 2), (0, 2, 5)])
+  plan = plan_directed(edges, 0, 2)
+  expect plan.quality == :optimal and plan.transits().size == 2
+  expect plan.edge_total == 0 and plan.cost == 4
+
+  ends: List<Int?> = [none, 0]
+  stay = plan_directed(edges, each(ends), each(ends), max_repeats: 0)
+  expect stay.steps.is_empty() and stay.quality == :optimal
 }

@@ -72,6 +72,7 @@ test "only required edges and given ends have to be connected" {
   expect plan(Case { ..case, start: 8, finish: 9 }) fails :disconnected(2)
 
   one_piece = Case { ..case, edges: edges[..2] }
+  expect plan(one_piece).steps.size == 1 and plan(one_piece).cost == 1
   expect plan(Case { ..one_piece, start: 8, finish: 7 }) fails :unknown_finish
   expect plan(Case { ..one_piece, start: 8, finish: 9 }) fails :start_cut_off
 
@@ -102,4 +103,14 @@ test message {
   :too_costly                    => "the walk would cost more than 9223372036854775807"
   :too_many_edges                => "there are more than 268435456 edges"
   :too_many_repeats(199_990_000) => "the walk would need 199990000 repeats"
+}
+
+test "an optional edge that no walk needs may be apart, lead nowhere or be very costly" {
+  most = Int.max_value()
+  spare = optional_edges_of([(8, 9, most), (1, 5, most), (5, 6, most), (7, 0, most), (1, 0, most)])
+  edges = spare + edges_of([(0, 1, 1)]) + optional_edges_of([(1, 2, 1), (2, 0, 1)])
+  (end, undirected, directed) = each((none, 1, 1), (some(0), 2, 3), (some(2), 3, 3))
+  case = Case { edges, is_directed: each(true, false), start: end, finish: end }
+  case.expect_valid(plan(case))
+  expect plan(case).cost == if case.is_directed { directed } else { undirected }
 }
