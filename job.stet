@@ -98,6 +98,22 @@ fn Job.is_cut_off<Node: Key + Copy + Owned>(
   true
 }
 
+pub fn Job.has_several_pieces<Node: Key + Copy + Owned>(self, edges: [Edge<Node>]) -> Bool {
+  claim if result {
+    walk.has_several_pieces(edges) and walk.first_required(edges) is not none
+  }
+
+  // The required edges are connected, so only optional ones could be holding them together.
+  if edges.all(edge => not edge.is_optional) { return false }
+
+  is_inside = @network.first_of_several_pieces() else return false
+  if not traps.shows_several_pieces(flagged_nodes(@numbers, is_inside), edges) {
+    panic("no required edge joins one piece to another")
+  }
+
+  true
+}
+
 fn Job.number_of(self, node: Node) -> Size {
   @numbers.get(node) else panic("the node is on an edge")
 }

@@ -16,6 +16,7 @@ import ./plan as plans
 import ./problem as problems
 import ./solver/dead_end { DeadEnd }
 import ./solver/imbalance
+import ./solver/joining
 import ./solver/pairing
 import ./solver/stitch as stitches { origin_of, stitch }
 import ./traps
@@ -61,18 +62,14 @@ pub fn plan_directed<Node: Key + Copy + Owned>(
     walk.is_marked_truly(edges, result.steps) and result.adds_up(edges)
   }
 
-  claim if succeeds {
-    result.quality == :optimal and walk.is_cheapest(edges, asked, result.steps)
-  }
-
-  claim if succeeds {
-    result.lower_bound() == result.cost and walk.is_lower_bound(edges, asked, result.lower_bound())
-  }
-
+  claim if succeeds { result.quality == :optimal or walk.has_several_pieces(edges) }
+  claim if succeeds and result.quality == :optimal { walk.is_cheapest(edges, asked, result.steps) }
+  claim if succeeds { walk.is_lower_bound(edges, asked, result.lower_bound()) }
+  claim if succeeds { result.edge_total <= result.lower_bound() <= result.cost }
   claim if succeeds { problems.is_good_input(edges, asked) }
   claim if fails problem { problems.is_true_of(problem, edges, asked) }
   claim if edges.size > 1 << 28 { fails :too_many_edges }
-  claim if succeeds {
+  claim if succeeds and result.quality == :optimal {
     walk.needs_steps(edges, asked, result.cost, result.steps.size)
   }
 
@@ -95,27 +92,34 @@ pub fn plan_directed<Node: Key + Copy + Owned>(
     fail checked_dead_end(edges, request, job, found)
   }
 
-  cost = Int.of(best.bound) else fail :too_costly
-  repeat_count = best.repeats.sum()
+  bound = Int.of(best.bound) else fail :too_costly
+  if bound < walk.edge_total(edges) { panic("no repeat costs less than 0") }
+
+  is_exact = not job.has_several_pieces(edges)
+  repeats = if is_exact { take best.repeats } else { joining.repeats(job.network, job.request) }
+  cost = job.network.cost_with(repeats)
+  repeat_count = repeats.sum()
   step_count = walk.required_count(edges) + repeat_count
-  if best.least_steps != step_count {
-    panic("the flow's prices show that its repeats are the fewest")
+  if is_exact and (cost != bound or step_count != best.least_steps) {
+    panic("the flow's prices show that its repeats are the cheapest, and the fewest")
   }
 
+  if cost > Int.max_value() { fail :too_costly }
   if repeat_count > max_repeats {
-    origin = origin_of(job.network, job.request, best.repeats)
-    tree = stitches.spanning_tree(job.network, origin, best.repeats)
-    if trips.cost_with(edges, request, job.numbers.key_at(origin), best.repeats, tree) != cost {
+    origin = origin_of(job.network, job.request, repeats)
+    tree = stitches.spanning_tree(job.network, origin, repeats)
+    if trips.cost_with(edges, request, job.numbers.key_at(origin), repeats, tree) != cost {
       panic("the repeats are balanced and connected, so a walk could have them")
     }
 
     fail :too_many_repeats(repeat_count)
   }
 
-  steps = walk_with(edges, request, job, best.repeats)
+  steps = walk_with(edges, request, job, repeats)
   if walk.cost_of(steps) != cost or steps.size != step_count { panic("the walk has those repeats") }
 
-  plans.of_steps(edges, steps, :optimal) else panic("its cost fits in an Int")
+  quality: Quality = if is_exact { :optimal } else { :bounded(bound) }
+  plans.of_steps(edges, steps, quality) else panic("its cost fits in an Int")
 }
 
 // Plans a walk that travels every edge in either direction, with ends as for `plan_directed`. If no
@@ -134,7 +138,7 @@ pub fn plan_undirected<Node: Key + Copy + Owned>(
     walk.is_marked_truly(edges, result.steps) and result.adds_up(edges)
   }
 
-  claim if succeeds {
+  claim if succeeds and not walk.has_several_pieces(edges) {
     (result.quality == :optimal)
       == (walk.first_required(edges) is none or walk.unbalanced_count(edges, asked) <= exact_limit)
   }
@@ -142,18 +146,18 @@ pub fn plan_undirected<Node: Key + Copy + Owned>(
   claim if succeeds and result.quality == :optimal { walk.is_cheapest(edges, asked, result.steps) }
   claim if succeeds { walk.is_lower_bound(edges, asked, result.lower_bound()) }
 
+  claim if succeeds { result.edge_total <= result.lower_bound() <= result.cost }
+
   // The bound isn't far off, and nor is the plan.
-  claim if succeeds {
-    result.edge_total <= result.lower_bound() <= result.cost
-      and result.repeat_cost() + result.transit_cost()
-        <= 2 * (result.lower_bound() - result.edge_total)
+  claim if succeeds and not walk.has_several_pieces(edges) {
+    result.repeat_cost() + result.transit_cost() <= 2 * (result.lower_bound() - result.edge_total)
   }
 
   claim if succeeds { problems.is_good_input(edges, asked) }
   claim if fails problem { problems.is_true_of(problem, edges, asked) }
   claim if edges.size > 1 << 28 { fails :too_many_edges }
   claim if fails :too_costly and walk.unbalanced_count(edges, asked) <= exact_limit {
-    walk.is_lower_bound(edges, asked, Int.max_value() + 1)
+    walk.has_several_pieces(edges) or walk.is_lower_bound(edges, asked, Int.max_value() + 1)
   }
 
   request = Request<Node> { direction: :undirected, start, finish }
@@ -165,6 +169,13 @@ pub fn plan_undirected<Node: Key + Copy + Owned>(
     or imbalance.of_network(job.network, job.request).nodes.size <= exact_limit
   Balance { repeats, bound, .. } = balance.undirected(job.network, job.request, is_exact)
   proof jobs.has_same_bound(job, edges, request, bound)
+
+  if job.has_several_pieces(edges) {
+    if bound < walk.edge_total(edges) { panic("no moat is narrower than 0") }
+    joined = walk_with(edges, request, job, joining.repeats(job.network, job.request))
+    return plans.of_steps(edges, joined, :bounded(Int.of(bound) else fail :too_costly))
+      else fail :too_costly
+  }
 
   steps = walk_with(edges, request, job, repeats)
   excess = walk.cost_of(steps) - bound

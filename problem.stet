@@ -57,14 +57,15 @@ pub spec fn is_true_of<Node: Equal>(
       and edge < edges.size
       and walk.has_no_way_back(edges, edge)
       and walk.has_no_walk(edges, request)
-    // A bounded plan may cost up to twice as much as the cheapest walk.
-    :too_costly => match request.direction {
+    // With several pieces, these two go by the walk that was found. With one, a bounded plan may
+    // cost up to twice as much as the cheapest walk.
+    :too_costly => walk.has_several_pieces(edges) or match request.direction {
       :directed => walk.is_lower_bound(edges, request, Int.max_value() + 1)
       :undirected => walk.is_lower_bound(edges, request, Int.max_value() / 2 + 1)
     }
-    :too_many_repeats(count) => request.direction == :directed
-      and (walk.has_no_walk(edges, request)
-        or is_best_size(edges, request, walk.required_count(edges) + count))
+    :too_many_repeats(count) => request.direction == :directed and any cost: Int {
+      is_size_of_plan(edges, request, cost, walk.required_count(edges) + count)
+    }
   }
 }
 
@@ -82,18 +83,18 @@ pub spec fn is_cut_off<Node: Equal>(
   }
 }
 
-// Whether the cheapest walk's cost fits in an Int, and of such walks, the shortest has this many
-// steps.
-pub spec fn is_best_size<Node: Equal>(
+// Whether some walk has this cost and this many steps. Unless there are several pieces, it has to
+// be the cheapest, and of such walks, the shortest.
+pub spec fn is_size_of_plan<Node: Equal>(
   edges: [Edge<Node>],
   request: Request<Node>,
+  cost: Int,
   size: Int,
 ) -> Bool {
-  any cost: Int {
-    walk.has_walk_of(edges, request, cost, size)
-      and walk.is_lower_bound(edges, request, cost)
-      and walk.needs_steps(edges, request, cost, size)
-  }
+  walk.has_walk_of(edges, request, cost, size)
+    and (walk.has_several_pieces(edges)
+      or (walk.is_lower_bound(edges, request, cost)
+        and walk.needs_steps(edges, request, cost, size)))
 }
 
 // Whether no cost is negative, and each end that's given is on an edge.

@@ -38,6 +38,31 @@ pub fn shows_apart<Node: Key>(
   true
 }
 
+// Returns whether some required edges are inside a set of nodes, some are outside, and none
+// crosses.
+pub fn shows_several_pieces<Node: Key>(piece: Set<Node>, edges: [Edge<Node>]) -> Bool {
+  claim if result { walk.has_several_pieces(edges) }
+
+  inner = edges.find_where(edge => not edge.is_optional and piece.has(edge.from)) else return false
+  outer =
+    edges.find_where(edge => not edge.is_optional and not piece.has(edge.from)) else return false
+  if edges.any(edge => not edge.is_optional and piece.has(edge.from) != piece.has(edge.to)) {
+    return false
+  }
+
+  prove every steps: List<Step<Node>> {
+    if walk.is_walk(edges, :undirected, steps)
+        and (every step in steps { walk.is_required(edges, step.edge) }) {
+      not (walk.travels(steps, inner) and walk.travels(steps, outer))
+    }
+  } by {
+    stays_on_one_side(piece, steps)
+  }
+
+  prove walk.are_in_different_pieces(edges, inner, outer)
+  true
+}
+
 // Returns whether the trap shows that no directed walk meets the request, and that there's no way
 // back from this edge into it.
 pub fn shows_dead_end<Node: Key>(

@@ -177,6 +177,31 @@ pub spec fn are_disconnected<Node: Equal>(edges: [Edge<Node>], first: Int, secon
   }
 }
 
+// Whether there are two required edges that no walk along required edges alone takes both of, even
+// if directions are ignored.
+pub spec fn has_several_pieces<Node: Equal>(edges: [Edge<Node>]) -> Bool {
+  any first in 0..edges.size {
+    any second in 0..edges.size { are_in_different_pieces(edges, first, second) }
+  }
+}
+
+pub spec fn are_in_different_pieces<Node: Equal>(
+  edges: [Edge<Node>],
+  first: Int,
+  second: Int,
+) -> Bool {
+  is_required(edges, first) and is_required(edges, second) and every steps: List<Step<Node>> {
+    if is_walk(edges, :undirected, steps)
+        and (every step in steps { is_required(edges, step.edge) }) {
+      not (travels(steps, first) and travels(steps, second))
+    }
+  }
+}
+
+pub spec fn is_required<Node>(edges: [Edge<Node>], number: Int) -> Bool {
+  edges.get(number) is some(edge) and not edge.is_optional
+}
+
 // Whether no walk passes both nodes, even if directions are ignored.
 pub spec fn are_apart<Node: Equal>(edges: [Edge<Node>], first: Node, second: Node) -> Bool {
   first != second and every steps: List<Step<Node>> {

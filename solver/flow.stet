@@ -123,12 +123,9 @@ fn solve<E>(
 
 // The flow in the caller's network, without the nodes and edges that were added for free ends.
 fn Solver.flow_in(self, network: Network) -> Flow {
-  var cost = i128(0)
-  for number, edge in network.edges { cost += i128(edge.cost) * network.trips(@repeats, number) }
-
   Flow {
     repeats: @repeats[..network.edges.size],
-    cost,
+    cost: network.cost_with(@repeats),
     prices: @whole_prices()[..network.node_count()],
     part_prices: @prices[..network.node_count()],
     parts_per_unit: @parts_per_unit(),

@@ -47,6 +47,13 @@ pub fn Network.trips(self, repeats: [Int], edge: Size) -> Int {
   @edges[edge].first_visits() + repeats[edge]
 }
 
+// What a walk with these repeats costs.
+pub fn Network.cost_with(self, repeats: [Int]) -> i128 {
+  var cost = i128(0)
+  for number, edge in @edges { cost += i128(edge.cost) * @trips(repeats, number) }
+  cost
+}
+
 // The node at the other end of an edge from `node`.
 pub fn Network.across(self, edge: Size, node: Size) -> Size {
   if @edges[edge].from == node { @edges[edge].to } else { @edges[edge].from }
@@ -62,6 +69,18 @@ pub fn Network.first_detached_edge(self) -> Size? {
 pub fn Network.attached_to(self, node: Size) -> List<Bool> {
   parts = @both_ways.graph.connected_components().labels
   parts.map(part => part == parts[node])
+}
+
+// Flags the nodes of the first required edge's piece, or returns none unless there are several.
+pub fn Network.first_of_several_pieces(self) -> List<Bool>? {
+  var pieces = graph.UnionFind.new()
+  for edge in @edges {
+    if not edge.is_optional { _ = pieces.union(edge.from, edge.to) }
+  }
+
+  first = pieces.find(@edges[try walk.first_required(@edges)].from)
+  is_inside = pieces.labels(@node_count()).map(label => label == first)
+  if is_inside == @is_on_piece { none } else { is_inside }
 }
 
 // Numbers each node's strongly connected part. One that leads to another has a higher number.

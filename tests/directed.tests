@@ -117,7 +117,8 @@ fn expect_exact_limit(case: Case, plan: Plan<Int>) {
   expect refusal == :too_many_repeats(count)
 }
 
-// Expects the cheapest walk if there's any, and otherwise a true reason.
+// Expects the cheapest walk if there's any, or a bounded one for several pieces, and otherwise a
+// true reason.
 fn expect_cheapest(case: Case) {
   plan = plan_directed(case.edges, case.start, case.finish) catch e {
     expect case.cheapest_cost() is none
@@ -126,8 +127,13 @@ fn expect_cheapest(case: Case) {
   }
 
   case.expect_valid(plan)
-  expect plan.cost == case.cheapest_cost() and plan.quality == :optimal
-  expect cost_with_tolls(plan) == with_tolls(case).cheapest_cost()
+  if case.piece_count() > 1 {
+    case.expect_bounded(plan)
+  } else {
+    expect plan.cost == case.cheapest_cost() and plan.quality == :optimal
+    expect cost_with_tolls(plan) == with_tolls(case).cheapest_cost()
+  }
+
   expect case.has_walk(ways_back: 0)
   expect_exact_limit(case, plan)
 }
@@ -195,8 +201,7 @@ test "with optional edges, there's a cheapest plan or a true reason" (seed: u32)
   var rng = random.new(seed)
   for _ in 0..20 {
     drawn = model.random_case(edit rng, true, rng.between(2, 6), rng.between(0, 2))
-    case = model.with_some_optional(edit rng, drawn)
-    if case.piece_count() <= 1 or case.cheapest_cost() is none { expect_cheapest(case) }
+    expect_cheapest(model.with_some_optional(edit rng, drawn))
   }
 }
 

@@ -89,6 +89,11 @@ pub fn Case.expect_valid(self, plan: Plan<Int>) {
   expect plan.edge_total <= plan.lower_bound() <= plan.cost
 }
 
+pub fn Case.expect_bounded(self, plan: Plan<Int>) {
+  cheapest = @cheapest_cost() else panic("there's a plan, but no walk")
+  expect plan.quality is :bounded(_) and plan.lower_bound() <= cheapest <= plan.cost
+}
+
 // Whether any edges join a node to the first required edge, or if there's none, to the start.
 fn Case.is_joined(self, node: Int) -> Bool {
   leads(@edges, @required().first()?.from else @start else node, node, true)

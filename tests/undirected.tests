@@ -74,7 +74,7 @@ test "a bounded plan is too costly if its own walk is, though the cheapest would
 }
 
 // Expects the exact plan to be the cheapest, and the other to have the cheapest cost between its
-// bound and its own.
+// bound and its own. With several pieces, both are bounded.
 fn expect_both_plans(case: Case) {
   exact = plan_undirected(case.edges, case.start, case.finish) catch e {
     expect case.cheapest_cost() is none
@@ -84,10 +84,14 @@ fn expect_both_plans(case: Case) {
 
   cheapest = case.cheapest_cost() else panic("there's a plan, but no walk")
   case.expect_valid(exact)
-  expect exact.cost == cheapest and exact.quality == :optimal
-
   rough = plan_undirected(case.edges, case.start, case.finish, exact_limit: 0)
   case.expect_valid(rough)
+  if case.piece_count() > 1 {
+    for plan in [exact, rough] { case.expect_bounded(plan) }
+    return
+  }
+
+  expect exact.cost == cheapest and exact.quality == :optimal
   expect rough.lower_bound() <= cheapest <= rough.cost
   expect (rough.quality == :optimal) == (unbalanced_count(case) == 0 or case.piece_count() == 0)
   expect rough.cost - rough.edge_total <= 2 * (rough.lower_bound() - rough.edge_total)
@@ -156,8 +160,7 @@ test "no walk is cheaper, whichever optional edges it uses" (seed: u32) {
   var rng = random.new(seed)
   for _ in 0..10 {
     drawn = model.random_case(edit rng, false, rng.between(2, 7), rng.between(0, 3))
-    case = model.with_some_optional(edit rng, drawn)
-    if case.piece_count() <= 1 { expect_both_plans(case) }
+    expect_both_plans(model.with_some_optional(edit rng, drawn))
   }
 }
 

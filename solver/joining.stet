@@ -1,0 +1,116 @@
+// Finds repeats for a network whose required edges are in several pieces. It joins the pieces by a
+// tree of short paths, treats those as required too, and balances the one piece that that makes.
+
+import graph
+
+import ../walk { Edge, Request }
+import ./flow
+import ./imbalance
+import ./itinerary
+import ./moats
+import ./network { Network }
+import ./search { Paths, search }
+
+// There has to be a walk.
+pub fn repeats(network: Network, request: Request<Int>) -> List<Int> {
+  joined = Network(network.node_count(), joined_edges(network, request))
+  found = match request.direction {
+    :directed => flow.cheapest_repeats(joined, request).repeats catch _ {
+      panic("a walk can take each crossing, and any path within a district")
+    }
+    :undirected => {
+      needs = imbalance.of_network(joined, request)
+      moats.grow(joined, needs).repeats(joined, needs)
+    }
+  }
+
+  List.filled_by(found.size, edge => joined.trips(found, edge) - network.edges[edge].first_visits())
+}
+
+// The shortest paths between each node and the nearest piece, and the node where each meets that.
+data Spokes { paths: Paths, hubs: List<Size> }
+
+// The network's edges, with enough made required that those are connected, and touch both ends.
+fn joined_edges(network: Network, request: Request<Int>) -> List<Edge<Int>> {
+  is_directed = request.direction == :directed
+  districts = if is_directed {
+    network.districts()
+  } else {
+    List.filled(network.node_count(), u32(0))
+  }
+
+  var edges = network.edges
+  if is_directed {
+    crossings = itinerary.crossings(network, request) catch _ { panic("there's a walk") }
+    for number in crossings { edges[number].is_optional = false }
+  }
+
+  // An end that's off the pieces is one of its own.
+  var pieces = graph.UnionFind.new(), hubs = Set<Size>()
+  for end in [request.start, request.finish] { _ = hubs.add(end else continue) }
+  for edge in edges {
+    if edge.is_optional { continue }
+    _ = pieces.union(edge.from, edge.to)
+    hubs.extend([Size(edge.from), Size(edge.to)])
+  }
+
+  var outward =
+    spokes(network, districts, hubs.keys(), (edge, node) => not is_directed or edge.from == node)
+  var inward = if is_directed {
+    spokes(network, districts, hubs.keys(), (edge, node) => edge.to == node)
+  } else {
+    copy outward
+  }
+
+  // Each edge is on a path from one piece to another, and Kruskal's method chooses among those.
+  var links = List<(i128, Size)>()
+  for number, edge in network.edges {
+    if districts[edge.from] != districts[edge.to] { continue }
+    before = outward.paths.distances[edge.from] else continue
+    after = inward.paths.distances[edge.to] else continue
+    links.push((before + edge.cost + after, number))
+  }
+
+  for (_, number) in links.sorted() {
+    Edge { from, to, .. } = network.edges[number]
+    if not pieces.union(outward.hubs[from], inward.hubs[to]) { continue }
+    edges[number].is_optional = false
+    outward.require_path(network, from, edit edges)
+    inward.require_path(network, to, edit edges)
+  }
+
+  edges
+}
+
+// A spoke stays in its district, since a walk may not be able to take any other edge.
+fn spokes(
+  network: Network,
+  districts: [u32],
+  starts: [Size],
+  can_leave: fn(Edge<Int>, Size) -> Bool,
+) -> Spokes {
+  paths = search(network, starts, (number, node) => {
+    edge = network.edges[number]
+    if can_leave(edge, node) and districts[edge.from] == districts[edge.to] {
+      i128(edge.cost)
+    } else {
+      none
+    }
+  })
+
+  var hubs = List<Size>.filled_by(network.node_count(), node => node)
+  for node in paths.order {
+    hubs[node] = hubs[network.across(paths.last_edges[node] else continue, node)]
+  }
+
+  Spokes { paths, hubs }
+}
+
+// Makes a node's spoke required, and forgets it, so that no part of one is followed twice.
+fn Spokes.require_path(edit self, network: Network, node: Size, edit edges: [Edge<Int>]) {
+  var here = node
+  while @paths.last_edges[here].take() is some(edge) {
+    edges[edge].is_optional = false
+    here = network.across(edge, here)
+  }
+}

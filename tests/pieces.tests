@@ -1,0 +1,70 @@
+import postman { Edge, Plan, Problem, plan_directed, plan_undirected }
+import random
+
+import ./model { Case, edges_of, optional_edges_of }
+
+fn plan(case: Case) -> Plan<Int> fails Problem {
+  if case.is_directed {
+    plan_directed(case.edges, case.start, case.finish)
+  } else {
+    plan_undirected(case.edges, case.start, case.finish)
+  }
+}
+
+test "a plan for two pieces is bounded, even if it's directed" {
+  edges = edges_of([(0, 1, 1), (2, 3, 1)]) + optional_edges_of([(1, 2, 10), (3, 0, 10)])
+  found = plan(Case { edges, is_directed: each(true, false), start: 0, finish: 0 })
+  expect found.cost == 22 and found.quality is :bounded(2..=22)
+}
+
+test "the piece that has no way back is left for last" {
+  edges = optional_edges_of([(0, 1, 1), (0, 2, 1)])
+    + edges_of([(1, 1, 1), (2, 2, 1)])
+    + optional_edges_of([(1, 0, 1)])
+  found = plan_directed(edges, start: 0)
+  expect found.steps.map(step => step.edge) == [0, 2, 4, 1, 3]
+  expect found.cost == 5 and found.quality is :bounded(_)
+}
+
+test "the limits go by the walk that was found, and not by its bound" {
+  half = Int.max_value() / 2
+  cost = each(half - 1, half)
+  edges = edges_of([(0, 0, 1), (1, 1, 2)]) + optional_edges_of([(0, 1, cost), (1, 0, cost)])
+  case = Case { edges, is_directed: each(true, false), start: 0, finish: 0 }
+  if cost == half {
+    expect plan(case) fails :too_costly
+    expect plan_directed(edges, 0, 0, max_repeats: 1) fails :too_costly
+  } else {
+    expect plan(case).cost == Int.max_value()
+    expect plan_directed(edges, 0, 0, max_repeats: 1) fails :too_many_repeats(2)
+  }
+}
+
+// Most edges lead onward, so a directed walk has to go through many districts in the right order.
+test "a larger network has a plan exactly when it has a walk" (seed: u32) {
+  var rng = random.new(seed)
+  node_count = rng.between(10, 50)
+  var triples = List<(Int, Int, Int)>()
+  for node in 1..node_count {
+    for _ in 0..2 {
+      triples.push((max(0, node - rng.between(1, 2)), node, rng.below(20)))
+    }
+
+    if rng.chance(0.4) {
+      triples.push((node, max(0, node - rng.below(5)), rng.below(20)))
+    }
+  }
+
+  share = rng.float() / 4.0
+  edges = edges_of(triples).map(edge => Edge { ..edge, is_optional: not rng.chance(share) })
+  start: Int? = if rng.chance(0.5) { 0 } else { none }
+  finish: Int? = if rng.chance(0.5) { node_count - 1 } else { none }
+  case = Case { edges, is_directed: each(true, false), start, finish }
+  found = plan(case) catch problem {
+    expect problem is :dead_end(_) and case.is_directed and not case.has_walk(ways_back: 0)
+    return
+  }
+
+  case.expect_valid(found)
+  expect case.piece_count() <= 1 or found.quality is :bounded(_)
+}
