@@ -80,9 +80,14 @@ pub fn plan_directed<Node: Key + Copy + Owned>(
   claim if fails :too_many_repeats(count) { count > max_repeats }
 
   // A walk can be far larger than its network, so it's only made if it's going to be returned, and
-  // is within the limit.
-  claim if fails { stitch never called }
-  claim before stitch(_, _, repeats) { repeats.sum() <= max_repeats }
+  // is within the limit. Several pieces need a draft too, but that's never much larger.
+  claim if fails { walk_with never called }
+  claim if fails and not walk.has_several_pieces(edges) { stitch never called }
+  claim before walk_with(_, _, _, repeats) { repeats.sum() <= max_repeats }
+  claim before stitch(_, _, repeats) {
+    repeats.sum() <= max_repeats
+      or (walk.has_several_pieces(edges) and repeats.sum() <= 32 * edges.size)
+  }
 
   request = Request<Node> { direction: :directed, start, finish }
   job = Job<Node>.new(edges, request)

@@ -151,3 +151,11 @@ pub fn drawn_form(edit rng: random.Rng, size: Int) -> List<Edge<Int>> {
 pub fn backward(edges: [Edge<Int>]) -> List<Edge<Int>> {
   edges.map(edge => Edge { ..edge, from: edge.to, to: edge.from })
 }
+
+// The same network, with only a random tenth of its edges required.
+pub fn with_a_tenth_required(edges: [Edge<Int>]) -> List<Edge<Int>> {
+  var rng = random.new(4)
+  edges.map(edge => Edge { ..edge, is_optional: rng.below(10) > 0 })
+}
+
+pub fn both_ways(edges: [Edge<Int>]) -> List<Edge<Int>> { edges + backward(edges) }

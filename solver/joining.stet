@@ -1,5 +1,6 @@
 // Finds repeats for a network whose required edges are in several pieces. It joins the pieces by a
 // tree of short paths, treats those as required too, and balances the one piece that that makes.
+// The walk is then reordered, to make it cheaper.
 
 import graph
 
@@ -9,10 +10,31 @@ import ./imbalance
 import ./itinerary
 import ./moats
 import ./network { Network }
+import ./reorder
 import ./search { Paths, search }
+import ./stitch { stitch }
+
+// A walk has to be made to be reordered, so one with more repeats than this for each edge is left
+// as it is. That can't go by the caller's limit, or the limit would change the plan.
+const max_repeats_per_edge = 32
 
 // There has to be a walk.
 pub fn repeats(network: Network, request: Request<Int>) -> List<Int> {
+  rough = rough_repeats(network, request)
+  if rough.sum() > max_repeats_per_edge * network.edges.size { return rough }
+
+  var found = reorder.improved(network, request, stitch(network, request, rough))
+  if request.direction == :undirected {
+    // Two trips fewer along an edge leave its ends balanced, and still joined.
+    for edge in 0..found.size {
+      while network.trips(found, edge) > 2 { found[edge] -= 2 }
+    }
+  }
+
+  found
+}
+
+fn rough_repeats(network: Network, request: Request<Int>) -> List<Int> {
   joined = Network(network.node_count(), joined_edges(network, request))
   found = match request.direction {
     :directed => flow.cheapest_repeats(joined, request).repeats catch _ {

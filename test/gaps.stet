@@ -1,0 +1,52 @@
+// Measures how far plans for several pieces, and their bounds, are from the true best. README.md
+// has what this prints.
+
+import postman { plan_directed, plan_undirected }
+import random
+
+import ../tests/every_order { Drawn, menu, town }
+
+const samples = 500
+
+// Returns whether the plans average within 5% of the best, and no bound is above it.
+fn measure(name: Str, draw: fn(edit random.Rng, Int) -> Drawn) -> Bool {
+  var rng = random.new(1), excesses = List<F64>(), shortfalls = List<F64>()
+  while excesses.size < samples {
+    required = rng.between(2, 14)
+    drawn = draw(edit rng, required)
+    plan = if drawn.is_directed {
+      plan_directed(drawn.edges, drawn.start, drawn.finish)
+    } else {
+      plan_undirected(drawn.edges, drawn.start, drawn.finish, exact_limit: 32)
+    }
+
+    // With so few edges, only a plan for several pieces is bounded.
+    if plan.quality is :optimal { continue }
+
+    best = drawn.cheapest_cost()
+    excesses.push(100.0 * F64(plan.cost - best) / F64(best))
+    shortfalls.push(100.0 * F64(best - plan.lower_bound()) / F64(best))
+  }
+
+  Console.print(
+    "{name}: plans are above the best by {summary(excesses)}, and bounds below it by {summary(shortfalls)}"
+  )
+  mean(excesses) <= 5.0 and (excesses + shortfalls).all(gap => gap >= 0.0)
+}
+
+fn mean(gaps: [F64]) -> F64 { gaps.sum() / F64(gaps.size) }
+
+fn summary(gaps: [F64]) -> Text {
+  worst = gaps.max_by(gap => gap) else panic("there are samples")
+  "{mean(gaps).to_fixed(1)}% (at worst {worst.to_fixed(0)}%)"
+}
+
+fn main() -> u8 {
+  verdicts = [
+    measure("undirected towns", (edit rng, required) => town(edit rng, false, required)),
+    measure("directed towns", (edit rng, required) => town(edit rng, true, required)),
+    measure("menus", (edit rng, required) => menu(edit rng, required)),
+  ]
+
+  if verdicts.has(false) { 1 } else { 0 }
+}
