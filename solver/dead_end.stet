@@ -40,16 +40,12 @@ fn first_cure(network: Network, request: Request<Int>, suspects: [Size]) -> Size
     Edge { from: edge.to, to: edge.from, cost: 0, is_optional: true }
   })
 
-  suspects[
-    List.filled_by(suspects.size, at => at + 1).partition_point(count => {
-      not has_walk(Network(network.node_count(), network.edges + ways_back[..count]), request)
-    })
-  ]
-}
-
-fn has_walk(network: Network, request: Request<Int>) -> Bool {
-  _ = itinerary.crossings(network, request) catch _ { return false }
-  true
+  edges = network.edges + ways_back
+  sizes = List.filled_by(suspects.size, at => network.edges.size + at + 1)
+  cure = sizes.partition_point(
+    size => not itinerary.has_walk(Network(network.node_count(), edges[..size]), request)
+  )
+  suspects[cure]
 }
 
 // The edges that have no way back. If an end is at fault, then those into its trap come last, so

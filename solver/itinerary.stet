@@ -12,6 +12,11 @@ import ./search { search }
 // `beyond` is where the walk would be once it had done that too.
 pub data Leg { from: Size, to: Size, beyond: Size }
 
+pub fn has_walk(network: Network, request: Request<Int>) -> Bool {
+  _ = crossings(network, request) catch _ { return false }
+  true
+}
+
 // Returns the optional edges that take a walk from one district to the next, or fails with a leg
 // that has no path.
 pub fn crossings(network: Network, request: Request<Int>) -> List<Size> fails Leg {

@@ -18,8 +18,47 @@ import ./stitch { stitch }
 // as it is. That can't go by the caller's limit, or the limit would change the plan.
 const max_repeats_per_edge = 32
 
+// Each new attempt leaves out the optional edges that come within this factor of the costliest that
+// the last one took.
+const thinning_factor = 16
+
 // There has to be a walk.
+//
+// A directed tree may branch where the only way back is very costly, though a walk could take the
+// pieces in a row. So this tries again without such edges, for as long as that leaves a walk.
 pub fn repeats(network: Network, request: Request<Int>) -> List<Int> {
+  var best = attempt(network, request), costliest = costliest_transit(network, best)
+  while request.direction == :directed and costliest > 0 {
+    thinned = without_transits_over(network, costliest / thinning_factor)
+    if not itinerary.has_walk(thinned, request) { break }
+
+    found = attempt(thinned, request)
+    costliest = costliest_transit(network, found)
+    if network.cost_with(found) < network.cost_with(best) { best = found }
+  }
+
+  best
+}
+
+fn costliest_transit(network: Network, found: [Int]) -> Int {
+  var costliest = 0
+  for number, edge in network.edges {
+    if edge.is_optional and found[number] > 0 { costliest = max(costliest, edge.cost) }
+  }
+
+  costliest
+}
+
+// Such edges become loops, which no walk needs, so that the others keep their positions.
+fn without_transits_over(network: Network, limit: Int) -> Network {
+  edges = network.edges.map(edge => {
+    if edge.is_optional and edge.cost > limit { Edge { ..edge, to: edge.from } } else { edge }
+  })
+
+  Network(network.node_count(), edges)
+}
+
+fn attempt(network: Network, request: Request<Int>) -> List<Int> {
   rough = rough_repeats(network, request)
   if rough.sum() > max_repeats_per_edge * network.edges.size { return rough }
 

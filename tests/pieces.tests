@@ -68,3 +68,28 @@ test "a larger network has a plan exactly when it has a walk" (seed: u32) {
   case.expect_valid(found)
   expect case.piece_count() <= 1 or found.quality is :bounded(_)
 }
+
+// The pieces are loops along a road, which has ways back that are cheap and short, and a few that
+// are very costly and make it all one district.
+test "a very costly edge isn't taken if no walk needs it" (seed: u32) {
+  var rng = random.new(seed)
+  node_count = 200
+  var loops = List<(Int, Int, Int)>(), road = List<(Int, Int, Int)>()
+  for node in 1..node_count {
+    for from in [node - 1, max(0, node - 2)] { road.push((from, node, rng.below(20))) }
+    if rng.chance(0.4) {
+      road.push((node, max(0, node - rng.below(5)), rng.below(20)))
+    }
+
+    if rng.chance(0.2) { loops.push((node, node, 1)) }
+  }
+
+  for _ in 0..rng.between(1, 5) {
+    cost = Int.max_value() / rng.between(1, 1 << rng.below(24))
+    road.push((rng.between(100, 199), rng.below(100), cost))
+  }
+
+  edges = edges_of(loops) + optional_edges_of(road)
+  expect plan(Case { edges, is_directed: each(true, false), start: 0, finish: none }).cost
+    < 1_000_000
+}
