@@ -2,7 +2,9 @@
 
 import postman { Edge, Plan }
 
-import ./shapes { machine, one_way_town, ring, star, town, two_depots, two_hubs }
+import ./shapes {
+  machine, one_way_town, ring, star, town, two_depots, two_hubs, with_a_tenth_required,
+}
 
 fn report(
   name: Str,
@@ -38,6 +40,16 @@ fn main() -> u8 {
   report("directed machine", machine(size), edges => postman.plan_directed(edges))
   report("directed two depots", two_depots(size), edges => postman.plan_directed(edges, 0, 0))
   report("directed ring", ring(size, 24), edges => postman.plan_directed(edges))
+  report(
+    "undirected town, a tenth required",
+    with_a_tenth_required(town(size)),
+    edges => postman.plan_undirected(edges, 0, 0),
+  )
+  report(
+    "directed town, a tenth required",
+    with_a_tenth_required(one_way_town(size)),
+    edges => postman.plan_directed(edges, 0, 0),
+  )
   0
 }
 

@@ -43,7 +43,7 @@ fn first_cure(network: Network, request: Request<Int>, suspects: [Size]) -> Size
   edges = network.edges + ways_back
   sizes = List.filled_by(suspects.size, at => network.edges.size + at + 1)
   cure = sizes.partition_point(
-    size => not itinerary.has_walk(Network(network.node_count(), edges[..size]), request)
+    size => not itinerary.has_walk(Network(network.node_count(), copy edges[..size]), request)
   )
   suspects[cure]
 }

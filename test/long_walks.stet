@@ -33,6 +33,18 @@ fn refusal(call: fn() -> postman.Plan<Int> fails Problem) -> Problem {
   fail Wrong { what: "there's a plan of {plan.steps.size} steps" }
 }
 
+// A form in which only the ways back are required.
+fn ways_back_only(pages: Int) -> List<Edge<Int>> {
+  form(pages, 1).map(edge => Edge { ..edge, is_optional: edge.to != 0 })
+}
+
+// A second piece, which is a step away from page 0.
+const side_room: List<Edge<Int>> = [
+  Edge { from: 0, to: -1, cost: 1, is_optional: true },
+  Edge { from: -1, to: -1, cost: 1 },
+  Edge { from: -1, to: 0, cost: 1, is_optional: true },
+]
+
 fn main() {
   cases: List<(List<Edge<Int>>, Problem)> = [
     (form(20_000, 1), :too_many_repeats(199_990_000)),
@@ -41,6 +53,8 @@ fn main() {
     (form(100_000, 10.pow(12)), :too_costly),
     (backward(form(100_000, 1)), :too_many_repeats(4_999_950_000)),
     (long_line(30_000), :too_many_repeats(99_990_000)),
+    (ways_back_only(20_000), :too_many_repeats(200_010_000)),
+    (ways_back_only(20_000) + side_room, :too_many_repeats(200_010_002)),
   ]
 
   for (edges, expected) in cases {
@@ -60,6 +74,16 @@ fn main() {
     problem = refusal(() => plan_directed(edges, end, end, max_repeats: 0))
     if problem is not :too_many_repeats(_) {
       fail Wrong { what: "a drawn form has a walk, but {problem}" }
+    }
+  }
+
+  // Most of these have several pieces, and so need two flows.
+  for _ in 0..20 {
+    edges = drawn_form(edit rng, 30_000).map(edge => Edge { ..edge, is_optional: rng.chance(0.5) })
+    end: Int? = if rng.chance(0.5) { 0 } else { none }
+    problem = refusal(() => plan_directed(edges, end, end, max_repeats: 0))
+    if problem is not :too_many_repeats(_) {
+      fail Wrong { what: "a drawn form with optional edges has a walk, but {problem}" }
     }
   }
 }
