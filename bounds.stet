@@ -10,6 +10,7 @@
 
 part lemmas/crossings
 
+import ./lemmas/ends
 import ./lemmas/parity
 import ./lemmas/sums
 import ./solver/imbalance
@@ -29,6 +30,8 @@ pub fn least_cost(nest: Nest, edges: [Edge<Int>], request: Request<Int>) -> i128
 
   claim if result is some(bound) { walk.is_lower_bound(edges, request, bound) }
 
+  if edges.any(edge => edge.cost < 0) { return none }
+
   depths = try depths_of(nest.moats)
   if not has_offsets_in_range(nest) { return none }
   if not fits_the_edges(nest, depths, edges) { return none }
@@ -38,13 +41,13 @@ pub fn least_cost(nest: Nest, edges: [Edge<Int>], request: Request<Int>) -> i128
   start_saving = if request.start is none { deepest } else { 0 }
   finish_saving = if request.finish is none { deepest } else { 0 }
   halves = nest.moats.sum(moat => moat.width) - start_saving - finish_saving
-  bound = walk.edge_total(edges) + (halves + 1) / 2
+  bound = walk.edge_total(edges) + (halves + 1).floor_div(2)
 
   prove every steps: List<Step<Int>> {
     if walk.is_covering_walk(edges, request, steps) { bound <= steps.sum(step => step.cost) }
   } by {
-    prove walk.travels(steps, 0)
-    pays_for_the_moats(nest, edges, request, steps, deepest)
+    ends.trimming_loses_nothing(edges, request, steps)
+    pays_for_the_moats(nest, edges, request, ends.trimmed(edges, request, steps), deepest)
   }
 
   bound
@@ -52,12 +55,22 @@ pub fn least_cost(nest: Nest, edges: [Edge<Int>], request: Request<Int>) -> i128
 
 // The greatest width of the moats around either end of a required edge.
 fn deepest_end(nest: Nest, depths: [i128], edges: [Edge<Int>]) -> i128 {
+  proved require depths.size == nest.moats.size and are_nested(nest.moats, nest.moats.size)
+  proved require every place, each in depths { each == depth(nest.moats, nest.moats.size, place) }
+  proved require are_at_home(nest)
+
+  claim every edge in edges { is_no_deeper(nest, edge, result) }
+
   var deepest = i128(0)
-  for edge in edges {
+  for at, edge in edges {
+    invariant every earlier in edges[..at] { is_no_deeper(nest, earlier, deepest) }
+
     if edge.is_optional { continue }
     from_depth = depths[nest.homes[edge.from]] - nest.offsets[edge.from]
     to_depth = depths[nest.homes[edge.to]] - nest.offsets[edge.to]
     deepest = max(deepest, max(from_depth, to_depth))
+    proof is_as_deep_as_its_home(nest, nest.moats.size, edge.from)
+    proof is_as_deep_as_its_home(nest, nest.moats.size, edge.to)
   }
 
   deepest

@@ -150,24 +150,30 @@ pub proof fn has_same_imbalance<Node: Key + Copy + Owned>(
   }
 }
 
-// A walk among the caller's nodes is also one among their numbers, so a bound carries over.
+// A walk among the caller's nodes is also one among their numbers, so bounds carry over.
 pub proof fn has_same_bound<Node: Key + Copy + Owned>(
   job: Job<Node>,
   edges: [Edge<Node>],
   request: Request<Node>,
   bound: Int,
+  least_steps: Int,
 ) {
   require job.stands_for(edges, request)
   require walk.is_lower_bound(job.network.edges, job.request, bound)
+  require walk.needs_steps(job.network.edges, job.request, bound, least_steps)
 
   claim walk.is_lower_bound(edges, request, bound)
+    and walk.needs_steps(edges, request, bound, least_steps)
 
   prove every steps: List<Step<Node>> {
-    if walk.is_covering_walk(edges, request, steps) { bound <= steps.sum(step => step.cost) }
+    if walk.is_covering_walk(edges, request, steps) {
+      bound < steps.sum(step => step.cost)
+        or (bound == steps.sum(step => step.cost) and least_steps <= steps.size)
+    }
   } by {
     numbered = steps.map(step => numbered_step(job.numbers, step))
     prove walk.is_walk(job.network.edges, job.request.direction, numbered)
-    prove every edge in 0..edges.size { walk.travels(numbered, edge) }
+    prove walk.covers(job.network.edges, numbered)
   }
 }
 

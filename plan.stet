@@ -84,6 +84,14 @@ pub fn of_steps<Node: Copy + Owned>(
   proof sums.costs_edges_plus_extras(edges, steps)
   proof sums.counts_edges_plus_extras(edges, steps)
 
+  prove steps.filter(step => step.visit == :repeat).sum(step => step.cost)
+    == steps.sum(step => if step.visit == :repeat { step.cost } else { 0 })
+  prove steps.filter(step => step.visit == :transit).sum(step => step.cost)
+    == steps.sum(step => if step.visit == :transit { step.cost } else { 0 })
+  prove steps.sum(step => if step.visit == :repeat { step.cost } else { 0 }) >= 0
+  prove steps.sum(step => if step.visit == :transit { step.cost } else { 0 }) >= 0
+  prove edges.sum(edge => if edge.is_optional { 0 } else { edge.cost }) >= 0
+
   cost = try Int.of(walk.cost_of(steps))
   edge_total = try Int.of(walk.edge_total(edges))
   transit_total = steps.sum(step => if step.visit == :transit { step.cost } else { 0 })

@@ -97,6 +97,7 @@ pub fn plan_directed<Node: Key + Copy + Owned>(
     fail checked_dead_end(edges, request, job, found)
   }
 
+  proof jobs.has_same_bound(job, edges, request, best.bound, best.least_steps)
   bound = Int.of(best.bound) else fail :too_costly
   if bound < walk.edge_total(edges) { panic("no repeat costs less than 0") }
 
@@ -173,7 +174,7 @@ pub fn plan_undirected<Node: Key + Copy + Owned>(
   is_exact = walk.first_required(edges) is none
     or imbalance.of_network(job.network, job.request).nodes.size <= exact_limit
   Balance { repeats, bound, .. } = balance.undirected(job.network, job.request, is_exact)
-  proof jobs.has_same_bound(job, edges, request, bound)
+  proof jobs.has_same_bound(job, edges, request, bound, 0)
 
   if job.has_several_pieces(edges) {
     if bound < walk.edge_total(edges) { panic("no moat is narrower than 0") }

@@ -6,11 +6,12 @@
 // covering walk has at least the slack of the required edges, and the smallest rise that its ends
 // allow. Nothing is gained by having a free end anywhere but on a required edge.
 
+import ./lemmas/ends
 import ./lemmas/sums
 import ./walk { Edge, Request, Step, is_covering_walk }
 
 // A step weighs `per_cost` for each unit of its cost, and `per_step` more.
-data Scale { per_cost: Int, per_step: Int }
+data Scale { per_cost: Size, per_step: Size }
 
 // Returns a cost that no walk is below, or none if the prices don't show one.
 pub fn least_cost(prices: [i128], edges: [Edge<Int>], request: Request<Int>) -> i128? {
@@ -47,6 +48,8 @@ fn least_weight(prices: [i128], scale: Scale, edges: [Edge<Int>], request: Reque
     }
   }
 
+  if walk.can_stay(edges, request) { return none }
+
   // These become the highest price of any possible start, and the lowest of any possible finish.
   any_edge = walk.first_required(edges).map(at => edges[at])
   var first = try prices.get(try (request.start else any_edge?.from))
@@ -55,6 +58,10 @@ fn least_weight(prices: [i128], scale: Scale, edges: [Edge<Int>], request: Reque
   var total_slack = i128(0)
   for at, edge in edges {
     invariant total_slack == edges[..at].sum(each => required_slack(prices, scale, each))
+    invariant are_end_prices(prices, request, first, last)
+    invariant every each in edges[..at] {
+      is_no_shortcut(prices, scale, request, first, last, each)
+    }
 
     from = try prices.get(edge.from)
     to = try prices.get(edge.to)
@@ -72,7 +79,16 @@ fn least_weight(prices: [i128], scale: Scale, edges: [Edge<Int>], request: Reque
       total_slack + last - first <= walk_weight(scale, steps)
     }
   } by {
-    pays_for_the_slack(prices, scale, edges, request, first, last, steps)
+    ends.trimming_loses_nothing(edges, request, steps)
+    pays_for_the_slack(
+      prices,
+      scale,
+      edges,
+      request,
+      first,
+      last,
+      ends.trimmed(edges, request, steps),
+    )
   }
 
   total_slack + last - first
@@ -98,7 +114,8 @@ spec fn are_end_prices(prices: [i128], request: Request<Int>, first: Int, last: 
     and (if request.finish is some(node) { price(prices, node) == last } else { true })
 }
 
-// Whether an edge offers nothing lighter, either along it or as a walk's first or last step.
+// Whether an edge offers nothing lighter, either along it, or if it's required, as a walk's first
+// or last step.
 spec fn is_no_shortcut(
   prices: [i128],
   scale: Scale,
@@ -107,9 +124,10 @@ spec fn is_no_shortcut(
   last: Int,
   edge: Edge<Int>,
 ) -> Bool {
-  slack(prices, scale, edge.from, edge.to, edge.cost) >= 0
-    and (request.start is not none or price(prices, edge.from) <= first)
-    and (request.finish is not none or price(prices, edge.to) >= last)
+  edge.cost >= 0
+    and slack(prices, scale, edge.from, edge.to, edge.cost) >= 0
+    and (edge.is_optional or request.start is not none or price(prices, edge.from) <= first)
+    and (edge.is_optional or request.finish is not none or price(prices, edge.to) >= last)
 }
 
 proof fn pays_for_the_slack(
@@ -121,11 +139,12 @@ proof fn pays_for_the_slack(
   last: Int,
   steps: [Step<Int>],
 ) {
-  require request.direction == :directed, edges.size > 0, is_covering_walk(edges, request, steps)
+  require request.direction == :directed, is_covering_walk(edges, request, steps)
+  require ends.has_tight_ends(edges, request, steps)
   require are_end_prices(prices, request, first, last)
   require every edge in edges { is_no_shortcut(prices, scale, request, first, last, edge) }
 
-  claim edges.sum(edge => slack(prices, scale, edge.from, edge.to, edge.cost)) + last - first
+  claim edges.sum(edge => required_slack(prices, scale, edge)) + last - first
     <= walk_weight(scale, steps)
 
   slacks = edges.map(edge => slack(prices, scale, edge.from, edge.to, edge.cost))

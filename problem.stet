@@ -110,7 +110,7 @@ pub proof fn rules_out_every_walk<Node: Equal>(
   edges: [Edge<Node>],
   request: Request<Node>,
 ) {
-  require is_true_of(problem, edges, request), edges.size > 0
+  require is_true_of(problem, edges, request), not walk.is_covering_walk(edges, request, [])
 
   claim problem is :too_many_edges | :negative_cost(_) | :too_costly | :too_many_repeats(_)
     or walk.has_no_walk(edges, request)

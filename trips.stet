@@ -47,13 +47,7 @@ pub fn cost_with<Node: Key + Copy + Owned>(
   spec pool = steps_for(edges, repeats, edges.size)
   proof covers_the_edges(edges, repeats, edges.size)
   prove euler.are_balanced(pool, origin, end)
-  prove every known: List<Step<Node>> {
-    if walk.is_covering_walk(edges, request, known) {
-      walk.has_walk_of(edges, request, cost, edges.size + repeats.sum())
-    }
-  } by {
-    euler.can_be_ordered(edges, request, known, pool, origin, end)
-  }
+  proof euler.can_be_ordered(edges, request, tree, pool, origin, end)
 
   cost
 }
@@ -66,19 +60,44 @@ fn reaches_every_trip<Node: Key + Copy + Owned>(
 ) -> Bool {
   proved require repeats.size == edges.size
 
+  claim if result { euler.is_tree(edges, origin, tree) }
+  claim if result {
+    every number in tree { trip_count(edges, repeats, number) > 0 }
+  }
+
+  claim if result {
+    every number, edge in edges {
+      trip_count(edges, repeats, number) <= 0 or euler.reaches(edges, origin, tree, edge.from)
+    }
+  }
+
   var reached = Set<Node>()
   _ = reached.add(origin)
-  for number in tree {
+  for at, number in tree {
+    invariant every node: Node {
+      if reached.has(node) { euler.reaches(edges, origin, tree[..at], node) }
+    }
+
+    invariant every earlier in 0..at {
+      tree[earlier] < edges.size
+        and euler.reaches(edges, origin, tree[..earlier], edges[tree[earlier]].from)
+        and trip_count(edges, repeats, tree[earlier]) > 0
+    }
+
     edge = edges.get(number) else return false
-    if (edge.is_optional and repeats[number] <= 0) or not reached.has(edge.from) { return false }
+    if edge.first_visits() + repeats[number] <= 0 or not reached.has(edge.from) { return false }
     _ = reached.add(edge.to)
   }
 
   for number, edge in edges {
-    if (not edge.is_optional or repeats[number] > 0) and not reached.has(edge.from) { return false }
+    if edge.first_visits() + repeats[number] > 0 and not reached.has(edge.from) { return false }
   }
 
   true
+}
+
+spec fn trip_count<Node>(edges: [Edge<Node>], repeats: [Int], number: Int) -> Int {
+  Int(walk.is_required(edges, number)) + (repeats.get(number) else 0)
 }
 
 // A step for each trip along the first `count` edges.
@@ -86,7 +105,7 @@ spec fn steps_for<Node>(edges: [Edge<Node>], repeats: [Int], count: Size) -> [St
   if count == 0 or count > edges.size or count > repeats.size { return [] }
   edge = edges[count - 1]
   step = Step { edge: count - 1, from: edge.from, to: edge.to, cost: edge.cost, visit: :first }
-  steps_for(edges, repeats, count - 1) + copies(step, repeats[count - 1] + 1)
+  steps_for(edges, repeats, count - 1) + copies(step, trip_count(edges, repeats, count - 1))
 }
 
 spec fn copies<Node>(step: Step<Node>, count: Int) -> [Step<Node>] {
@@ -103,12 +122,12 @@ proof fn adds_an_edge<Node: Equal>(edges: [Edge<Node>], repeats: [Int], at: Size
   require at < edges.size, at < repeats.size, repeats[at] >= 0
 
   claim after.sum(step => step.cost)
-    == before.sum(step => step.cost) + edges[at].cost * (repeats[at] + 1)
+    == before.sum(step => step.cost) + edges[at].cost * trip_count(edges, repeats, at)
   claim every node: Node {
     outflow(after, node)
       == outflow(before, node)
-        + (if edges[at].from == node { repeats[at] + 1 } else { 0 })
-        - (if edges[at].to == node { repeats[at] + 1 } else { 0 })
+        + (if edges[at].from == node { trip_count(edges, repeats, at) } else { 0 })
+        - (if edges[at].to == node { trip_count(edges, repeats, at) } else { 0 })
   }
 }
 
@@ -117,9 +136,12 @@ proof fn covers_the_edges<Node: Equal>(edges: [Edge<Node>], repeats: [Int], coun
 
   require count <= edges.size, count <= repeats.size, every each in repeats { each >= 0 }
 
-  claim steps.size == count + repeats[..count].sum()
+  claim steps.size == edges[..count].count(edge => not edge.is_optional) + repeats[..count].sum()
   claim every step in steps { walk.is_along_its_edge(edges, :directed, step) }
-  claim every edge in 0..count { walk.travels(steps, edge) }
+  claim every step in steps { trip_count(edges, repeats, step.edge) > 0 }
+  claim every edge in 0..count {
+    trip_count(edges, repeats, edge) <= 0 or walk.travels(steps, edge)
+  }
 
   if count > 0 { covers_the_edges(edges, repeats, count - 1) }
 }

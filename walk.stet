@@ -230,8 +230,6 @@ pub spec fn travels_at_most_once<Node>(steps: [Step<Node>], edge: Int) -> Bool {
 pub fn Edge.first_visits(self) -> Int { Int(not @is_optional) }
 
 pub fn first_required<Node>(edges: [Edge<Node>]) -> Size? {
-  claim result == edges.find_where(edge => not edge.is_optional)
-
   edges.find_where(edge => not edge.is_optional)
 }
 
@@ -244,8 +242,6 @@ pub fn can_stay<Node: Equal>(edges: [Edge<Node>], request: Request<Node>) -> Boo
 }
 
 pub fn required_count<Node>(edges: [Edge<Node>]) -> Int {
-  claim result == edges.count(edge => not edge.is_optional)
-
   edges.count(edge => not edge.is_optional)
 }
 

@@ -147,7 +147,14 @@ spec fn is_sound(nest: Nest, edges: [Edge<Int>], request: Request<Int>) -> Bool 
     and has_odd_moats(nest, edges, request)
 }
 
-// A walk's repeats cost at least the moats' widths, less those around its free ends.
+// Whether an edge is optional, or has both its ends within this depth.
+spec fn is_no_deeper(nest: Nest, edge: Edge<Int>, deepest: Int) -> Bool {
+  edge.is_optional
+    or (node_depth(nest, nest.moats.size, edge.from) <= deepest
+      and node_depth(nest, nest.moats.size, edge.to) <= deepest)
+}
+
+// A walk's repeats and transits cost at least the moats' widths, less those around its free ends.
 proof fn pays_for_the_moats(
   nest: Nest,
   edges: [Edge<Int>],
@@ -159,9 +166,12 @@ proof fn pays_for_the_moats(
 
   require walk.is_covering_walk(edges, request, steps), steps.size > 0
   require is_sound(nest, edges, request), every edge in edges { fits(nest, edge) }
-  require every place in 0..all { depth(nest.moats, all, place) <= deepest }
+  require ends.has_tight_ends(edges, request, steps),
+    every edge in edges { is_no_deeper(nest, edge, deepest) }
 
-  claim 2 * (steps.sum(step => step.cost) - edges.sum(edge => edge.cost))
+  claim 2 * (
+    steps.sum(step => step.cost) - edges.sum(edge => if edge.is_optional { 0 } else { edge.cost })
+  )
     >= nest.moats.sum(moat => moat.width)
       - (if request.start is none { deepest } else { 0 })
       - (if request.finish is none { deepest } else { 0 })
@@ -175,9 +185,24 @@ proof fn pays_for_the_moats(
   prove steps.sum(step => sums.weight_of(step, slacks))
     == 2 * steps.sum(step => step.cost) - steps.sum(step => crossed(nest, all, step.from, step.to))
 
+  prove range_list(0, edges.size).sum(at => if edges[at].is_optional { 0 } else { slacks[at] })
+    == edges.sum(edge => if edge.is_optional {
+      0
+    } else {
+      2 * edge.cost - crossed(nest, all, edge.from, edge.to)
+    })
+
+  prove edges.sum(edge => if edge.is_optional {
+    0
+  } else {
+    2 * edge.cost - crossed(nest, all, edge.from, edge.to)
+  })
+    == 2 * edges.sum(edge => if edge.is_optional { 0 } else { edge.cost })
+      - edges.sum(edge => if edge.is_optional { 0 } else { crossed(nest, all, edge.from, edge.to) })
+  prove request.start is not none or node_depth(nest, all, steps[0].from) <= deepest
+  prove request.finish is not none or node_depth(nest, all, steps[steps.size - 1].to) <= deepest
+
   repeats_cross_the_moats(nest, all, edges, request, steps)
-  is_as_deep_as_its_home(nest, all, steps[0].from)
-  is_as_deep_as_its_home(nest, all, steps[steps.size - 1].to)
 }
 
 proof fn repeats_cross_the_moats(
@@ -191,7 +216,11 @@ proof fn repeats_cross_the_moats(
   require is_sound(nest, edges, request), 0 <= count <= nest.moats.size
 
   claim steps.sum(step => crossed(nest, count, step.from, step.to))
-      - edges.sum(edge => crossed(nest, count, edge.from, edge.to))
+      - edges.sum(edge => if edge.is_optional {
+        0
+      } else {
+        crossed(nest, count, edge.from, edge.to)
+      })
     >= nest.moats[..count].sum(moat => moat.width)
       - (if request.start is none { node_depth(nest, count, steps[0].from) } else { 0 })
       - (if request.finish is none { node_depth(nest, count, steps[steps.size - 1].to) } else { 0 })
@@ -205,9 +234,21 @@ proof fn repeats_cross_the_moats(
     prove steps.sum(step => crossed(nest, count, step.from, step.to))
       == steps.sum(step => crossed(nest, place, step.from, step.to))
         + steps.sum(step => waded(nest, place, width, step.from, step.to))
-    prove edges.sum(edge => crossed(nest, count, edge.from, edge.to))
-      == edges.sum(edge => crossed(nest, place, edge.from, edge.to))
-        + edges.sum(edge => waded(nest, place, width, edge.from, edge.to))
+    prove edges.sum(edge => if edge.is_optional {
+      0
+    } else {
+      crossed(nest, count, edge.from, edge.to)
+    })
+      == edges.sum(edge => if edge.is_optional {
+        0
+      } else {
+        crossed(nest, place, edge.from, edge.to)
+      })
+        + edges.sum(edge => if edge.is_optional {
+          0
+        } else {
+          waded(nest, place, width, edge.from, edge.to)
+        })
   }
 }
 
@@ -239,7 +280,11 @@ proof fn repeats_cross_a_moat(
   decreases band
 
   claim steps.sum(step => waded(nest, place, band, step.from, step.to))
-      - edges.sum(edge => waded(nest, place, band, edge.from, edge.to))
+      - edges.sum(edge => if edge.is_optional {
+        0
+      } else {
+        waded(nest, place, band, edge.from, edge.to)
+      })
     >= band
       - (if request.start is none { min(start_progress, band) } else { 0 })
       - (if request.finish is none { min(finish_progress, band) } else { 0 })
@@ -257,12 +302,28 @@ proof fn repeats_cross_a_moat(
     prove steps.sum(step => waded(nest, place, band, step.from, step.to))
       == steps.sum(step => waded(nest, place, band - 1, step.from, step.to))
         + steps.sum(step => parity.crossing(inside, step.from, step.to))
-    prove edges.sum(edge => waded(nest, place, band, edge.from, edge.to))
-      == edges.sum(edge => waded(nest, place, band - 1, edge.from, edge.to))
-        + edges.sum(edge => parity.crossing(inside, edge.from, edge.to))
+    prove edges.sum(edge => if edge.is_optional {
+      0
+    } else {
+      waded(nest, place, band, edge.from, edge.to)
+    })
+      == edges.sum(edge => if edge.is_optional {
+        0
+      } else {
+        waded(nest, place, band - 1, edge.from, edge.to)
+      })
+        + edges.sum(edge => if edge.is_optional {
+          0
+        } else {
+          parity.crossing(inside, edge.from, edge.to)
+        })
   } else {
     prove steps.sum(step => waded(nest, place, band, step.from, step.to)) == 0
-    prove edges.sum(edge => waded(nest, place, band, edge.from, edge.to)) == 0
+    prove edges.sum(edge => if edge.is_optional {
+      0
+    } else {
+      waded(nest, place, band, edge.from, edge.to)
+    }) == 0
   }
 }
 

@@ -22,7 +22,7 @@ pub spec fn unbalanced_among(
 }
 
 // If an odd number of the set's nodes are unbalanced, a walk crosses its border more often than the
-// edges do, unless it has a free end inside.
+// required edges do, unless it has a free end inside.
 pub proof fn repeats_cross(
   inside: [Bool],
   edges: [Edge<Int>],
@@ -36,7 +36,8 @@ pub proof fn repeats_cross(
   require unbalanced_among(inside, edges, request, inside.size) % 2 != 0
 
   claim steps.sum(step => crossing(inside, step.from, step.to))
-    >= edges.sum(edge => crossing(inside, edge.from, edge.to)) + Int(not has_free_end)
+    >= edges.sum(edge => if edge.is_optional { 0 } else { crossing(inside, edge.from, edge.to) })
+      + Int(not has_free_end)
 
   crossings = edges.map(edge => crossing(inside, edge.from, edge.to))
   sums.is_at_least_edges(edges, steps, crossings)
@@ -66,11 +67,16 @@ spec fn tally(inside: [Bool], count: Int, node: Int) -> Int {
 }
 
 spec fn ends_among(inside: [Bool], edges: [Edge<Int>], count: Int) -> Int {
-  edges.sum(edge => tally(inside, count, edge.from) + tally(inside, count, edge.to))
+  edges.sum(edge => if edge.is_optional {
+    0
+  } else {
+    tally(inside, count, edge.from) + tally(inside, count, edge.to)
+  })
 }
 
 proof fn edges_cross_as_their_ends_do(inside: [Bool], edges: [Edge<Int>]) {
-  claim edges.sum(edge => crossing(inside, edge.from, edge.to)) % 2
+  claim edges.sum(edge => if edge.is_optional { 0 } else { crossing(inside, edge.from, edge.to) })
+      % 2
     == ends_among(inside, edges, inside.size) % 2
 
   if edges.size > 0 {

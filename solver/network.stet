@@ -11,6 +11,9 @@ pub type Network {
   pub readonly is_on_piece: List<Bool>,
   both_ways: graph.Network,
 }
+  claim every edge in @edges {
+    edge.is_optional or (@is_on_piece.get(edge.from) == true and @is_on_piece.get(edge.to) == true)
+  }
 
 pub fn Network.new(node_count: Size, take edges: List<Edge<Int>>) -> Network {
   claim result.node_count() == node_count and identical(result.edges, old edges)
