@@ -32,3 +32,11 @@ test "two hubs are planned in time, however many roads join them" {
   edges = two_hubs(size)
   Case { edges, is_directed: false, start: 0, finish: 0 }.expect_valid(plan_undirected(edges, 0, 0))
 }
+
+test "large networks in many pieces have valid plans" {
+  is_directed = each(true, false)
+  for edges in [one_way_town(size / 4), machine(size / 4)].map(all => with_a_tenth_required(all)) {
+    plan = if is_directed { plan_directed(edges, 0, 0) } else { plan_undirected(edges, 0, 0) }
+    Case { edges, is_directed, start: 0, finish: 0 }.expect_valid(plan)
+  }
+}

@@ -2,7 +2,7 @@
 // have paired exactly. The largest take seconds each, which is too slow for an unoptimized test.
 
 import cores
-import postman { plan_undirected }
+import postman { Edge, plan_undirected }
 import random
 
 import ../tests/few_cycles { Sparse }
@@ -18,7 +18,20 @@ fn is_planned_well(network: Sparse, unbalanced: Int) -> Bool {
     and rough.lower_bound() <= cheapest <= rough.cost
 }
 
+// A depot that's off the piece isn't unbalanced, but its two trips have to be paired too.
+fn has_room_for_a_depot() -> Bool {
+  spokes = List.filled_by(32, i => Edge<Int> { from: 0, to: i + 1, cost: 1 })
+  plan =
+    plan_undirected(spokes + [Edge { from: -1, to: 0, cost: 5, is_optional: true }], -1, -1, 32)
+  plan.quality == :optimal and plan.cost == 74
+}
+
 fn main() -> u8 {
+  if not has_room_for_a_depot() {
+    Log.line("wrong with 32 unbalanced nodes and a depot that's off the piece")
+    return 1
+  }
+
   var rng = random.new(1), cases = List<(Sparse, Int)>()
   for unbalanced in 1..=32 {
     for free_ends in unbalanced % 2..=2 by 2 {

@@ -1,6 +1,7 @@
 import postman { Edge, Plan, Problem, plan_directed, plan_undirected }
 import random
 
+import ../bench/shapes { form }
 import ./model { Case, edges_of, optional_edges_of }
 
 fn plan(case: Case) -> Plan<Int> fails Problem {
@@ -38,6 +39,14 @@ test "the limits go by the walk that was found, and not by its bound" {
     expect plan(case).cost == Int.max_value()
     expect plan_directed(edges, 0, 0, max_repeats: 1) fails :too_many_repeats(2)
   }
+}
+
+test "a walk that's too long to reorder is still planned, if the limit allows" {
+  edges = form(200, 1) + optional_edges_of([(0, -1, 1), (-1, 0, 1)]) + edges_of([(-1, -1, 1)])
+  expect plan_directed(edges, 0, 0, max_repeats: 19_901) fails :too_many_repeats(19_902)
+
+  found = plan_directed(edges, 0, 0, max_repeats: 19_902)
+  Case { edges, is_directed: true, start: 0, finish: 0 }.expect_valid(found)
 }
 
 // Most edges lead onward, so a directed walk has to go through many districts in the right order.
