@@ -1,5 +1,5 @@
 // Plans the shortest walk that travels every edge of a network at least once, which is known as the
-// Chinese postman problem.
+// Chinese postman problem. An edge that's marked `is_optional` is only travelled if that helps.
 //
 //     roads: List<postman.Edge<Text>> = [
 //       postman.Edge { from: "depot", to: "mill", cost: 4 },
@@ -30,7 +30,7 @@ pub type Plan<Node> = plans.Plan<Node>
 pub type Quality = plans.Quality
 
 // Why there's no plan. A number in one is an edge's position in the caller's list, except in
-// `too_many_repeats`, where it's how many the plan would have.
+// `too_many_repeats`, where it's how many repeats and transits the plan would have.
 pub type Problem = problems.Problem
 
 pub const max_edges = problems.max_edges
@@ -40,15 +40,19 @@ pub type ExactLimit = Int where 0 <= it <= pairing.max_nodes
 
 pub const default_exact_limit = 24
 
-// The most repeats that a directed plan may have. The caller must have the memory for that many.
+// The most repeats and transits, together, that a directed plan may have. The caller must have the
+// memory for that many.
 pub type MaxRepeats = Int where it >= 0
 
 pub const default_max_repeats = 20_000_000
 
-// Plans the cheapest walk that travels every edge in its own direction, and of several, one with
-// the fewest steps. An end that's left out is put wherever is cheapest, so for a round trip, give
-// the same node for both. If that walk has more than `max_repeats` repeats, it's refused, even if a
-// dearer one would fit.
+// Plans the cheapest walk that travels every required edge in its own direction, and of several,
+// one with the fewest steps. An end that's left out is put wherever is cheapest, so for a round
+// trip, give the same node for both. If that walk has more than `max_repeats` repeats and transits,
+// it's refused, even if a dearer one would fit.
+//
+// If the required edges alone are in several pieces, the walk may not be the cheapest, and its
+// quality is `bounded`.
 pub fn plan_directed<Node: Key + Copy + Owned>(
   edges: [Edge<Node>],
   start: Node? = none,
@@ -128,9 +132,10 @@ pub fn plan_directed<Node: Key + Copy + Owned>(
   plans.of_steps(edges, steps, quality) else panic("its cost fits in an Int")
 }
 
-// Plans a walk that travels every edge in either direction, with ends as for `plan_directed`. If no
-// more than `exact_limit` nodes are unbalanced, it's the cheapest, and its quality is `optimal`.
-// Otherwise its quality is `bounded`, even if it happens to meet its bound.
+// Plans a walk that travels every required edge in either direction, with ends as for
+// `plan_directed`. If there's no such edge, or they're one piece and no more than `exact_limit`
+// nodes are unbalanced, it's the cheapest, and its quality is `optimal`. Otherwise its quality is
+// `bounded`, even if it happens to meet its bound.
 pub fn plan_undirected<Node: Key + Copy + Owned>(
   edges: [Edge<Node>],
   start: Node? = none,

@@ -6,7 +6,7 @@ import ./walk { Edge, Request }
 pub const max_edges = 1 << 28
 
 // Why there's no plan. A number here is an edge's position in the caller's list, except in
-// `too_many_repeats`, where it's how many the plan would have.
+// `too_many_repeats`, where it's how many repeats and transits the plan would have.
 pub type Problem =
   | negative_cost(Size)
   | unknown_start
