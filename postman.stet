@@ -122,6 +122,7 @@ pub fn plan_directed<Node: Key + Copy + Owned>(
       panic("the repeats are balanced and connected, so a walk could have them")
     }
 
+    prove problems.is_size_of_plan(edges, request, Int(cost), step_count)
     fail :too_many_repeats(repeat_count)
   }
 
