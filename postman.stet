@@ -116,14 +116,7 @@ pub fn plan_directed<Node: Key + Copy + Owned>(
 
   if cost > Int.max_value() { fail :too_costly }
   if repeat_count > max_repeats {
-    origin = origin_of(job.network, job.request, repeats)
-    tree = stitches.spanning_tree(job.network, origin, repeats)
-    if trips.cost_with(edges, request, job.numbers.key_at(origin), repeats, tree) != cost {
-      panic("the repeats are balanced and connected, so a walk could have them")
-    }
-
-    prove problems.is_size_of_plan(edges, request, Int(cost), step_count)
-    fail :too_many_repeats(repeat_count)
+    fail checked_repeat_count(edges, request, job, repeats, Int(cost))
   }
 
   steps = walk_with(edges, request, job, repeats)
@@ -230,6 +223,33 @@ fn checked_dead_end<Node: Key + Copy + Owned>(
 
   if not is_shown { panic("a dead end comes with traps that rule out a walk") }
   :dead_end(found.edge)
+}
+
+// Panics unless some walk has these repeats and this cost.
+fn checked_repeat_count<Node: Key + Copy + Owned>(
+  edges: [Edge<Node>],
+  request: Request<Node>,
+  job: Job<Node>,
+  repeats: [Int],
+  cost: Int,
+) -> Problem {
+  spec size = walk.required_count(edges) + repeats.sum()
+
+  proved require request.direction == :directed
+  proved require walk.has_several_pieces(edges)
+    or (walk.is_lower_bound(edges, request, cost) and walk.needs_steps(edges, request, cost, size))
+
+  claim result is :too_many_repeats(count) and count == repeats.sum()
+  claim problems.is_true_of(result, edges, request)
+
+  origin = origin_of(job.network, job.request, repeats)
+  tree = stitches.spanning_tree(job.network, origin, repeats)
+  if trips.cost_with(edges, request, job.numbers.key_at(origin), repeats, tree) != i128(cost) {
+    panic("the repeats are balanced and connected, so a walk could have them")
+  }
+
+  prove problems.is_size_of_plan(edges, request, cost, size)
+  :too_many_repeats(repeats.sum())
 }
 
 // Makes the walk that has the given number of repeats of each edge.
