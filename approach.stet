@@ -88,16 +88,11 @@ proof fn approaches_in_the_shadow(
 
   claim has_walk_like(edges, moved, steps)
 
-  prove any step in steps { walk.is_required(real, step.edge) }
-
   if steps.find_where(step => walk.is_required(real, step.edge)) is some(cut) {
     other = steps[..cut].map(step => shadow_step(is_on_piece, real.size, step)) + steps[cut..]
     prove every step in other { walk.is_along_its_edge(edges, moved.direction, step) }
     prove walk.is_continuous(other)
-    prove walk.has_ends(moved, other)
     prove walk.covers(edges, other)
-    prove other.sum(step => step.cost) == steps.sum(step => step.cost)
-    prove is_covering_walk(edges, moved, other)
   }
 }
 

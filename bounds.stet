@@ -62,13 +62,13 @@ fn deepest_end(nest: Nest, depths: [i128], edges: [Edge<Int>]) -> i128 {
   claim every edge in edges { is_no_deeper(nest, edge, result) }
 
   var deepest = i128(0)
-  for at, edge in edges {
-    invariant every earlier in edges[..at] { is_no_deeper(nest, earlier, deepest) }
-
+  for edge in edges {
     if edge.is_optional { continue }
     from_depth = depths[nest.homes[edge.from]] - nest.offsets[edge.from]
     to_depth = depths[nest.homes[edge.to]] - nest.offsets[edge.to]
     deepest = max(deepest, max(from_depth, to_depth))
+
+    // These show that the depths in the claim are the ones worked out here.
     proof is_as_deep_as_its_home(nest, nest.moats.size, edge.from)
     proof is_as_deep_as_its_home(nest, nest.moats.size, edge.to)
   }

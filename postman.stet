@@ -248,7 +248,6 @@ fn checked_repeat_count<Node: Key + Copy + Owned>(
     panic("the repeats are balanced and connected, so a walk could have them")
   }
 
-  prove problems.is_size_of_plan(edges, request, cost, size)
   :too_many_repeats(repeats.sum())
 }
 

@@ -58,7 +58,6 @@ fn least_weight(prices: [i128], scale: Scale, edges: [Edge<Int>], request: Reque
   var total_slack = i128(0)
   for at, edge in edges {
     invariant total_slack == edges[..at].sum(each => required_slack(prices, scale, each))
-    invariant are_end_prices(prices, request, first, last)
     invariant every each in edges[..at] {
       is_no_shortcut(prices, scale, request, first, last, each)
     }

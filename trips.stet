@@ -78,12 +78,6 @@ fn reaches_every_trip<Node: Key + Copy + Owned>(
       if reached.has(node) { euler.reaches(edges, origin, tree[..at], node) }
     }
 
-    invariant every earlier in 0..at {
-      tree[earlier] < edges.size
-        and euler.reaches(edges, origin, tree[..earlier], edges[tree[earlier]].from)
-        and trip_count(edges, repeats, tree[earlier]) > 0
-    }
-
     edge = edges.get(number) else return false
     if edge.first_visits() + repeats[number] <= 0 or not reached.has(edge.from) { return false }
     _ = reached.add(edge.to)

@@ -192,16 +192,6 @@ proof fn pays_for_the_moats(
       2 * edge.cost - crossed(nest, all, edge.from, edge.to)
     })
 
-  prove edges.sum(edge => if edge.is_optional {
-    0
-  } else {
-    2 * edge.cost - crossed(nest, all, edge.from, edge.to)
-  })
-    == 2 * edges.sum(edge => if edge.is_optional { 0 } else { edge.cost })
-      - edges.sum(edge => if edge.is_optional { 0 } else { crossed(nest, all, edge.from, edge.to) })
-  prove request.start is not none or node_depth(nest, all, steps[0].from) <= deepest
-  prove request.finish is not none or node_depth(nest, all, steps[steps.size - 1].to) <= deepest
-
   repeats_cross_the_moats(nest, all, edges, request, steps)
 }
 

@@ -200,7 +200,6 @@ proof fn has_a_side_trip<Node: Equal>(
 
   if not any step in pool { visits(origin, steps, step.from) } {
     visits_the_tree(edges, tree, origin, steps, pool, tree.size)
-    prove reaches(edges, origin, tree, pool[0].from)
   }
 }
 
@@ -221,7 +220,8 @@ proof fn visits_the_tree<Node: Equal>(
 
   if count > 0 {
     visits_the_tree(edges, tree, origin, steps, pool, count - 1)
+
+    // The edge begins at a node that's been visited, so its step can't be one of the pool's.
     prove visits(origin, steps, edges[tree[count - 1]].from)
-    prove travels(steps + pool, tree[count - 1])
   }
 }
