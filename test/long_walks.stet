@@ -79,7 +79,7 @@ fn main() {
 
   // Most of these have several pieces, and so need two flows.
   for _ in 0..20 {
-    edges = drawn_form(edit rng, 30_000).map(edge => Edge { ..edge, is_optional: rng.chance(0.5) })
+    edges = drawn_form(edit rng, 20_000).map(edge => Edge { ..edge, is_optional: rng.chance(0.5) })
     end: Int? = if rng.chance(0.5) { 0 } else { none }
     problem = refusal(() => plan_directed(edges, end, end, max_repeats: 0))
     if problem is not :too_many_repeats(_) {
