@@ -1,20 +1,21 @@
 # Notes
 
 ## Open questions
-None.
+- What should a round trip be called once it's begun elsewhere, if it was planned from a node that no required edge touches, such as a depot up an optional drive? It still goes out to the depot, which a round trip from the new node needn't, so it may not be the cheapest. The ticket asks for the same loop, and rules 5 and 6 forbid a false promise. So it's given, as `bounded` by the edge total, even if it's directed and one piece. The other choice is to refuse it.
 
 ## Rules that must always hold
 1. I can follow the walk. Each step begins where the last one ended, never goes the wrong way along a directed edge, and the walk starts and finishes where I asked.
 2. No required edge is missed.
 3. A step is a transit exactly when its edge is optional. Any other is marked as a first visit exactly when the walk hasn't been along its edge before.
 4. The plan costs exactly the edge total, which counts only required edges, plus the listed repeats, plus the listed transits.
-5. No walk, whichever optional edges it uses, is cheaper than a plan that's called optimal. With no required edge, every plan is optimal, and with several pieces, none is. With one piece, every directed plan is optimal, and an undirected one is called so only if its unbalanced nodes were paired exactly.
+5. No walk, whichever optional edges it uses, is cheaper than a plan that's called optimal. With no required edge, every plan is optimal, and with several pieces, none is. With one piece, every directed plan is optimal, and an undirected one is called so only if its unbalanced nodes were paired exactly. The one exception to "every directed plan" is a round trip that was planned from a node off the required edges, and then begun elsewhere.
 6. No walk, whichever optional edges it uses, is cheaper than a plan's lower bound, which is at least the edge total.
 7. If there's a walk, I get a plan, unless it's over the limit on edges, on cost or on repeats. If there's none, I'm told why.
 8. A directed plan never has more repeats and transits, together, than I allowed.
 9. If I'm told that the walk needs n repeats, n is over my limit, and with n as the limit I get the plan. Unless there are several pieces, no cheapest walk has fewer repeats and transits.
 10. A walk that's refused for its cost or its repeats never runs my program out of memory.
 11. An undirected walk takes no edge more than twice.
+12. A round trip that I begin at another node starts and finishes there. It travels the same edges, in the same directions and the same order round the loop, and costs the same. Rules 1 to 6 hold of it as a round trip from that node.
 
 ## Other rules
 - A network with no edges has an empty, optimal plan. Giving it a start or a finish is refused, since no edge touches that node. With no required edge, an end that's given still has to be on some edge, even if the plan would be empty.
@@ -24,3 +25,5 @@ None.
 - Above `exact_limit`, `:too_costly` goes by the walk that was found, so a cheaper one might have fitted. With one piece, that only happens if every walk costs 2^62 or more.
 - The same input always gives the same plan, and `max_repeats` only decides whether it's refused. Of several equally cheap walks, an optimal directed plan is one with the fewest steps, and which of those isn't promised. Nor is which one an undirected plan is, and it may repeat or transit an edge that costs 0 when it needn't.
 - If the input has several faults, the one that's reported is the first of: too many edges, a negative cost, a disconnected edge, an unknown start, an unknown finish, a start that's cut off, a finish that's cut off, a dead end, too costly, too many repeats.
+- A round trip that's begun elsewhere keeps its quality if the node that it was first planned from is on a required edge, or if its lower bound is just the edge total. Otherwise it's `bounded` by the edge total, even if it happens to be the cheapest. That goes by the first plan however often it's begun again, and back at that plan's node it has that plan's quality.
+- A round trip that's begun elsewhere, and then at its old start, may begin with another of the steps that leave that node.
