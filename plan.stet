@@ -1,6 +1,7 @@
 // A finished plan, and what it costs.
 
 import ./lemmas/sums
+import ./problem { StartProblem }
 import ./walk { Edge, Step }
 
 // What's known about how cheap a plan is. With `bounded`, the plan may not be the cheapest, but no
@@ -45,6 +46,26 @@ pub fn Plan.lower_bound(self) -> Int {
     :optimal => @cost
     :bounded(bound) => bound
   }
+}
+
+// The same round trip, begun with its first step that leaves `start`, and marked for the new order.
+//
+// If it was planned from a node that no required edge touches, it still goes there, which a round
+// trip from `start` needn't. So its quality is then `bounded` by the edge total.
+pub fn Plan.begun_at<Node: Equal + Copy + Owned>(self, start: Node) -> Plan<Node>
+    fails StartProblem {
+  if @steps.is_empty() or @steps[0].from != @steps[@steps.size - 1].to { fail :not_round_trip }
+
+  first = @steps.find_where(step => step.from == start) else fail :start_off_walk
+  if first == 0 { return self }
+
+  // Every walk passes both ends of a required edge, so a round trip from anywhere could be begun
+  // there. And no walk costs less than the edge total.
+  home = @steps[0].from
+  keeps_quality = @lower_bound() == @edge_total
+    or @steps.any(step => step.visit != :transit and (step.from == home or step.to == home))
+  quality: Quality = if keeps_quality { @quality } else { :bounded(@edge_total) }
+  Plan { ..self, steps: walk.rotated(@steps, first), quality }
 }
 
 // Whether the plan's cost is what its steps cost, and also the edge total plus the listed repeats

@@ -33,6 +33,9 @@ pub type Quality = plans.Quality
 // `too_many_repeats`, where it's how many repeats and transits the plan would have.
 pub type Problem = problems.Problem
 
+// Why `Plan.begun_at` gives no plan.
+pub type StartProblem = problems.StartProblem
+
 pub const max_edges = problems.max_edges
 
 // The most unbalanced nodes to pair exactly. The work grows by 60% with each one.

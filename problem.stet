@@ -36,6 +36,18 @@ pub Problem is Shown {
   }
 }
 
+// Why a plan can't be begun at a node.
+pub type StartProblem = not_round_trip | start_off_walk
+
+pub StartProblem is Shown {
+  fn text(self) -> Text {
+    match self {
+      :not_round_trip => "the plan isn't a round trip"
+      :start_off_walk => "the start isn't on the walk"
+    }
+  }
+}
+
 // Whether the input really has this problem. The limit is written out, as README.md promises it.
 pub spec fn is_true_of<Node: Equal>(
   problem: Problem,

@@ -306,6 +306,20 @@ pub fn follow<Node: Equal + Copy + Owned>(
   steps
 }
 
+// The steps from position `first` on, and then those before it. A repeat may now come before its
+// edge's first visit, so they're marked afresh.
+pub fn rotated<Node: Copy + Owned>(steps: [Step<Node>], first: Size) -> List<Step<Node>> {
+  var turned = steps[first..] + steps[..first], travelled = Set<Size>()
+  for edit step in turned {
+    is_new = travelled.add(step.edge)
+    if step.visit != :transit {
+      step.visit = if is_new { :first } else { :repeat }
+    }
+  }
+
+  turned
+}
+
 fn leads_to<Node: Equal + Copy + Owned>(
   edge: Edge<Node>,
   direction: Direction,
