@@ -8,14 +8,19 @@ import ./walk { Edge, Step }
 // walk costs less than the number that it holds.
 pub type Quality = optimal | bounded(Int)
 
+// Where a round trip began when it was planned, and its quality from there.
+pub data Home<Node> { node: Node, quality: Quality }
+
 // `cost` is what all the steps cost, `edge_total` is what the required edges cost, once each, and
-// `transit_total` is what `transit_cost` returns.
+// `transit_total` is what `transit_cost` returns. `home` is none unless `begun_at` has moved the
+// start away from where it was planned.
 pub data Plan<Node> {
   steps: List<Step<Node>>,
   cost: Int,
   edge_total: Int,
   quality: Quality,
   transit_total: Int = 0,
+  home: Home<Node>? = none,
 }
 
 // The steps along a required edge that was travelled earlier, in the order of the walk.
@@ -51,7 +56,8 @@ pub fn Plan.lower_bound(self) -> Int {
 // The same round trip, begun with its first step that leaves `start`, and marked for the new order.
 //
 // If it was planned from a node that no required edge touches, it still goes there, which a round
-// trip from `start` needn't. So its quality is then `bounded` by the edge total.
+// trip from `start` needn't. So its quality is then `bounded` by the edge total, until it's begun
+// at that node again.
 pub fn Plan.begun_at<Node: Equal + Copy + Owned>(self, start: Node) -> Plan<Node>
     fails StartProblem {
   if @steps.is_empty() or @steps[0].from != @steps[@steps.size - 1].to { fail :not_round_trip }
@@ -59,13 +65,20 @@ pub fn Plan.begun_at<Node: Equal + Copy + Owned>(self, start: Node) -> Plan<Node
   first = @steps.find_where(step => step.from == start) else fail :start_off_walk
   if first == 0 { return self }
 
+  home = @home else Home { node: @steps[0].from, quality: @quality }
+  steps = walk.rotated(@steps, first)
+  if start == home.node {
+    return Plan { ..self, steps, quality: home.quality, home: none }
+  }
+
   // Every walk passes both ends of a required edge, so a round trip from anywhere could be begun
   // there. And no walk costs less than the edge total.
-  home = @steps[0].from
   keeps_quality = @lower_bound() == @edge_total
-    or @steps.any(step => step.visit != :transit and (step.from == home or step.to == home))
+    or @steps.any(
+      step => step.visit != :transit and (step.from == home.node or step.to == home.node)
+    )
   quality: Quality = if keeps_quality { @quality } else { :bounded(@edge_total) }
-  Plan { ..self, steps: walk.rotated(@steps, first), quality }
+  Plan { ..self, steps, quality, home }
 }
 
 // Whether the plan's cost is what its steps cost, and also the edge total plus the listed repeats

@@ -28,6 +28,7 @@ pub type Step<Node> = walk.Step<Node>
 pub type Visit = walk.Visit
 pub type Plan<Node> = plans.Plan<Node>
 pub type Quality = plans.Quality
+pub type Home<Node> = plans.Home<Node>
 
 // Why there's no plan. A number in one is an edge's position in the caller's list, except in
 // `too_many_repeats`, where it's how many repeats and transits the plan would have.

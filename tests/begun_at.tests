@@ -98,6 +98,19 @@ test "a round trip that goes out to its old depot isn't called optimal" {
   expect route(begun) == "b-a a-d d-a a-b" and begun.cost == 22 and begun.quality == :bounded(2)
 }
 
+test "back at its depot, it's optimal again" {
+  plan = plan_directed(with_a_drive(10), "d", "d")
+  expect plan.begun_at("b").begun_at("a").quality == :bounded(2)
+  expect plan.begun_at("b").begun_at("a").begun_at("d") == plan
+}
+
+test "an optimal plan stays so, after it has been begun off the required edges" {
+  plan = plan_directed(roads([("a-b", 1)]) + roads([("b-c", 2), ("c-a", 3)], true), "a", "a")
+  expect plan.begun_at("c").quality == :optimal
+  expect plan.begun_at("c").begun_at("b") == plan.begun_at("b")
+  expect plan.begun_at("c").begun_at("a") == plan
+}
+
 test "if the way to the depot is free, it's still optimal" {
   expect plan_directed(with_a_drive(0), "d", "d").begun_at("b").quality == :optimal
 }
@@ -124,6 +137,15 @@ fn expect_begun(case: Case, before: Plan<Int>, start: Int, begun: Plan<Int>) {
   expect begun.lower_bound() <= (round_trip.cheapest_cost() else panic("there's a walk"))
 }
 
+// The rule in NOTES.md, which goes by the first plan.
+fn expected_quality(case: Case, planned: Plan<Int>, start: Int) -> postman.Quality {
+  home = planned.steps[0].from
+  is_kept = start == home
+    or Case { ..case, edges: case.required() }.has_node(home)
+    or planned.lower_bound() == planned.edge_total
+  if is_kept { planned.quality } else { :bounded(planned.edge_total) }
+}
+
 test "drawn plans, begun again and again, agree with a search of every walk" {
   var rng = random.new(17), count = 0, lowered = 0
   for _ in 0..1500 {
@@ -145,6 +167,7 @@ test "drawn plans, begun again and again, agree with a search of every walk" {
         begun = current.begun_at(start)
         expect_begun(case, current, start, begun)
         expect start != current.steps[0].from or begun == current
+        expect begun.quality == expected_quality(case, planned, start)
         count += 1
         lowered += Int(begun.quality != planned.quality)
         current = begun
