@@ -60,6 +60,31 @@ pub fn Plan.lower_bound(self) -> Int {
 // at that node again.
 pub fn Plan.begun_at<Node: Equal + Copy + Owned>(self, start: Node) -> Plan<Node>
     fails StartProblem {
+  spec leaving = @steps.find_where(step => step.from == start)
+
+  claim if not walk.is_round_trip(@steps) {
+    fails :not_round_trip
+  } else if leaving is none {
+    fails :start_off_walk
+  } else {
+    succeeds
+  }
+
+  claim if succeeds {
+    leaving is some(at) and walk.is_rotation(@steps, at, result.steps)
+  }
+
+  claim if succeeds and walk.is_continuous(@steps) {
+    walk.is_round_trip(result.steps) and result.steps[0].from == start
+  }
+
+  claim if succeeds and @steps[0].from == start { identical(result, self) }
+  claim if succeeds {
+    result.cost == @cost
+      and result.edge_total == @edge_total
+      and result.transit_cost() == @transit_cost()
+  }
+
   if @steps.is_empty() or @steps[0].from != @steps[@steps.size - 1].to { fail :not_round_trip }
 
   first = @steps.find_where(step => step.from == start) else fail :start_off_walk

@@ -110,6 +110,32 @@ pub spec fn is_marked_truly<Node>(edges: [Edge<Node>], steps: [Step<Node>]) -> B
   }
 }
 
+pub spec fn is_round_trip<Node: Equal>(steps: [Step<Node>]) -> Bool {
+  steps.size > 0 and steps[0].from == steps[steps.size - 1].to
+}
+
+// Whether `turned` is the steps from position `first` on, and then those before it. Only which of
+// them are first visits and which are repeats may differ.
+pub spec fn is_rotation<Node>(steps: [Step<Node>], first: Int, turned: [Step<Node>]) -> Bool {
+  0 <= first < steps.size and turned.size == steps.size and every i in 0..turned.size {
+    is_same_trip(
+      turned[i],
+      steps[if first + i < steps.size { first + i } else { first + i - steps.size }],
+    )
+  }
+}
+
+pub spec fn is_same_trip<Node>(a: Step<Node>, b: Step<Node>) -> Bool {
+  identical(a, Step { ..b, visit: a.visit }) and (a.visit == :transit) == (b.visit == :transit)
+}
+
+// Whether, transits aside, the repeats are exactly the steps whose edge was travelled earlier.
+pub spec fn has_true_repeats<Node>(steps: [Step<Node>]) -> Bool {
+  every i in 0..steps.size {
+    steps[i].visit == :transit or (steps[i].visit == :repeat) == travels(steps[..i], steps[i].edge)
+  }
+}
+
 // Whether every walk that meets the request costs at least as much as these steps.
 pub spec fn is_cheapest<Node: Equal>(
   edges: [Edge<Node>],
@@ -309,8 +335,16 @@ pub fn follow<Node: Equal + Copy + Owned>(
 // The steps from position `first` on, and then those before it. A repeat may now come before its
 // edge's first visit, so they're marked afresh.
 pub fn rotated<Node: Copy + Owned>(steps: [Step<Node>], first: Size) -> List<Step<Node>> {
+  proved require first < steps.size
+
+  claim is_rotation(steps, first, result) and has_true_repeats(result)
+
   var turned = steps[first..] + steps[..first], travelled = Set<Size>()
-  for edit step in turned {
+  for at in 0..turned.size {
+    invariant is_rotation(steps, first, turned) and has_true_repeats(turned[..at])
+    invariant every edge: Size { travelled.has(edge) == travels(turned[..at], edge) }
+
+    edit step = turned[at]
     is_new = travelled.add(step.edge)
     if step.visit != :transit {
       step.visit = if is_new { :first } else { :repeat }
