@@ -1,8 +1,9 @@
 // A finished plan, and what it costs.
 
+import ./lemmas/rounds { round_trip }
 import ./lemmas/sums
 import ./problem { StartProblem }
-import ./walk { Edge, Step }
+import ./walk { Edge, Request, Step }
 
 // What's known about how cheap a plan is. With `bounded`, the plan may not be the cheapest, but no
 // walk costs less than the number that it holds.
@@ -91,19 +92,19 @@ pub fn Plan.begun_at<Node: Equal + Copy + Owned>(self, start: Node) -> Plan<Node
   if first == 0 { return self }
 
   home = @home else Home { node: @steps[0].from, quality: @quality }
-  steps = walk.rotated(@steps, first)
-  if start == home.node {
-    return Plan { ..self, steps, quality: home.quality, home: none }
-  }
+  var begun = Plan { ..self, steps: walk.rotated(@steps, first), quality: home.quality, home: none }
+  if start == home.node { return begun }
 
   // Every walk passes both ends of a required edge, so a round trip from anywhere could be begun
-  // there. And no walk costs less than the edge total.
-  keeps_quality = @lower_bound() == @edge_total
-    or @steps.any(
-      step => step.visit != :transit and (step.from == home.node or step.to == home.node)
-    )
-  quality: Quality = if keeps_quality { @quality } else { :bounded(@edge_total) }
-  Plan { ..self, steps, quality, home }
+  // there. Otherwise, all that's known is that no walk costs less than the edge total.
+  is_home_required =
+    @steps.any(step => step.visit != :transit and (step.from == home.node or step.to == home.node))
+  if not is_home_required and begun.lower_bound() > @edge_total {
+    begun.quality = :bounded(@edge_total)
+  }
+
+  begun.home = home
+  begun
 }
 
 // Whether the plan's cost is what its steps cost, and also the edge total plus the listed repeats
@@ -134,7 +135,7 @@ pub fn of_steps<Node: Copy + Owned>(
   proved require every edge in edges { edge.cost >= 0 }
 
   claim (result is none) == ((old steps).sum(step => step.cost) > Int.max_value())
-  claim if result is some(plan) { plan.adds_up(edges) }
+  claim if result is some(plan) { plan.adds_up(edges) and plan.home is none }
   claim if result is some(plan) { identical(plan.steps, old steps) and plan.quality == quality }
   claim if result is some(plan) {
     plan.repeats().size + plan.transits().size == plan.steps.size - walk.required_count(edges)
@@ -160,4 +161,82 @@ pub fn of_steps<Node: Copy + Owned>(
 // The plan for a walk that needn't go anywhere.
 pub fn empty<Node>() -> Plan<Node> {
   Plan { steps: [], cost: 0, edge_total: 0, quality: :optimal }
+}
+
+// Whether the plan is a walk that meets the request, with true marks, costs and bounds.
+pub spec fn is_true<Node: Equal + Copy + Owned>(
+  plan: Plan<Node>,
+  edges: [Edge<Node>],
+  request: Request<Node>,
+) -> Bool {
+  (every edge in edges { edge.cost >= 0 })
+    and walk.is_covering_walk(edges, request, plan.steps)
+    and walk.is_marked_truly(edges, plan.steps)
+    and plan.adds_up(edges)
+    and plan.deserves(plan.quality, edges, request)
+    and if plan.home is some(home) {
+      plan.deserves(home.quality, edges, round_trip(request.direction, home.node))
+    } else {
+      true
+    }
+}
+
+spec fn Plan.deserves<Node: Equal>(
+  self,
+  quality: Quality,
+  edges: [Edge<Node>],
+  request: Request<Node>,
+) -> Bool {
+  bound = if quality is :bounded(least) { least } else { @cost }
+  @edge_total <= bound <= @cost and walk.is_lower_bound(edges, request, bound)
+}
+
+// A true plan, begun at any of its nodes, is a true plan for a round trip from there. So that holds
+// however often it's begun again.
+pub proof fn stays_true<Node: Equal + Copy + Owned>(
+  plan: Plan<Node>,
+  edges: [Edge<Node>],
+  request: Request<Node>,
+  start: Node,
+) {
+  spec begun = plan.begun_at(start) catch _ { plan }
+  spec asked = round_trip(request.direction, start)
+
+  require is_true(plan, edges, request), walk.is_round_trip(plan.steps)
+  require any step in plan.steps { step.from == start }
+
+  claim is_true(begun, edges, asked)
+
+  first = plan.steps.find_where(step => step.from == start) else 0
+  prove walk.is_rotation(plan.steps, first, begun.steps)
+  rounds.rotation_covers(edges, request, plan.steps, first, begun.steps)
+  prove walk.is_covering_walk(edges, asked, begun.steps)
+  prove walk.is_marked_truly(edges, begun.steps)
+
+  rounds.rotation_costs_the_same(plan.steps, first, begun.steps)
+  sums.costs_edges_plus_extras(edges, begun.steps)
+  prove begun.repeats().sum(step => step.cost)
+    == begun.steps.sum(step => if step.visit == :repeat { step.cost } else { 0 })
+  prove begun.transits().sum(step => step.cost)
+    == begun.steps.sum(step => if step.visit == :transit { step.cost } else { 0 })
+  prove plan.transits().sum(step => step.cost)
+    == plan.steps.sum(step => if step.visit == :transit { step.cost } else { 0 })
+  prove begun.adds_up(edges)
+
+  home = plan.home else Home { node: plan.steps[0].from, quality: plan.quality }
+  bound = if home.quality is :bounded(least) { least } else { plan.cost }
+  prove walk.is_lower_bound(
+    edges,
+    round_trip(request.direction, plan.steps[0].from),
+    plan.lower_bound(),
+  )
+  prove walk.is_lower_bound(edges, round_trip(request.direction, home.node), bound)
+  rounds.edge_total_is_a_bound(edges, asked)
+  if plan.steps.first_where(
+    step => step.visit != :transit and (step.from == home.node or step.to == home.node)
+  ) is some(step) {
+    rounds.bound_holds_elsewhere(edges, request.direction, step.edge, home.node, start, bound)
+  }
+
+  prove begun.deserves(begun.quality, edges, asked)
 }

@@ -74,6 +74,7 @@ pub fn plan_directed<Node: Key + Copy + Owned>(
   claim if succeeds and result.quality == :optimal { walk.is_cheapest(edges, asked, result.steps) }
   claim if succeeds { walk.is_lower_bound(edges, asked, result.lower_bound()) }
   claim if succeeds { result.edge_total <= result.lower_bound() <= result.cost }
+  claim if succeeds { plans.is_true(result, edges, asked) }
   claim if succeeds { problems.is_good_input(edges, asked) }
   claim if fails problem { problems.is_true_of(problem, edges, asked) }
   claim if edges.size > 1 << 28 { fails :too_many_edges }
@@ -162,6 +163,7 @@ pub fn plan_undirected<Node: Key + Copy + Owned>(
     result.repeat_cost() + result.transit_cost() <= 2 * (result.lower_bound() - result.edge_total)
   }
 
+  claim if succeeds { plans.is_true(result, edges, asked) }
   claim if succeeds { problems.is_good_input(edges, asked) }
   claim if fails problem { problems.is_true_of(problem, edges, asked) }
   claim if edges.size > 1 << 28 { fails :too_many_edges }
