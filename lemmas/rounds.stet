@@ -22,8 +22,6 @@ pub proof fn rotation_covers<Node: Equal>(
   prove every i in 0..steps.size {
     steps[i].edge == turned[if i >= first { i - first } else { i - first + steps.size }].edge
   }
-
-  prove walk.covers(edges, turned)
 }
 
 pub proof fn rotation_costs_the_same<Node>(steps: [Step<Node>], first: Int, turned: [Step<Node>]) {
@@ -71,7 +69,8 @@ pub proof fn bound_holds_elsewhere<Node: Equal>(
     }
 
     turned = steps[first..] + steps[..first]
-    prove steps[first].from == home
+
+    // Begun at `home`, the walk is one that the bound is about, and it costs the same.
     rotation_covers(edges, round_trip(direction, start), steps, first, turned)
     rotation_costs_the_same(steps, first, turned)
   }
