@@ -15,6 +15,7 @@ import ./job as jobs { Job, flagged_nodes }
 import ./plan as plans
 import ./problem as problems
 import ./solver/dead_end { DeadEnd }
+import ./solver/flow
 import ./solver/imbalance
 import ./solver/joining
 import ./solver/pairing
@@ -87,6 +88,9 @@ pub fn plan_directed<Node: Key + Copy + Owned>(
   }
 
   claim if fails :too_many_repeats(count) { count > max_repeats }
+
+  // Choosing the repeats is the slow part of a plan, so a dead end doesn't wait for it.
+  claim if fails :dead_end(_) { flow.cheapest_repeats never called }
 
   // A walk can be far larger than its network, so it's only made if it's going to be returned, and
   // is within the limit. Several pieces need a draft too, but that's never much larger.
