@@ -25,8 +25,7 @@ pub fn directed(network: Network, request: Request<Int>) -> Balance fails DeadEn
 
   claim if succeeds { result.holds_for(network.edges, request) }
 
-  // If every edge is required, then there's a walk whenever there's a flow.
-  if network.edges.any(edge => edge.is_optional) { dead_end.check(network, request) }
+  dead_end.check(network, request)
 
   shadowed = approach.with_shadow(network, request) else return by_flow(network, request)
   found = by_flow(shadowed.network, shadowed.request)
@@ -42,10 +41,10 @@ pub spec fn Balance.holds_for<Node: Equal>(
     and walk.needs_steps(edges, request, @bound, @least_steps)
 }
 
-fn by_flow(network: Network, request: Request<Int>) -> Balance fails DeadEnd {
+fn by_flow(network: Network, request: Request<Int>) -> Balance {
   proved require request.direction == :directed
 
-  claim if succeeds { result.holds_for(network.edges, request) }
+  claim result.holds_for(network.edges, request)
 
   Flow { repeats, cost, prices: whole_prices, part_prices, parts_per_unit, .. } =
     flow.cheapest_repeats(network, request)

@@ -14,7 +14,7 @@ const coarse_rounds = [8, 16, 32, 64]
 
 // A free end is a shortcut of that kind to every node, so the ends are pinned until the rest of the
 // flow is known. Moving each of them then takes one path.
-fn solve_in_bulk(network: Network, request: Request<Int>, plain_rounds: Int) -> Solver fails Stuck {
+fn solve_in_bulk(network: Network, request: Request<Int>, plain_rounds: Int) -> Solver {
   ends = with_pinned_ends(network, request)
   pinned = solve(network, ends, plain_rounds, (edit solver) => solver.run_bulk_round())
 
@@ -48,12 +48,13 @@ fn with_pinned_ends(network: Network, request: Request<Int>) -> Request<Int> {
   }
 }
 
-fn Solver.run_bulk_round(edit self) fails Stuck {
+fn Solver.run_bulk_round(edit self) {
   @rounds += 1
   if coarse_rounds.has(@rounds) { return @run_coarse_round() }
 
-  reached = @move_prices(:downstream).order
-  if not @gather(:downstream, reached) { fail Stuck { is_trapped: @flags_for(reached) } }
+  if not @gather(:downstream, @move_prices(:downstream).order) {
+    panic("there's a walk, so some surplus can get to a shortage")
+  }
 
   _ = @gather(:upstream, @move_prices(:upstream).order)
 }
@@ -70,7 +71,9 @@ fn Solver.run_coarse_round(edit self) {
 // Passes each shortage to the nodes that a search reached earlier, along edges without slack, and
 // returns whether it passed any.
 fn Solver.gather(edit self, heading: Heading, reached: [Size]) -> Bool {
-  var is_waiting = @flags_for(reached), has_sent = false
+  var is_waiting = List.filled(@surpluses.size, false), has_sent = false
+  for node in reached { is_waiting[node] = true }
+
   for here in reverse reached {
     is_waiting[here] = false
     for at in 0..@network.edges_at(here).size {

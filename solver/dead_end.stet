@@ -23,6 +23,8 @@ pub data DeadEnd {
 // are ignored.
 pub fn check(network: Network, request: Request<Int>) fails DeadEnd {
   _ = itinerary.crossings(network, request) catch leg {
+    if network.edges.all(edge => not edge.is_optional) { fail among_required(network, request) }
+
     edge = first_cure(network, request, suspects(network, request, leg))
     fail DeadEnd {
       edge,
@@ -86,13 +88,13 @@ fn trap_of_an_end(network: Network, request: Request<Int>) -> List<Bool>? {
   can_finish.map(can => not can)
 }
 
-// This is for a network that has no optional edge, where `is_trapped` is any trap that rules out a
-// walk. The network has to be connected.
-pub fn find(network: Network, request: Request<Int>, is_trapped: [Bool]) -> DeadEnd {
+// With no optional edge, the blame is found without trials, which would take many times as long.
+fn among_required(network: Network, request: Request<Int>) -> DeadEnd {
   if trap_of_an_end(network, request) is some(trap) { return first_way_in(network, trap) }
 
-  // The ends aren't at fault, so the trap has several ways in. Two that join the same parts can't
+  // The ends aren't at fault, so some trap has several ways in. Two that join the same parts can't
   // both be taken, whatever else is mended, so one of those is blamed if there are any.
+  is_trapped = trap_with_several_ways_in(network)
   var parts = graph.UnionFind.new(), ways_in = List<Size>()
   for number, edge in network.edges {
     if is_trapped[edge.from] == is_trapped[edge.to] {
@@ -109,6 +111,20 @@ pub fn find(network: Network, request: Request<Int>, is_trapped: [Bool]) -> Dead
   }
 
   first_way_in(network, is_trapped)
+}
+
+// The districts up to any number are a trap, since an edge never leads to a higher one.
+fn trap_with_several_ways_in(network: Network) -> List<Bool> {
+  districts = network.districts()
+  var has_way_in = List.filled(network.node_count(), false)
+  for edge in network.edges {
+    for highest in districts[edge.to]..districts[edge.from] {
+      if has_way_in[highest] { return districts.map(district => district <= highest) }
+      has_way_in[highest] = true
+    }
+  }
+
+  panic("districts that are in a row, with one edge from each to the next, have a walk")
 }
 
 fn downstream(network: Network, origin: Size) -> List<Bool> {

@@ -21,7 +21,6 @@
 part bulk
 
 import ../walk { Edge, Request }
-import ./dead_end { DeadEnd }
 import ./network { Network }
 import ./search { Paths, search }
 
@@ -68,35 +67,19 @@ type Solver {
 // How many edges a round's search took to get to each node, or none if it wasn't reached.
 type Ranks = List<u32?>
 
-// The surpluses can't get out of the nodes that are flagged.
-type Stuck { is_trapped: List<Bool> }
+// A round's paths would take too long, so it was left unfinished.
+type LongPaths {}
 
-// The rounds aren't needed any more, since this flow was found in bulk.
-type Overtaken { flow: Flow }
-
-// If any edge is optional, there has to be a walk. Otherwise the network has to be connected, if
-// directions are ignored.
-pub fn cheapest_repeats(network: Network, request: Request<Int>) -> Flow fails DeadEnd {
+// There has to be a walk.
+pub fn cheapest_repeats(network: Network, request: Request<Int>) -> Flow {
   plain_rounds = network.edges.size.isqrt()
-  var has_tried_bulk = false
   solver = solve(network, request, plain_rounds, (edit solver) => solver.run_round(() => {
-    if not has_tried_bulk { overtake(network, request, plain_rounds) }
-    has_tried_bulk = true
-  })) catch e {
-    match e {
-      Overtaken(overtaken) => return overtaken.flow
-      Stuck(stuck) => fail dead_end.find(network, request, stuck.is_trapped[..network.node_count()])
-    }
+    fail LongPaths {}
+  })) catch LongPaths(_) {
+    solve_in_bulk(network, request, plain_rounds)
   }
 
   solver.flow_in(network)
-}
-
-// Sending in bulk may get stuck somewhere else than the paths do. So that callers keep the dead
-// ends that they have, it leaves those to the paths.
-fn overtake(network: Network, request: Request<Int>, plain_rounds: Int) fails Overtaken {
-  solver = solve_in_bulk(network, request, plain_rounds) catch Stuck(_) { return }
-  fail Overtaken { flow: solver.flow_in(network) }
 }
 
 // Runs rounds until every node is balanced. Scaling is several times slower for most networks, so
@@ -164,22 +147,15 @@ fn Solver.is_balanced(self) -> Bool { @surpluses.all(surplus => surplus == 0) }
 
 // A search from the surpluses only finds paths for those that are the nearest to some shortage.
 // Taking turns with a search from the shortages keeps the others from waiting in line.
-fn Solver.run_round<E>(edit self, before_long_paths: fn() fails E) fails Stuck | E {
+fn Solver.run_round<E>(edit self, before_long_paths: fn() fails E) fails E {
   @rounds += 1
   for heading in Heading.all {
-    paths = @move_prices(heading)
-    ranks = @ranks_of(paths)
+    ranks = @ranks_of(@move_prices(heading))
     if @has_long_paths(heading, ranks) { before_long_paths() }
     if not @send_all(heading, ranks) and heading == :downstream {
-      fail Stuck { is_trapped: @flags_for(paths.order) }
+      panic("there's a walk, so some surplus can get to a shortage")
     }
   }
-}
-
-fn Solver.flags_for(self, nodes: [Size]) -> List<Bool> {
-  var flags = List.filled(@surpluses.size, false)
-  for node in nodes { flags[node] = true }
-  flags
 }
 
 // Whether sending along paths could take far longer than the search did. No path to a node has more

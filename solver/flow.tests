@@ -1,7 +1,8 @@
 import graph
 import random
 
-import ../bench/shapes { drawn_form, form }
+import ../bench/shapes { drawn_form }
+import ./itinerary
 import ./helpers { cost_of, network_of, random_request }
 
 fn between(start: Int?, finish: Int?) -> Request<Int> {
@@ -20,14 +21,9 @@ test "the cheapest way back is repeated, unless the ends make up for it" {
   expect cheapest_repeats(network, between(none, none)).repeats == [0, 0, 0, 0, 0, 0]
 }
 
-test "a dead end is fine only as the finish" {
+test "a walk may finish where there's no way out" {
   network = network_of([(0, 1, 1), (1, 0, 1), (1, 2, 1)])
   expect cheapest_repeats(network, between(0, none)).repeats == [1, 0, 0]
-  expect cheapest_repeats(network, between(0, 0)) fails DeadEnd {
-    edge: 2,
-    is_trapped: [false, false, true],
-    other_traps: none,
-  }
 }
 
 test "a round trip's repeats cost what the graph library's cheapest flow does" (seed: u32) {
@@ -89,7 +85,7 @@ test "the rounds grow as the square root of the edges, however stops share their
 
 // Few networks need scaling or bulk, so this forces them, and scales from the start or after a
 // round.
-test "scaling and bulk find as good a flow as plain rounds, or are stuck if they are" (seed: u32) {
+test "scaling and bulk find as good a flow as plain rounds" (seed: u32) {
   var rng = random.new(seed)
   for _ in 0..20 {
     (drawn, ends) = random_request(edit rng, rng.between(2, 20))
@@ -103,11 +99,13 @@ test "scaling and bulk find as good a flow as plain rounds, or are stuck if they
 
     network = network_of(triples)
     request = between(ends.start, ends.finish)
-    expected = cost_and_count(network, () => solve_by_paths(network, request, Int.max_value()))
-    expect cost_and_count(network, () => solve_by_paths(network, request, rng.below(2))) == expected
+    if not itinerary.has_walk(network, request) { continue }
+
+    expected = cost_and_count(network, solve_by_paths(network, request, Int.max_value()))
+    expect cost_and_count(network, solve_by_paths(network, request, rng.below(2))) == expected
 
     plain_rounds = if rng.chance(0.2) { rng.below(2) } else { Int.max_value() }
-    expect cost_and_count(network, () => solve_in_bulk(network, request, plain_rounds)) == expected
+    expect cost_and_count(network, solve_in_bulk(network, request, plain_rounds)) == expected
   }
 }
 
@@ -122,19 +120,13 @@ test "a long walk's flow is as good as that of the paths" (seed: u32) {
   expect found.cost == expected.cost and found.repeats.sum() == expected.repeats.sum()
 }
 
-test "a dead end is found at the end of long paths" {
-  network = network_of(form(200, 1).map(edge => (edge.from, edge.to, 1)) + [(200, 201, 1)])
-  expect cheapest_repeats(network, between(0, 0)) fails DeadEnd { edge: 400, .. }
-}
-
-fn solve_by_paths(network: Network, request: Request<Int>, plain_rounds: Int) -> Solver
-    fails Stuck {
+fn solve_by_paths(network: Network, request: Request<Int>, plain_rounds: Int) -> Solver {
   solve(network, request, plain_rounds, (edit solver) => solver.run_round(() => {}))
 }
 
-// The repeats' cost and their number, or none if there's no walk.
-fn cost_and_count(network: Network, find: fn() -> Solver fails Stuck) -> (i128, Int)? {
-  flow = find().flow_in(network) catch _ { return none }
+// The repeats' cost and their number.
+fn cost_and_count(network: Network, solver: Solver) -> (i128, Int) {
+  flow = solver.flow_in(network)
   for number, edge in network.edges {
     rise = flow.prices[edge.to] - flow.prices[edge.from]
     expect rise == edge.cost or (rise < edge.cost and flow.repeats[number] == 0)

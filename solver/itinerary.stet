@@ -1,4 +1,4 @@
-// Works out whether a directed network has a walk, when some of its edges are optional.
+// Works out whether a directed network has a walk.
 //
 // A *district* is a strongly connected part of the network. A walk can go anywhere within one, but
 // can't come back once it has left, so there's only one order for the districts that it has to

@@ -76,9 +76,7 @@ fn attempt(network: Network, request: Request<Int>) -> List<Int> {
 fn rough_repeats(network: Network, request: Request<Int>) -> List<Int> {
   joined = Network(network.node_count(), joined_edges(network, request))
   found = match request.direction {
-    :directed => flow.cheapest_repeats(joined, request).repeats catch _ {
-      panic("a walk can take each crossing, and any path within a district")
-    }
+    :directed => flow.cheapest_repeats(joined, request).repeats
     :undirected => {
       needs = imbalance.of_network(joined, request)
       moats.grow(joined, needs).repeats(joined, needs)
@@ -92,6 +90,7 @@ fn rough_repeats(network: Network, request: Request<Int>) -> List<Int> {
 data Spokes { paths: Paths, hubs: List<Size> }
 
 // The network's edges, with enough made required that those are connected, and touch both ends.
+// There's still a walk, since one can take each crossing, and any path within a district.
 fn joined_edges(network: Network, request: Request<Int>) -> List<Edge<Int>> {
   is_directed = request.direction == :directed
   districts = if is_directed {
