@@ -96,6 +96,18 @@ pub fn two_depots(size: Int) -> List<Edge<Int>> {
   edges
 }
 
+// A binary tree of screens, whose last ones each lead back to the first. No two edges cost the
+// same.
+pub fn menu(screens: Int) -> List<Edge<Int>> {
+  var edges = List<Edge<Int>>()
+  for to in 1..screens {
+    edges.push(Edge { from: (to - 1) / 2, to, cost: edges.size })
+  }
+
+  for from in screens / 2..screens { edges.push(Edge { from, to: 0, cost: edges.size }) }
+  edges
+}
+
 // A form whose pages each lead to the next, and back to the first. A round trip from page 0 has to
 // page through to each way back, so its repeats grow as the square of the pages.
 pub fn form(pages: Int, cost: Int) -> List<Edge<Int>> {
