@@ -1,7 +1,7 @@
 import graph
 import random
 
-import ../bench/shapes { drawn_form }
+import ../bench/shapes { backward, drawn_form }
 import ./itinerary
 import ./helpers { cost_of, network_of, random_request }
 
@@ -81,6 +81,42 @@ test "the rounds grow as the square root of the edges, however stops share their
     network_of(if is_reversed { triples.map(((a, b, cost)) => (b, a, cost)) } else { triples })
   end: Int? = if rng.chance(0.5) { 0 } else { none }
   expect cheapest_repeats(network, between(end, end)).rounds <= 2 * triples.size.isqrt()
+}
+
+// A tree of screens with drawn costs, in which the last screens and some others have a way back.
+// Some of its edges may be optional, and it may run backward.
+fn drawn_menu(edit rng: random.Rng, screens: Int) -> List<Edge<Int>> {
+  (width, share) = (rng.between(2, 5), rng.float())
+  var pairs = List<(Int, Int)>()
+  for screen in 1..screens {
+    pairs.push(((screen - 1) / width, screen))
+    if screen * width + 1 >= screens or rng.chance(share) {
+      pairs.push((screen, if rng.chance(0.9) { 0 } else { rng.below(screen) }))
+    }
+  }
+
+  cost_limit = 1000.pow(rng.below(4))
+  optional_share = if rng.chance(0.5) { 0.0 } else { rng.float() * 0.9 }
+  edges = pairs.map(((from, to)) => Edge {
+    from,
+    to,
+    cost: rng.between(1, cost_limit),
+    is_optional: rng.chance(optional_share),
+  })
+
+  if rng.chance(0.5) { backward(edges) } else { edges }
+}
+
+test "each end that's left out adds at most one round to a round trip's" (seed: u32) {
+  var rng = random.new(seed)
+  screens = 300
+  network = Network(screens, drawn_menu(edit rng, screens))
+  end = rng.below(screens)
+  most = cheapest_repeats(network, between(end, end)).rounds + 1
+
+  expect cheapest_repeats(network, between(end, none)).rounds <= most
+  expect cheapest_repeats(network, between(none, end)).rounds <= most
+  expect cheapest_repeats(network, between(none, none)).rounds <= most + 1
 }
 
 // Few networks need scaling or bulk, so this forces them, and scales from the start or after a
