@@ -12,40 +12,8 @@ part of flow
 // A coarse round may leave more to be sent than there was, so there are only a few.
 const coarse_rounds = [8, 16, 32, 64]
 
-// A free end is a shortcut of that kind to every node, so the ends are pinned until the rest of the
-// flow is known. Moving each of them then takes one path.
 fn solve_in_bulk(network: Network, request: Request<Int>, plain_rounds: Int) -> Solver {
-  ends = with_pinned_ends(network, request)
-  pinned = solve(network, ends, plain_rounds, (edit solver) => solver.run_bulk_round())
-
-  var solver = Solver { ..Solver(network, request), rounds: pinned.rounds }
-  for number, edge in network.edges {
-    solver.send(:downstream, edge.from, [number], edge.to, pinned.repeats[number])
-  }
-
-  // These prices for the two added nodes leave their edges with slack.
-  prices = pinned.prices[..network.node_count()]
-  highest = prices.max() else panic("there are nodes")
-  lowest = prices.min() else panic("there are nodes")
-  solver.prices = prices + [highest, lowest]
-
-  while not solver.is_balanced() {
-    solver.run_round(() => {})
-  }
-
-  solver
-}
-
-// If there's a walk, a free start can be on a piece anywhere in the first district that has one,
-// and a free finish in the last.
-fn with_pinned_ends(network: Network, request: Request<Int>) -> Request<Int> {
-  districts = network.districts()
-  nodes = network.piece_nodes()
-  Request {
-    ..request,
-    start: request.start else nodes.max_by(node => districts[node]),
-    finish: request.finish else nodes.min_by(node => districts[node]),
-  }
+  solve(network, request, plain_rounds, (edit solver) => solver.run_bulk_round())
 }
 
 fn Solver.run_bulk_round(edit self) {

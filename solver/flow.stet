@@ -18,7 +18,7 @@
 // Sending along paths takes as long as the walk is, which can be far longer than the network. So
 // before the first round whose paths are long, the solver starts again, and sends in *bulk*.
 
-part bulk
+part bulk, pinning
 
 import ../walk { Edge, Request }
 import ./network { Network }
@@ -70,16 +70,17 @@ type Ranks = List<u32?>
 // A round's paths would take too long, so it was left unfinished.
 type LongPaths {}
 
-// There has to be a walk.
+// There has to be a walk, and if an end is free, a required edge.
 pub fn cheapest_repeats(network: Network, request: Request<Int>) -> Flow {
+  ends = with_pinned_ends(network, request)
   plain_rounds = network.edges.size.isqrt()
-  solver = solve(network, request, plain_rounds, (edit solver) => solver.run_round(() => {
+  pinned = solve(network, ends, plain_rounds, (edit solver) => solver.run_round(() => {
     fail LongPaths {}
   })) catch LongPaths(_) {
-    solve_in_bulk(network, request, plain_rounds)
+    solve_in_bulk(network, ends, plain_rounds)
   }
 
-  solver.flow_in(network)
+  with_freed_ends(network, request, pinned).flow_in(network)
 }
 
 // Runs rounds until every node is balanced. Scaling is several times slower for most networks, so

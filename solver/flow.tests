@@ -141,7 +141,8 @@ test "scaling and bulk find as good a flow as plain rounds" (seed: u32) {
     expect cost_and_count(network, solve_by_paths(network, request, rng.below(2))) == expected
 
     plain_rounds = if rng.chance(0.2) { rng.below(2) } else { Int.max_value() }
-    expect cost_and_count(network, solve_in_bulk(network, request, plain_rounds)) == expected
+    pinned = solve_in_bulk(network, with_pinned_ends(network, request), plain_rounds)
+    expect cost_and_count(network, with_freed_ends(network, request, pinned)) == expected
   }
 }
 
