@@ -108,6 +108,18 @@ pub fn menu(screens: Int) -> List<Edge<Int>> {
   edges
 }
 
+// Pages that each have an optional Next that leads to them, an optional Home, and a required loop.
+pub fn wizard(pages: Int) -> List<Edge<Int>> {
+  var edges = List<Edge<Int>>()
+  for page in 1..=pages {
+    edges.push(Edge { from: page - 1, to: page, cost: 2, is_optional: true })
+    edges.push(Edge { from: page, to: 0, cost: 1, is_optional: true })
+    edges.push(Edge { from: page, to: page, cost: 1 })
+  }
+
+  edges
+}
+
 // A form whose pages each lead to the next, and back to the first. A round trip from page 0 has to
 // page through to each way back, so its repeats grow as the square of the pages.
 pub fn form(pages: Int, cost: Int) -> List<Edge<Int>> {
