@@ -1,8 +1,10 @@
 // Plans wizards that are too long for an unoptimized test.
 
 import postman { plan_directed }
+import random
 
 import ../bench/shapes { wizard }
+import ../tests/paging { drawn_wizard }
 import ../tests/stopwatch { Stopwatch }
 
 fn main() {
@@ -17,5 +19,14 @@ fn main() {
     }
 
     if time > 10s { panic("a wizard took too long") }
+  }
+
+  // Reordering can't move the whole of a walk this long, so it has to be drafted in the best order.
+  var rng = random.new(1)
+  for _ in 0..30 {
+    drawn = drawn_wizard(edit rng, 30_000)
+    cost = plan_directed(drawn.edges, drawn.start, drawn.finish).cost
+    Console.print("from {[drawn.start]} to {[drawn.finish]}: {cost}, against {drawn.cheapest_cost}")
+    if cost != drawn.cheapest_cost { panic("a drawn wizard should get its best walk") }
   }
 }

@@ -2,6 +2,7 @@ import postman { Edge, plan_directed }
 import random
 
 import ../bench/shapes { wizard }
+import ./paging { drawn_wizard }
 
 fn is_home(edge: Edge<Int>) -> Bool { edge.to == 0 }
 
@@ -52,4 +53,12 @@ test "ten wizards that share their home are each paged through once" {
   }
 
   expect plan_directed(edges, 0, 0).cost == 9010
+}
+
+test "a wizard gets its best walk, whatever its costs, its order and its ends" (seed: u32) {
+  var rng = random.new(seed)
+  for pages in [rng.between(1, 20), rng.between(200, 300)] {
+    drawn = drawn_wizard(edit rng, pages)
+    expect plan_directed(drawn.edges, drawn.start, drawn.finish).cost == drawn.cheapest_cost
+  }
 }
