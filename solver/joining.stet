@@ -74,24 +74,36 @@ fn attempt(network: Network, request: Request<Int>) -> List<Int> {
 }
 
 fn rough_repeats(network: Network, request: Request<Int>) -> List<Int> {
-  joined = Network(network.node_count(), joined_edges(network, request))
-  found = match request.direction {
-    :directed => flow.cheapest_repeats(joined, request).repeats
-    :undirected => {
-      needs = imbalance.of_network(joined, request)
-      moats.grow(joined, needs).repeats(joined, needs)
-    }
+  joined = joined_network(network, request, edge => i128(network.edges[edge].cost))
+  if request.direction == :undirected {
+    needs = imbalance.of_network(joined, request)
+    return unjoined(network, joined, moats.grow(joined, needs).repeats(joined, needs))
   }
 
+  // A cheap directed edge can be costly to get to, and the flow shows what that took. So a second
+  // tree is chosen from the edges of that walk, and those that it took unasked are free. The same
+  // walk would do for this tree, so its flow can't cost more.
+  found = flow.cheapest_repeats(joined, request).repeats
+  rejoined = joined_network(network, request, edge => {
+    if found[edge] > 0 { return 0 }
+    if joined.edges[edge].is_optional { none } else { i128(network.edges[edge].cost) + 1 }
+  })
+
+  unjoined(network, rejoined, flow.cheapest_repeats(rejoined, request).repeats)
+}
+
+// Counts the first trip along each of the tree's edges as a repeat again.
+fn unjoined(network: Network, joined: Network, found: [Int]) -> List<Int> {
   List.filled_by(found.size, edge => joined.trips(found, edge) - network.edges[edge].first_visits())
 }
 
 // The shortest paths between each node and the nearest piece, and the node where each meets that.
 data Spokes { paths: Paths, hubs: List<Size> }
 
-// The network's edges, with enough made required that those are connected, and touch both ends.
-// There's still a walk, since one can take each crossing, and any path within a district.
-fn joined_edges(network: Network, request: Request<Int>) -> List<Edge<Int>> {
+// The network, with enough edges made required that those are connected, and touch both ends. There's
+// still a walk, since one can take each crossing, and any path within a district. The tree goes by
+// each edge's `length`, and leaves out one that has none.
+fn joined_network(network: Network, request: Request<Int>, length: fn(Size) -> i128?) -> Network {
   is_directed = request.direction == :directed
   districts = if is_directed {
     network.districts()
@@ -114,10 +126,15 @@ fn joined_edges(network: Network, request: Request<Int>) -> List<Edge<Int>> {
     hubs.extend([Size(edge.from), Size(edge.to)])
   }
 
+  // The tree's paths stay in their districts, since a walk may not be able to take any other edge.
+  lengths = List.filled_by(edges.size, number => {
+    if districts[edges[number].from] == districts[edges[number].to] { length(number) } else { none }
+  })
+
   var outward =
-    spokes(network, districts, hubs.keys(), (edge, node) => not is_directed or edge.from == node)
+    spokes(network, lengths, hubs.keys(), (edge, node) => not is_directed or edge.from == node)
   var inward = if is_directed {
-    spokes(network, districts, hubs.keys(), (edge, node) => edge.to == node)
+    spokes(network, lengths, hubs.keys(), (edge, node) => edge.to == node)
   } else {
     copy outward
   }
@@ -125,10 +142,9 @@ fn joined_edges(network: Network, request: Request<Int>) -> List<Edge<Int>> {
   // Each edge is on a path from one piece to another, and Kruskal's method chooses among those.
   var links = List<(i128, Size)>()
   for number, edge in network.edges {
-    if districts[edge.from] != districts[edge.to] { continue }
     before = outward.paths.distances[edge.from] else continue
     after = inward.paths.distances[edge.to] else continue
-    links.push((before + edge.cost + after, number))
+    links.push((before + (lengths[number] else continue) + after, number))
   }
 
   for (_, number) in links.sorted() {
@@ -139,23 +155,17 @@ fn joined_edges(network: Network, request: Request<Int>) -> List<Edge<Int>> {
     inward.require_path(network, to, edit edges)
   }
 
-  edges
+  Network(network.node_count(), edges)
 }
 
-// A spoke stays in its district, since a walk may not be able to take any other edge.
 fn spokes(
   network: Network,
-  districts: [u32],
+  lengths: [i128?],
   starts: [Size],
   can_leave: fn(Edge<Int>, Size) -> Bool,
 ) -> Spokes {
   paths = search(network, starts, (number, node) => {
-    edge = network.edges[number]
-    if can_leave(edge, node) and districts[edge.from] == districts[edge.to] {
-      i128(edge.cost)
-    } else {
-      none
-    }
+    if can_leave(network.edges[number], node) { lengths[number] } else { none }
   })
 
   var hubs = List<Size>.filled_by(network.node_count(), node => node)
