@@ -10,6 +10,7 @@ import ./imbalance
 import ./itinerary
 import ./moats
 import ./network { Network }
+import ./opening
 import ./reorder
 import ./search { Paths, search }
 import ./stitch { stitch }
@@ -59,8 +60,13 @@ fn without_transits_over(network: Network, limit: Int) -> Network {
 }
 
 fn attempt(network: Network, request: Request<Int>) -> List<Int> {
-  rough = rough_repeats(network, request)
-  if rough.sum() > max_repeats_per_edge * network.edges.size { return rough }
+  var rough = rough_repeats(network, request)
+  if by_round_trip(network, request) is some(other)
+      and (network.cost_with(other), other.sum()) < (network.cost_with(rough), rough.sum()) {
+    rough = other
+  }
+
+  if is_too_long(network, rough) { return rough }
 
   var found = reorder.improved(network, request, stitch(network, request, rough))
   if request.direction == :undirected {
@@ -73,6 +79,25 @@ fn attempt(network: Network, request: Request<Int>) -> List<Int> {
   found
 }
 
+fn is_too_long(network: Network, found: [Int]) -> Bool {
+  found.sum() > max_repeats_per_edge * network.edges.size
+}
+
+// A tree doesn't know where a walk should begin and end. So unless a directed walk is a round trip
+// already, this plans one through the pieces, if there is one, and opens it at the best place.
+fn by_round_trip(network: Network, request: Request<Int>) -> List<Int>? {
+  if request.direction == :undirected { return none }
+  if request.start is not none and request.start == request.finish { return none }
+
+  home = network.is_on_piece.find(true) else panic("there are pieces")
+  round = Request<Int> { ..request, start: home, finish: home }
+  if not itinerary.has_walk(network, round) { return none }
+
+  found = rough_repeats(network, round)
+  if is_too_long(network, found) { return none }
+  opening.opened(network, request, stitch(network, round, found))
+}
+
 fn rough_repeats(network: Network, request: Request<Int>) -> List<Int> {
   joined = joined_network(network, request, edge => i128(network.edges[edge].cost))
   if request.direction == :undirected {
@@ -81,8 +106,8 @@ fn rough_repeats(network: Network, request: Request<Int>) -> List<Int> {
   }
 
   // A cheap directed edge can be costly to get to, and the flow shows what that took. So a second
-  // tree is chosen from the edges of that walk, and those that it took unasked are free. The same
-  // walk would do for this tree, so its flow can't cost more.
+  // tree is chosen from the edges of that walk, and those that it took unasked come first, even
+  // before one that costs 0. The same walk would do for this tree, so its flow can't cost more.
   found = flow.cheapest_repeats(joined, request).repeats
   rejoined = joined_network(network, request, edge => {
     if found[edge] > 0 { return 0 }
@@ -100,9 +125,9 @@ fn unjoined(network: Network, joined: Network, found: [Int]) -> List<Int> {
 // The shortest paths between each node and the nearest piece, and the node where each meets that.
 data Spokes { paths: Paths, hubs: List<Size> }
 
-// The network, with enough edges made required that those are connected, and touch both ends. There's
-// still a walk, since one can take each crossing, and any path within a district. The tree goes by
-// each edge's `length`, and leaves out one that has none.
+// The network, with enough edges made required that those are connected, and touch both ends.
+// There's still a walk, since one can take each crossing, and any path within a district. The tree
+// goes by each edge's `length`, and leaves out one that has none.
 fn joined_network(network: Network, request: Request<Int>, length: fn(Size) -> i128?) -> Network {
   is_directed = request.direction == :directed
   districts = if is_directed {

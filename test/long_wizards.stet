@@ -26,7 +26,7 @@ fn main() {
   for _ in 0..30 {
     drawn = drawn_wizard(edit rng, 30_000)
     cost = plan_directed(drawn.edges, drawn.start, drawn.finish).cost
-    Console.print("from {[drawn.start]} to {[drawn.finish]}: {cost}, against {drawn.cheapest_cost}")
+    Console.print("a drawn wizard: {cost}, where the best is {drawn.cheapest_cost}")
     if cost != drawn.cheapest_cost { panic("a drawn wizard should get its best walk") }
   }
 }

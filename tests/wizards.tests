@@ -59,6 +59,7 @@ test "a wizard gets its best walk, whatever its costs, its order and its ends" (
   var rng = random.new(seed)
   for pages in [rng.between(1, 20), rng.between(200, 300)] {
     drawn = drawn_wizard(edit rng, pages)
-    expect plan_directed(drawn.edges, drawn.start, drawn.finish).cost == drawn.cheapest_cost
+    plan = plan_directed(drawn.edges, drawn.start, drawn.finish, max_repeats: 3 * pages + 3)
+    expect plan.cost == drawn.cheapest_cost
   }
 }

@@ -1,0 +1,73 @@
+// Turns a directed round trip into a walk with other ends, by taking out one of its legs.
+//
+// A *leg* leads from the first visit of one required edge to that of the next. The walk goes from
+// its start to where that leg arrived, follows the round trip, and goes on to its finish from where
+// the leg set out.
+
+import ../walk { Edge, Request }
+import ./network { Network }
+import ./search { Paths, search }
+import ./stitch { Route }
+
+// Its edges are in no particular order.
+data Leg { from: Size, to: Size, edges: List<Size> }
+
+// Returns the repeats of the cheapest such walk. There has to be a path from the start to the round
+// trip, and from that to the finish.
+pub fn opened(network: Network, request: Request<Int>, round_trip: Route) -> List<Int> {
+  from_start = paths_of(network, request.start, edge => edge.from)
+  to_finish = paths_of(network, request.finish, edge => edge.to)
+
+  legs = legs_of(network, round_trip)
+  cut = legs.find_min_by(leg => {
+    before = from_start.distances[leg.to] else panic("the start leads to the round trip")
+    after = to_finish.distances[leg.from] else panic("the round trip leads to the finish")
+    before + after - leg.edges.sum(edge => i128(network.edges[edge].cost))
+  }) else panic("there's a required edge")
+
+  var repeats = List.filled(network.edges.size, 0)
+  for number, leg in legs {
+    if number == cut { continue }
+    for edge in leg.edges { repeats[edge] += 1 }
+  }
+
+  add_path(network, from_start, legs[cut].to, edit repeats)
+  add_path(network, to_finish, legs[cut].from, edit repeats)
+  repeats
+}
+
+fn legs_of(network: Network, round_trip: Route) -> List<Leg> {
+  var is_done = network.edges.map(edge => edge.is_optional)
+  var legs = List<Leg>(), from = round_trip.origin, edges = List<Size>()
+  for edge in round_trip.order {
+    if is_done[edge] {
+      edges.push(edge)
+    } else {
+      legs.push(Leg { from, to: network.edges[edge].from, edges })
+      (is_done[edge], from, edges) = (true, network.edges[edge].to, [])
+    }
+  }
+
+  // The origin is partway along the first leg.
+  legs[0].from = from
+  legs[0].edges.append(edges)
+  legs
+}
+
+// The shortest paths between an end and each node, if each edge is only taken from its `near_end`.
+// A free end is at every node.
+fn paths_of(network: Network, end: Int?, near_end: fn(Edge<Int>) -> Int) -> Paths {
+  starts: List<Size> = if end is some(node) { [node] } else { network.piece_nodes() }
+  search(network, starts, (number, node) => {
+    edge = network.edges[number]
+    if near_end(edge) == node { i128(edge.cost) } else { none }
+  })
+}
+
+fn add_path(network: Network, paths: Paths, node: Size, edit repeats: [Int]) {
+  var here = node
+  while paths.last_edges[here] is some(edge) {
+    repeats[edge] += 1
+    here = network.across(edge, here)
+  }
+}
