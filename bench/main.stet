@@ -3,7 +3,7 @@
 import postman { Edge, Plan }
 
 import ./shapes {
-  machine, one_way_town, ring, star, town, two_depots, two_hubs, with_a_tenth_required,
+  machine, menu, one_way_town, ring, star, town, two_depots, two_hubs, with_a_tenth_required, wizard,
 }
 
 fn report(
@@ -40,6 +40,10 @@ fn main() -> u8 {
   report("directed machine", machine(size), edges => postman.plan_directed(edges))
   report("directed two depots", two_depots(size), edges => postman.plan_directed(edges, 0, 0))
   report("directed ring", ring(size, 24), edges => postman.plan_directed(edges))
+  report("directed menu", menu(size * 2 / 3), edges => postman.plan_directed(edges, 0, 0))
+  report("directed menu, free ends", menu(size * 2 / 3), edges => postman.plan_directed(edges))
+  report("directed wizard", wizard(size / 3), edges => postman.plan_directed(edges, 0, 0))
+  report("directed wizard, free ends", wizard(size / 3), edges => postman.plan_directed(edges))
   report(
     "undirected town, a tenth required",
     with_a_tenth_required(town(size)),

@@ -102,3 +102,17 @@ test "a very costly edge isn't taken if no walk needs it" (seed: u32) {
   expect plan(Case { edges, is_directed: each(true, false), start: 0, finish: none }).cost
     < 1_000_000
 }
+
+// README.md gives this as the worst that's known. The walk should go from 0 by way of 1 to 4, but
+// the tree takes the cheaper edge to 2, and then the walk needs the long way back.
+test "a plan can be any number of times the best" {
+  (length, cost) = each((4, 127), (1000, 31_003))
+  stops: List<Int> = [3] + List.filled_by(length - 1, at => 5 + at) + [0]
+  edges = optional_edges_of(List.filled_by(length, at => (stops[at], stops[at + 1], 31)))
+    + edges_of([(2, 3, 0)])
+    + optional_edges_of([(0, 1, 2), (0, 2, 1)])
+    + edges_of([(3, 4, 0), (1, 2, 0), (2, 2, 0), (0, 0, 0)])
+
+  case = Case { edges, is_directed: true, start: 0, finish: none }
+  expect case.cheapest_cost() == 2 and plan(case).cost == cost
+}
