@@ -1,7 +1,7 @@
 # Notes
 
 ## Open questions
-- What should a round trip be called once it's begun elsewhere, if it was planned from a node that no required edge touches, such as a depot up an optional drive? It still goes out to the depot, which a round trip from the new node needn't, so it may not be the cheapest. The ticket asks for the same loop, and rules 5 and 6 forbid a false promise. So it's given, as `bounded` by the edge total, even if it's directed and one piece. The other choice is to refuse it.
+None.
 
 ## Rules that must always hold
 1. I can follow the walk. Each step begins where the last one ended, never goes the wrong way along a directed edge, and the walk starts and finishes where I asked.
@@ -20,7 +20,7 @@
 ## Other rules
 - A network with no edges has an empty, optimal plan. Giving it a start or a finish is refused, since no edge touches that node. With no required edge, an end that's given still has to be on some edge, even if the plan would be empty.
 - A directed network needn't be strongly connected. A part with no way out is fine if the walk can finish there, and one with no way in is fine if it can start there. Either is fine if the walk needn't go there.
-- A dead end names an edge whose way back would help, though a network with several faults needs more than that one. If the start can't reach a required edge or the finish, it's an edge that can't be reached from the start. Otherwise, if a required edge can't reach the finish, it's one from which the finish can't be reached.
+- A dead end names an edge whose way back would help, though it may not be enough, even where another edge's would be. If the start can't reach a required edge or the finish, it's an edge that can't be reached from the start. Otherwise, if a required edge can't reach the finish, it's one from which the finish can't be reached. Which of the edges that fit those rules is named isn't promised.
 - Above `exact_limit`, or with several pieces, a plan is `bounded` even if its cost equals its bound.
 - Above `exact_limit`, `:too_costly` goes by the walk that was found, so a cheaper one might have fitted. With one piece, that only happens if every walk costs 2^62 or more.
 - The same input always gives the same plan, and `max_repeats` only decides whether it's refused. Of several equally cheap walks, an optimal directed plan is one with the fewest steps, and which of those isn't promised. Nor is which one an undirected plan is, and it may repeat or transit an edge that costs 0 when it needn't.

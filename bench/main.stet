@@ -3,7 +3,8 @@
 import postman { Edge, Plan }
 
 import ./shapes {
-  machine, menu, one_way_town, ring, star, town, two_depots, two_hubs, with_a_tenth_required, wizard,
+  machine, menu, one_way_town, ring, star, town, two_depots, two_hubs, with_a_tenth_required,
+  wizard,
 }
 
 fn report(

@@ -1,6 +1,7 @@
 // Finds repeats for a network whose required edges are in several pieces. It joins the pieces by a
 // tree of short paths, treats those as required too, and balances the one piece that that makes.
-// The walk is then reordered, to make it cheaper.
+// A directed walk may have several such drafts. The cheapest is then reordered, to make it cheaper
+// still.
 
 import graph
 
