@@ -137,7 +137,7 @@ fn expect_begun(case: Case, before: Plan<Int>, start: Int, begun: Plan<Int>) {
   expect begun.lower_bound() <= (round_trip.cheapest_cost() else panic("there's a walk"))
 }
 
-// The rule in NOTES.md, which goes by the first plan.
+// The rule in README.md, which goes by the first plan.
 fn expected_quality(case: Case, planned: Plan<Int>, start: Int) -> postman.Quality {
   home = planned.steps[0].from
   is_kept = start == home
