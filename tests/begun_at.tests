@@ -26,6 +26,32 @@ test "begun where it already begins, or away and back, it's the same plan" {
   expect triangle().begun_at("c").begun_at("a") == triangle()
 }
 
+test "away and back, it may begin with another of the steps that leave its start" {
+  plan = plan_directed(edges_of([(0, 1, 1), (1, 0, 1), (0, 2, 1), (2, 0, 1)]), 0, 0)
+  expect plan.steps.map(step => step.edge) == [0, 1, 2, 3]
+
+  back = plan.begun_at(1).begun_at(0)
+  expect back.steps.map(step => step.edge) == [2, 3, 0, 1]
+  expect back.cost == 4 and back.quality == :optimal
+}
+
+test "a plan only has a home while it's begun away from it" {
+  streets: List<Edge<Text>> = [
+    Edge { from: "depot", to: "church", cost: 300 },
+    Edge { from: "church", to: "market", cost: 400 },
+    Edge { from: "market", to: "depot", cost: 250 },
+    Edge { from: "market", to: "farm", cost: 500 },
+  ]
+
+  plan = plan_undirected(streets, start: "depot", finish: "depot")
+  expect plan.home is none
+
+  depot = postman.Home<Text> { node: "depot", quality: :optimal }
+  from_farm = plan.begun_at("farm")
+  expect from_farm.home == depot and from_farm.begun_at("church").home == depot
+  expect from_farm.begun_at("depot").home is none
+}
+
 test "it begins with the first step that leaves the node" {
   edges = roads([("s-a", 1), ("a-b", 1), ("b-c", 1), ("c-a", 1), ("b-s", 1)])
   plan = plan_directed(edges, "s", "s")

@@ -23,6 +23,25 @@ test "a menu's way back home is used twice" {
   expect plan_directed(menu).cost == 10
 }
 
+test "nodes may be pairs of Ints" {
+  square: List<Edge<(Int, Int)>> = [
+    Edge { from: (0, 0), to: (0, 1), cost: 1 },
+    Edge { from: (0, 1), to: (1, 1), cost: 2 },
+    Edge { from: (1, 1), to: (1, 0), cost: 3 },
+    Edge { from: (1, 0), to: (0, 0), cost: 4 },
+    Edge { from: (0, 0), to: (1, 1), cost: 5 },
+  ]
+
+  two_way = postman.plan_undirected(square, start: (0, 0), finish: (0, 0))
+  expect two_way.cost == 18 and two_way.repeats().map(step => step.edge).sorted() == [0, 1]
+
+  one_way = plan_directed(square, start: (0, 0), finish: (0, 0))
+  expect one_way.cost == 22 and one_way.repeats().map(step => step.edge).sorted() == [2, 3]
+
+  open = plan_directed(square)
+  expect open.cost == 15 and [two_way, one_way, open].all(plan => plan.quality == :optimal)
+}
+
 test "a network with no edges has an empty plan" {
   plan = plan_directed(edges_of([]))
   expect plan.steps.is_empty() and plan.cost == 0 and plan.quality == :optimal
@@ -51,6 +70,15 @@ test "a dead end names an edge whose way back would help" {
 
   // It can begin with edge 0, but it has to get back from one of the parallel edges to the other.
   expect plan_directed(edges_of([(0, 1, 1), (2, 1, 1), (2, 1, 1)])) fails :dead_end(1)
+}
+
+test "the way back that a dead end names may not be enough, though another would be" {
+  edges = edges_of([(2, 1, 1), (1, 3, 1), (0, 3, 1)])
+  expect plan_directed(edges) fails :dead_end(1)
+  expect plan_directed(edges + edges_of([(3, 1, 1)])) fails :dead_end(0)
+
+  mended = plan_directed(edges + edges_of([(3, 0, 1)]))
+  expect mended.cost == 4 and mended.quality == :optimal
 }
 
 test "costs may be as large as the walk's total allows" {
@@ -246,4 +274,12 @@ test "with no required edge, the plan is a cheapest way" {
   ends: List<Int?> = [none, 0]
   stay = plan_directed(edges, each(ends), each(ends), max_repeats: 0)
   expect stay.steps.is_empty() and stay.quality == :optimal
+}
+
+test "with no required edge, of two cheapest ways, the plan is the one with fewer steps" {
+  edges = optional_edges_of([(0, 1, 2), (1, 2, 2), (0, 2, 4)])
+  plan = plan_directed(edges, 0, 2)
+  expect plan.steps.map(step => (step.edge, step.visit)) == [(2, :transit)]
+  expect plan.cost == 4 and plan.quality == :optimal
+  expect plan_directed(edges, 0, 2, max_repeats: 0) fails :too_many_repeats(1)
 }

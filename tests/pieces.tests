@@ -27,6 +27,16 @@ test "the piece that has no way back is left for last" {
   expect found.cost == 5 and found.quality is :bounded(_)
 }
 
+test "a walk with a free start begins where it needs no costly way back" {
+  edges = edges_of([(5, 0, 1), (1, 3, 0), (2, 1, 1), (0, 0, 1)])
+    + optional_edges_of([(4, 1, 32), (2, 0, 32), (0, 4, 1), (3, 2, 32), (4, 5, 64)])
+  found = plan_directed(edges, finish: 1)
+  expect [found.steps[0].from] + found.steps.map(step => step.to) == [5, 0, 0, 4, 1, 3, 2, 1]
+  expect found.cost == 68 and found.quality == :bounded(68)
+  expect plan_directed(edges, finish: 1, max_repeats: 3) == found
+  expect plan_directed(edges, finish: 1, max_repeats: 2) fails :too_many_repeats(3)
+}
+
 test "the limits go by the walk that was found, and not by its bound" {
   half = Int.max_value() / 2
   cost = each(half - 1, half)

@@ -42,6 +42,13 @@ test "a wizard's actions may be trips to help screens" {
   expect plan_directed(edges, 0, 0).cost == 4001
 }
 
+test "a wizard whose pages also have a Back is paged through once" {
+  backs =
+    List.filled_by(300, page => Edge<Int> { from: page + 1, to: page, cost: 1, is_optional: true })
+  plan = plan_directed(wizard(300) + backs, 0, 0)
+  expect plan.cost == 901 and plan.steps.size == 601 and plan.quality is :bounded(_)
+}
+
 test "ten wizards that share their home are each paged through once" {
   var edges = List<Edge<Int>>()
   for number in 0..10 {
