@@ -9,7 +9,7 @@ import graph
 import ../walk { Edge, Request }
 import ./itinerary { Leg }
 import ./network { Network }
-import ./search { search }
+import ./search { PathBack, search }
 
 // An edge that needs a way back, and a flag for each node of the trap that it leads into. That
 // trap rules out a walk, unless there are two `other_traps` that do.
@@ -54,11 +54,8 @@ fn first_cure(network: Network, request: Request<Int>, suspects: [Size]) -> Size
 // that one of them is blamed. Otherwise, those that would mend the leg soonest come first.
 fn suspects(network: Network, request: Request<Int>, leg: Leg) -> List<Size> {
   paths = search(network, [leg.from], (edge, node) => i128(Int(network.edges[edge].from != node)))
-  var is_on_path = List.filled(network.edges.size, false), here = leg.to
-  while paths.last_edges[here] is some(edge) {
-    is_on_path[edge] = true
-    here = network.across(edge, here)
-  }
+  var is_on_path = List.filled(network.edges.size, false)
+  for edge in PathBack(network, paths.last_edges, leg.to) { is_on_path[edge] = true }
 
   districts = network.districts()
   is_trapped = trap_of_an_end(network, request)

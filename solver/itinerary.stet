@@ -6,7 +6,7 @@
 
 import ../walk { Request }
 import ./network { Network }
-import ./search { search }
+import ./search { PathBack, search }
 
 // It leads from the start or the end of a required edge, to the finish or the beginning of another.
 // `beyond` is where the walk would be once it had done that too.
@@ -51,11 +51,10 @@ pub fn crossings(network: Network, request: Request<Int>) -> List<Size> fails Le
   var found = List<Size>()
   for leg, arrival in arrivals {
     (_, last) = arrival else fail legs[leg]
-    var number = last
-    loop {
+    found.push(last)
+    for number in PathBack(network, paths.last_edges, network.edges[last].from) {
       edge = network.edges[number]
       if districts[edge.from] != districts[edge.to] { found.push(number) }
-      number = paths.last_edges[edge.from] else break
     }
   }
 

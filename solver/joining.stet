@@ -13,7 +13,7 @@ import ./moats
 import ./network { Network }
 import ./opening
 import ./reorder
-import ./search { Paths, search }
+import ./search { PathBack, Paths, search }
 import ./stitch { stitch }
 
 // A walk has to be made to be reordered, so one with more repeats than this for each edge is left
@@ -124,7 +124,8 @@ fn unjoined(network: Network, joined: Network, found: [Int]) -> List<Int> {
 }
 
 // The shortest paths between each node and the nearest piece, and the node where each meets that.
-data Spokes { paths: Paths, hubs: List<Size> }
+// `is_taken` flags the edges of those that the tree has taken.
+data Spokes { paths: Paths, hubs: List<Size>, is_taken: List<Bool> }
 
 // The network, with enough edges made required that those are connected, and touch both ends.
 // There's still a walk, since one can take each crossing, and any path within a district. The tree
@@ -199,14 +200,14 @@ fn spokes(
     hubs[node] = hubs[network.across(paths.last_edges[node] else continue, node)]
   }
 
-  Spokes { paths, hubs }
+  Spokes { paths, hubs, is_taken: List.filled(network.edges.size, false) }
 }
 
-// Makes a node's spoke required, and forgets it, so that no part of one is followed twice.
+// Makes a node's spoke required. It stops at a part that's taken, so that none is followed twice.
 fn Spokes.require_path(edit self, network: Network, node: Size, edit edges: [Edge<Int>]) {
-  var here = node
-  while @paths.last_edges[here].take() is some(edge) {
+  for edge in PathBack(network, @paths.last_edges, node) {
+    if @is_taken[edge] { break }
+    @is_taken[edge] = true
     edges[edge].is_optional = false
-    here = network.across(edge, here)
   }
 }

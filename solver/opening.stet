@@ -6,7 +6,7 @@
 
 import ../walk { Edge, Request }
 import ./network { Network }
-import ./search { Paths, search }
+import ./search { PathBack, Paths, search }
 import ./stitch { Route }
 
 // Its edges are in no particular order.
@@ -31,8 +31,8 @@ pub fn opened(network: Network, request: Request<Int>, round_trip: Route) -> Lis
     for edge in leg.edges { repeats[edge] += 1 }
   }
 
-  add_path(network, from_start, legs[cut].to, edit repeats)
-  add_path(network, to_finish, legs[cut].from, edit repeats)
+  for edge in PathBack(network, from_start.last_edges, legs[cut].to) { repeats[edge] += 1 }
+  for edge in PathBack(network, to_finish.last_edges, legs[cut].from) { repeats[edge] += 1 }
   repeats
 }
 
@@ -62,12 +62,4 @@ fn paths_of(network: Network, end: Int?, near_end: fn(Edge<Int>) -> Int) -> Path
     edge = network.edges[number]
     if near_end(edge) == node { i128(edge.cost) } else { none }
   })
-}
-
-fn add_path(network: Network, paths: Paths, node: Size, edit repeats: [Int]) {
-  var here = node
-  while paths.last_edges[here] is some(edge) {
-    repeats[edge] += 1
-    here = network.across(edge, here)
-  }
 }

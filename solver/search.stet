@@ -64,12 +64,23 @@ pub fn search(
   Paths { order, distances, last_edges }
 }
 
+// The edges of the path that a search found to a node, last first.
+pub type PathBack { network: read Network, last_edges: [u32?], here: Size }
+
+pub fn PathBack.new(network: Network, last_edges: [u32?], to: Size) -> PathBack {
+  PathBack { network, last_edges, here: to }
+}
+
+pub PathBack is Iterator {
+  fn next(edit self) -> Size? {
+    edge = try @last_edges[@here]
+    @here = @network.across(edge, @here)
+    edge
+  }
+}
+
 // Changes whether each edge is repeated, on the path to a node that a search found. In an
 // undirected network, that changes the balance of the path's two ends, and of no other node.
 pub fn flip_path(network: Network, last_edges: [u32?], to: Size, edit repeats: [Int]) {
-  var here = to
-  while last_edges[here] is some(edge) {
-    repeats[edge] = 1 - repeats[edge]
-    here = network.across(edge, here)
-  }
+  for edge in PathBack(network, last_edges, to) { repeats[edge] = 1 - repeats[edge] }
 }

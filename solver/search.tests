@@ -6,6 +6,13 @@ test "a delayed start may be reached sooner from another" {
   expect paths.distances == [1, 3, 2, 0] and paths.order == [3, 0, 2, 1]
 }
 
+test "a path is followed back to the nearest start, whichever way its edges point" {
+  road = network_of([(0, 1, 2), (2, 1, 2), (2, 3, 9), (4, 4, 1)])
+  paths = search(road, [0, 3], (edge, _) => i128(road.edges[edge].cost))
+  expect PathBack(road, paths.last_edges, 2).list() == [1, 0]
+  expect PathBack(road, paths.last_edges, each(3, 4)).list().is_empty()
+}
+
 type Small = Int where 0 <= it < 6
 
 test "distances agree with trying every edge until nothing improves" (
