@@ -9,7 +9,7 @@ import graph
 import ../walk { Edge, Request }
 import ./itinerary { Leg }
 import ./network { Network }
-import ./search { PathBack, search }
+import ./search { Arrows, PathBack, search, search_by }
 
 // An edge that needs a way back, and a flag for each node of the trap that it leads into. That
 // trap rules out a walk, unless there are two `other_traps` that do.
@@ -28,8 +28,8 @@ pub fn check(network: Network, request: Request<Int>) fails DeadEnd {
     edge = first_cure(network, request, suspects(network, request, leg))
     fail DeadEnd {
       edge,
-      is_trapped: downstream(network, network.edges[edge].to),
-      other_traps: (downstream(network, leg.from), downstream(network, leg.beyond)),
+      is_trapped: reached(network, :along, network.edges[edge].to),
+      other_traps: (reached(network, :along, leg.from), reached(network, :along, leg.beyond)),
     }
   }
 }
@@ -73,14 +73,14 @@ fn suspects(network: Network, request: Request<Int>, leg: Leg) -> List<Size> {
 // edge from the finish.
 fn trap_of_an_end(network: Network, request: Request<Int>) -> List<Bool>? {
   if request.start is some(start) {
-    is_reached = downstream(network, start)
+    is_reached = reached(network, :along, start)
     if network.piece_nodes().any(node => not is_reached[node])
         or not is_reached[request.finish else start] {
       return is_reached
     }
   }
 
-  can_finish = reached(network, try request.finish, edge => network.edges[edge].to)
+  can_finish = reached(network, :against, try request.finish)
   if network.piece_nodes().all(node => can_finish[node]) { return none }
   can_finish.map(can => not can)
 }
@@ -124,15 +124,9 @@ fn trap_with_several_ways_in(network: Network) -> List<Bool> {
   panic("districts that are in a row, with one edge from each to the next, have a walk")
 }
 
-fn downstream(network: Network, origin: Size) -> List<Bool> {
-  reached(network, origin, edge => network.edges[edge].from)
-}
-
-// Flags the nodes that can be reached from one, if each edge is only taken from its `near_end`.
-fn reached(network: Network, origin: Size, near_end: fn(Size) -> Int) -> List<Bool> {
-  paths =
-    search(network, [origin], (edge, node) => if near_end(edge) == node { i128(0) } else { none })
-  paths.distances.map(distance => distance is not none)
+// Flags the nodes that one leads to, or `against` the arrows, those that lead to it.
+fn reached(network: Network, arrows: Arrows, origin: Size) -> List<Bool> {
+  search_by(network, arrows, [origin], _ => i128(0)).distances.map(distance => distance is not none)
 }
 
 fn first_way_in(network: Network, is_trapped: [Bool]) -> DeadEnd {

@@ -6,7 +6,7 @@
 
 import ../walk { Request }
 import ./network { Network }
-import ./search { PathBack, search }
+import ./search { PathBack, search_by }
 
 // It leads from the start or the end of a required edge, to the finish or the beginning of another.
 // `beyond` is where the walk would be once it had done that too.
@@ -32,10 +32,10 @@ pub fn crossings(network: Network, request: Request<Int>) -> List<Size> fails Le
     }
   }
 
-  paths = search(network, legs.map(leg => leg.from), (number, node) => {
+  paths = search_by(network, :along, legs.map(leg => leg.from), number => {
     edge = network.edges[number]
-    is_same_leg = leg_through[districts[edge.to]] == leg_through[districts[node]]
-    if edge.from == node and is_same_leg { i128(edge.cost) } else { none }
+    is_same_leg = leg_through[districts[edge.to]] == leg_through[districts[edge.from]]
+    if is_same_leg { i128(edge.cost) } else { none }
   })
 
   // For each leg, the length of its shortest path, and the edge by which that arrives.

@@ -13,7 +13,7 @@ import ./moats
 import ./network { Network }
 import ./opening
 import ./reorder
-import ./search { PathBack, Paths, search }
+import ./search { Arrows, PathBack, Paths, search_by }
 import ./stitch { stitch }
 
 // A walk has to be made to be reordered, so one with more repeats than this for each edge is left
@@ -158,10 +158,9 @@ fn joined_network(network: Network, request: Request<Int>, length: fn(Size) -> i
     if districts[edges[number].from] == districts[edges[number].to] { length(number) } else { none }
   })
 
-  var outward =
-    spokes(network, lengths, hubs.keys(), (edge, node) => not is_directed or edge.from == node)
+  var outward = spokes(network, lengths, hubs.keys(), if is_directed { :along } else { :ignored })
   var inward = if is_directed {
-    spokes(network, lengths, hubs.keys(), (edge, node) => edge.to == node)
+    spokes(network, lengths, hubs.keys(), :against)
   } else {
     copy outward
   }
@@ -185,16 +184,8 @@ fn joined_network(network: Network, request: Request<Int>, length: fn(Size) -> i
   Network(network.node_count(), edges)
 }
 
-fn spokes(
-  network: Network,
-  lengths: [i128?],
-  starts: [Size],
-  can_leave: fn(Edge<Int>, Size) -> Bool,
-) -> Spokes {
-  paths = search(network, starts, (number, node) => {
-    if can_leave(network.edges[number], node) { lengths[number] } else { none }
-  })
-
+fn spokes(network: Network, lengths: [i128?], starts: [Size], arrows: Arrows) -> Spokes {
+  paths = search_by(network, arrows, starts, edge => lengths[edge])
   var hubs = List<Size>.filled_by(network.node_count(), node => node)
   for node in paths.order {
     hubs[node] = hubs[network.across(paths.last_edges[node] else continue, node)]

@@ -4,9 +4,9 @@
 // its start to where that leg arrived, follows the round trip, and goes on to its finish from where
 // the leg set out.
 
-import ../walk { Edge, Request }
+import ../walk { Request }
 import ./network { Network }
-import ./search { PathBack, Paths, search }
+import ./search { Arrows, PathBack, Paths, search_by }
 import ./stitch { Route }
 
 // Its edges are in no particular order.
@@ -15,8 +15,8 @@ data Leg { from: Size, to: Size, edges: List<Size> }
 // Returns the repeats of the cheapest such walk. There has to be a path from the start to the round
 // trip, and from that to the finish.
 pub fn opened(network: Network, request: Request<Int>, round_trip: Route) -> List<Int> {
-  from_start = paths_of(network, request.start, edge => edge.from)
-  to_finish = paths_of(network, request.finish, edge => edge.to)
+  from_start = paths_of(network, request.start, :along)
+  to_finish = paths_of(network, request.finish, :against)
 
   legs = legs_of(network, round_trip)
   cut = legs.find_min_by(leg => {
@@ -54,12 +54,8 @@ fn legs_of(network: Network, round_trip: Route) -> List<Leg> {
   legs
 }
 
-// The shortest paths between an end and each node, if each edge is only taken from its `near_end`.
-// A free end is at every node.
-fn paths_of(network: Network, end: Int?, near_end: fn(Edge<Int>) -> Int) -> Paths {
+// The shortest paths between an end and each node. A free end is at every node of a piece.
+fn paths_of(network: Network, end: Int?, arrows: Arrows) -> Paths {
   starts: List<Size> = if end is some(node) { [node] } else { network.piece_nodes() }
-  search(network, starts, (number, node) => {
-    edge = network.edges[number]
-    if near_end(edge) == node { i128(edge.cost) } else { none }
-  })
+  search_by(network, arrows, starts, edge => i128(network.edges[edge].cost))
 }

@@ -1,3 +1,5 @@
+import ../walk { Edge }
+
 // A one-way ring of the nodes 0 to 2, which has a required loop at each of 1 and 2. The edges 0 to
 // 2 lead round it, and 3 and 4 are the loops.
 fn ring() -> Network {

@@ -64,6 +64,28 @@ pub fn search(
   Paths { order, distances, last_edges }
 }
 
+// Which way a search may take an edge. An undirected one has no arrow to go by.
+pub type Arrows = along | against | ignored
+
+// A search in which an edge's `length` is the same whichever way it may be taken. `against` the
+// arrows, it finds the paths that lead from each node to the nearest start.
+pub fn search_by(
+  network: Network,
+  arrows: Arrows,
+  starts: [Size],
+  length: fn(Size) -> i128?,
+) -> Paths {
+  match arrows {
+    :along => search(network, starts, (edge, node) => {
+      if network.edges[edge].from == node { length(edge) } else { none }
+    })
+    :against => search(network, starts, (edge, node) => {
+      if network.edges[edge].to == node { length(edge) } else { none }
+    })
+    :ignored => search(network, starts, (edge, _) => length(edge))
+  }
+}
+
 // The edges of the path that a search found to a node, last first.
 pub type PathBack { network: read Network, last_edges: [u32?], here: Size }
 

@@ -13,6 +13,18 @@ test "a path is followed back to the nearest start, whichever way its edges poin
   expect PathBack(road, paths.last_edges, each(3, 4)).list().is_empty()
 }
 
+test "a search goes along the arrows, against them, or either way" {
+  ring = network_of([(0, 1, 1), (1, 2, 2), (2, 0, 2)])
+  distances: List<(Arrows, List<i128?>)> = [
+    (:along, [0, 1, 3]),
+    (:against, [0, 4, 2]),
+    (:ignored, [0, 1, 2]),
+  ]
+  for (arrows, expected) in distances {
+    expect search_by(ring, arrows, [0], edge => i128(ring.edges[edge].cost)).distances == expected
+  }
+}
+
 type Small = Int where 0 <= it < 6
 
 test "distances agree with trying every edge until nothing improves" (

@@ -2,7 +2,7 @@
 
 import ../walk { Request }
 import ./network { Network }
-import ./search { search }
+import ./search { search_by }
 
 // A walk, as the node where it begins and the edges that it takes.
 pub data Route { origin: Size, order: List<Size> }
@@ -59,12 +59,8 @@ pub fn origin_of(network: Network, request: Request<Int>, repeats: [Int]) -> Siz
 // The edges by which a directed walk with these repeats could first get to each node. Each begins
 // at the origin, or where an earlier one ends.
 pub fn spanning_tree(network: Network, origin: Size, repeats: [Int]) -> List<Size> {
-  paths = search(network, [origin], (edge, node) => {
-    if network.edges[edge].from == node and network.trips(repeats, edge) > 0 {
-      i128(0)
-    } else {
-      none
-    }
+  paths = search_by(network, :along, [origin], edge => {
+    if network.trips(repeats, edge) > 0 { i128(0) } else { none }
   })
 
   paths.order.filter_map(node => paths.last_edges[node].map(edge => Size(edge)))
