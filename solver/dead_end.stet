@@ -7,7 +7,7 @@
 import graph
 
 import ../walk { Edge, Request }
-import ./itinerary { Leg }
+import ./itinerary { Hop }
 import ./network { Network }
 import ./search { Arrows, PathBack, search, search_by }
 
@@ -22,14 +22,14 @@ pub data DeadEnd {
 // Fails unless there's a walk. The required edges and the ends have to be connected, if directions
 // are ignored.
 pub fn check(network: Network, request: Request<Int>) fails DeadEnd {
-  _ = itinerary.crossings(network, request) catch leg {
+  _ = itinerary.crossings(network, request) catch hop {
     if network.edges.all(edge => not edge.is_optional) { fail among_required(network, request) }
 
-    edge = first_cure(network, request, suspects(network, request, leg))
+    edge = first_cure(network, request, suspects(network, request, hop))
     fail DeadEnd {
       edge,
       is_trapped: reached(network, :along, network.edges[edge].to),
-      other_traps: (reached(network, :along, leg.from), reached(network, :along, leg.beyond)),
+      other_traps: (reached(network, :along, hop.from), reached(network, :along, hop.beyond)),
     }
   }
 }
@@ -51,11 +51,11 @@ fn first_cure(network: Network, request: Request<Int>, suspects: [Size]) -> Size
 }
 
 // The edges that have no way back. If an end is at fault, then those into its trap come last, so
-// that one of them is blamed. Otherwise, those that would mend the leg soonest come first.
-fn suspects(network: Network, request: Request<Int>, leg: Leg) -> List<Size> {
-  paths = search(network, [leg.from], (edge, node) => i128(Int(network.edges[edge].from != node)))
+// that one of them is blamed. Otherwise, those that would mend the hop soonest come first.
+fn suspects(network: Network, request: Request<Int>, hop: Hop) -> List<Size> {
+  paths = search(network, [hop.from], (edge, node) => i128(Int(network.edges[edge].from != node)))
   var is_on_path = List.filled(network.edges.size, false)
-  for edge in PathBack(network, paths.last_edges, leg.to) { is_on_path[edge] = true }
+  for edge in PathBack(network, paths.last_edges, hop.to) { is_on_path[edge] = true }
 
   districts = network.districts()
   is_trapped = trap_of_an_end(network, request)

@@ -1,11 +1,12 @@
 // Makes a walk cheaper, by changing the order in which it first travels its required edges.
 //
 // Each of those has a *port* at both ends, and there's one for the start and one for the finish.
-// The walk is then a row of ports, in which a *leg* joins the first to the second, a required edge
+// The walk is then a row of ports, in which a leg joins the first to the second, a required edge
 // joins the second to the third, and so on. A *move* takes out a few legs, and joins their ports by
 // shorter ones. As in Lin and Kernighan's method, it only tries legs to nearby ports.
 
 import ../walk { Request }
+import ./leg { Leg, legs_of }
 import ./nearby { Nearby }
 import ./network { Network }
 import ./stitch { Route }
@@ -26,17 +27,18 @@ type Tour {
   // A free end has no node, and is at no distance from any port.
   nodes: List<Size?>,
   neighbors: List<List<Neighbor>> = [],
-  legs: List<Leg>,
+  leg_ends: List<LegEnd>,
   row: List<u32>,
   places: List<u32>,
 }
 
 data Neighbor { port: u32, distance: Int }
 
-// Both of a leg's ports have its cost, and one of them says where to find its edges.
-data Leg { cost: i128, path: Path }
+// What a port knows of its leg. Both of a leg's ports have its cost, and one of them says where to
+// find its edges.
+data LegEnd { cost: i128, path: Path }
 
-type Path = elsewhere | in_route(Size, Size) | to_neighbor
+type Path = elsewhere | in_route([Size]) | to_neighbor
 
 // Returns the repeats of a walk that costs no more than the route.
 pub fn improved(network: Network, request: Request<Int>, route: Route) -> List<Int> {
@@ -49,10 +51,10 @@ pub fn improved(network: Network, request: Request<Int>, route: Route) -> List<I
   }
 
   var repeats = List.filled(network.edges.size, 0)
-  for port, leg in tour.legs {
-    match leg.path {
+  for port, end in tour.leg_ends {
+    match end.path {
       :elsewhere => {}
-      :in_route(from, to) => for edge in route.order[from..to] { repeats[edge] += 1 }
+      :in_route(edges) => for edge in edges { repeats[edge] += 1 }
       :to_neighbor => {
         from = tour.nodes[port] else continue
         to = tour.nodes[tour.mate(port)] else continue
@@ -65,30 +67,18 @@ pub fn improved(network: Network, request: Request<Int>, route: Route) -> List<I
 }
 
 fn Tour.new(network: Network, request: Request<Int>, route: Route) -> Tour {
-  var nodes: List<Size?> = [request.start.map(node => Size(node))], legs = List<Leg>()
-  var is_done = network.edges.map(edge => edge.is_optional)
-  var here = route.origin, began = 0, cost = i128(0)
-  for at, edge in route.order {
-    there = network.across(edge, here)
-    if is_done[edge] {
-      cost += network.edges[edge].cost
-    } else {
-      nodes.extend([some(here), some(there)])
-      legs.extend([Leg { cost, path: :in_route(began, at) }, Leg { cost, path: :elsewhere }])
-      (is_done[edge], began, cost) = (true, at + 1, 0)
-    }
-
-    here = there
+  var nodes = List<Size?>(), leg_ends = List<LegEnd>()
+  for Leg { from, to, cost, edges } in legs_of(network, route) {
+    nodes.extend([some(from), some(to)])
+    leg_ends.extend([LegEnd { cost, path: :in_route(edges) }, LegEnd { cost, path: :elsewhere }])
   }
 
-  nodes.push(request.finish.map(node => Size(node)))
-  legs.extend([
-    Leg { cost, path: :in_route(began, route.order.size) },
-    Leg { cost, path: :elsewhere },
-  ])
+  // The first port is the start, and the last is the finish.
+  if request.start is none { nodes[0] = none }
+  if request.finish is none { nodes[nodes.size - 1] = none }
 
   row = List.filled_by(nodes.size, port => u32(port))
-  Tour { nodes, legs, row, places: row }
+  Tour { nodes, leg_ends, row, places: row }
 }
 
 // Lists the nearest ports that a leg from each could lead to, nearest first.
@@ -132,7 +122,7 @@ fn Tour.try_every_leg(edit self) -> Bool {
   var has_moved = false
   for port in 0..@row.size {
     var chain: List<Size> = [@mate(port), port]
-    if @try_chain(edit chain, @legs[port].cost) { has_moved = true }
+    if @try_chain(edit chain, @leg_ends[port].cost) { has_moved = true }
   }
 
   has_moved
@@ -159,7 +149,7 @@ fn Tour.try_chain(edit self, edit chain: List<Size>, saving: i128) -> Bool {
     chain.push(@mate(port))
 
     // allow(may-not-terminate): each call has one more leg, up to `legs_in_a_move`.
-    if @try_chain(edit chain, saving - distance + @legs[port].cost) { return true }
+    if @try_chain(edit chain, saving - distance + @leg_ends[port].cost) { return true }
     chain.truncate(size)
   }
 
@@ -204,8 +194,8 @@ fn Tour.make_move(edit self, chain: [Size]) -> Bool {
   for link in 1..chain.size by 2 {
     (from, to) = (chain[link], chain[(link + 1) % chain.size])
     cost = @distance(from, to) else panic("a new leg leads to a neighbor")
-    @legs[from] = Leg { cost, path: :to_neighbor }
-    @legs[to] = Leg { cost, path: :elsewhere }
+    @leg_ends[from] = LegEnd { cost, path: :to_neighbor }
+    @leg_ends[to] = LegEnd { cost, path: :elsewhere }
   }
 
   true
