@@ -218,20 +218,13 @@ fn checked_dead_end<Node: Key + Copy + Owned>(
 
   claim result is :dead_end(_) and problems.is_true_of(result, edges, request)
 
-  trap = flagged_nodes(job.numbers, found.is_trapped)
-  is_shown = if found.other_traps is some((first, second)) {
-    traps.shows_no_way_back(trap, edges, found.edge)
-      and traps.shows_no_walk(
-        flagged_nodes(job.numbers, first),
-        flagged_nodes(job.numbers, second),
-        edges,
-        request,
-      )
-  } else {
-    traps.shows_dead_end(trap, edges, request, found.edge)
+  sets = found.traps.map(flags => flagged_nodes(job.numbers, flags))
+  (first, second) = found.blocking
+  if not traps.shows_no_way_back(sets[0], edges, found.edge)
+      or not traps.shows_no_walk(sets[first], sets[second], edges, request) {
+    panic("a dead end comes with traps that rule out a walk")
   }
 
-  if not is_shown { panic("a dead end comes with traps that rule out a walk") }
   :dead_end(found.edge)
 }
 

@@ -62,24 +62,6 @@ pub fn shows_several_pieces<Node: Key>(piece: Set<Node>, edges: [Edge<Node>]) ->
   true
 }
 
-// Returns whether the trap shows that no directed walk meets the request, and that there's no way
-// back from this edge into it.
-pub fn shows_dead_end<Node: Key>(
-  trap: Set<Node>,
-  edges: [Edge<Node>],
-  request: Request<Node>,
-  edge: Size,
-) -> Bool {
-  proved require request.direction == :directed
-
-  claim if result { edge < edges.size }
-  claim if result {
-    walk.has_no_way_back(edges, edge) and walk.has_no_walk(edges, request)
-  }
-
-  shows_no_way_back(trap, edges, edge) and shows_no_walk(trap, trap, edges, request)
-}
-
 // Returns whether this edge leads into the trap.
 pub fn shows_no_way_back<Node: Key>(trap: Set<Node>, edges: [Edge<Node>], edge: Size) -> Bool {
   claim if result { edge < edges.size and walk.has_no_way_back(edges, edge) }

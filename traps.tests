@@ -19,6 +19,11 @@ test "only a set that no edge crosses shows that an edge is disconnected" {
   expect not shows_disconnected(Set.of([0, 1, 2, 3]), edges, 5)
 }
 
+// The two checks that a dead end has to pass, with one trap for both.
+fn shows_dead_end(trap: Set<Int>, given: [Edge<Int>], request: Request<Int>, edge: Size) -> Bool {
+  shows_no_way_back(trap, given, edge) and shows_no_walk(trap, trap, given, request)
+}
+
 test "a trap with one way in is only a dead end if an end is on the wrong side" {
   cycle = Set.of([2, 3])
   expect shows_dead_end(cycle, edges, between(none, none), each(0, 1))

@@ -11,13 +11,10 @@ import ./itinerary { Hop }
 import ./network { Network }
 import ./search { Arrows, PathBack, search, search_by }
 
-// An edge that needs a way back, and a flag for each node of the trap that it leads into. That
-// trap rules out a walk, unless there are two `other_traps` that do.
-pub data DeadEnd {
-  edge: Size,
-  is_trapped: List<Bool>,
-  other_traps: (List<Bool>, List<Bool>)? = none,
-}
+// An edge that needs a way back, and the traps that show it, each as a flag for every node. The
+// edge leads into the first trap, and the two at the positions in `blocking` rule out a walk. One
+// trap may do for all three, and listing it once saves the caller from converting it again.
+pub data DeadEnd { edge: Size, traps: List<List<Bool>>, blocking: (Size, Size) }
 
 // Fails unless there's a walk. The required edges and the ends have to be connected, if directions
 // are ignored.
@@ -26,11 +23,9 @@ pub fn check(network: Network, request: Request<Int>) fails DeadEnd {
     if network.edges.all(edge => not edge.is_optional) { fail among_required(network, request) }
 
     edge = first_cure(network, request, suspects(network, request, hop))
-    fail DeadEnd {
-      edge,
-      is_trapped: reached(network, :along, network.edges[edge].to),
-      other_traps: (reached(network, :along, hop.from), reached(network, :along, hop.beyond)),
-    }
+    origins: List<Size> = [network.edges[edge].to, hop.from, hop.beyond]
+    traps = origins.map(origin => reached(network, :along, origin))
+    fail DeadEnd { edge, traps, blocking: (1, 2) }
   }
 }
 
@@ -103,7 +98,7 @@ fn among_required(network: Network, request: Request<Int>) -> DeadEnd {
 
   for edge in reverse ways_in {
     if not parts.union(network.edges[edge].from, network.edges[edge].to) {
-      return DeadEnd { edge, is_trapped }
+      return with_one_trap(edge, is_trapped)
     }
   }
 
@@ -133,5 +128,9 @@ fn first_way_in(network: Network, is_trapped: [Bool]) -> DeadEnd {
   edge = network.edges.find_where(edge => not is_trapped[edge.from] and is_trapped[edge.to])
     else panic("a connected network has an edge into each trap")
 
-  DeadEnd { edge, is_trapped }
+  with_one_trap(edge, is_trapped)
+}
+
+fn with_one_trap(edge: Size, is_trapped: [Bool]) -> DeadEnd {
+  DeadEnd { edge, traps: [copy is_trapped], blocking: (0, 0) }
 }

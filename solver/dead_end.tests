@@ -8,8 +8,8 @@ test "a dead end is fine only as the finish" {
   check(network, from_zero(none))
   expect check(network, from_zero(0)) fails DeadEnd {
     edge: 2,
-    is_trapped: [false, false, true],
-    other_traps: none,
+    traps: [[false, false, true]],
+    blocking: (0, 0),
   }
 }
 
