@@ -115,7 +115,12 @@ pub fn plan_directed<Node: Key + Copy + Owned>(
   if bound < walk.edge_total(edges) { panic("no repeat costs less than 0") }
 
   is_exact = not job.has_several_pieces(edges)
-  repeats = if is_exact { take best.repeats } else { joining.repeats(job.network, job.request) }
+  repeats = if is_exact {
+    take best.repeats
+  } else {
+    joining.directed_repeats(job.network, job.request)
+  }
+
   cost = job.network.cost_with(repeats)
   repeat_count = repeats.sum()
   step_count = walk.required_count(edges) + repeat_count
@@ -187,7 +192,7 @@ pub fn plan_undirected<Node: Key + Copy + Owned>(
 
   if job.has_several_pieces(edges) {
     if bound < walk.edge_total(edges) { panic("no moat is narrower than 0") }
-    joined = walk_with(edges, request, job, joining.repeats(job.network, job.request))
+    joined = walk_with(edges, request, job, joining.undirected_repeats(job.network, job.request))
     return plans.of_steps(edges, joined, :bounded(Int.of(bound) else fail :too_costly))
       else fail :too_costly
   }
