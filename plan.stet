@@ -163,17 +163,14 @@ pub fn empty<Node>() -> Plan<Node> {
   Plan { steps: [], cost: 0, edge_total: 0, quality: :optimal }
 }
 
-// Whether the plan is a walk that meets the request, with true marks, costs and bounds.
-pub spec fn is_true<Node: Equal + Copy + Owned>(
+// Whether no walk that meets the request is cheaper than `lower_bound()`, which is from the edge
+// total up to the plan's cost. If the plan has a home, that goes for its quality from there too.
+pub spec fn has_true_bounds<Node: Equal>(
   plan: Plan<Node>,
   edges: [Edge<Node>],
   request: Request<Node>,
 ) -> Bool {
-  (every edge in edges { edge.cost >= 0 })
-    and walk.is_covering_walk(edges, request, plan.steps)
-    and walk.is_marked_truly(edges, plan.steps)
-    and plan.adds_up(edges)
-    and plan.deserves(plan.quality, edges, request)
+  plan.deserves(plan.quality, edges, request)
     and if plan.home is some(home) {
       plan.deserves(home.quality, edges, round_trip(request.direction, home.node))
     } else {
@@ -191,8 +188,9 @@ spec fn Plan.deserves<Node: Equal>(
   @edge_total <= bound <= @cost and walk.is_lower_bound(edges, request, bound)
 }
 
-// A true plan, begun at any of its nodes, is a true plan for a round trip from there. So that holds
-// however often it's begun again.
+// Both calls claim that a plan is a covering walk, with true marks, costs and bounds. Begun at any
+// of its nodes, it's all that for a round trip from there, and so it is however often it's begun
+// again.
 pub proof fn stays_true<Node: Equal + Copy + Owned>(
   plan: Plan<Node>,
   edges: [Edge<Node>],
@@ -202,10 +200,15 @@ pub proof fn stays_true<Node: Equal + Copy + Owned>(
   spec begun = plan.begun_at(start) catch _ { plan }
   spec asked = round_trip(request.direction, start)
 
-  require is_true(plan, edges, request), walk.is_round_trip(plan.steps)
-  require any step in plan.steps { step.from == start }
+  require every edge in edges { edge.cost >= 0 }
+  require walk.is_covering_walk(edges, request, plan.steps)
+  require walk.is_marked_truly(edges, plan.steps) and plan.adds_up(edges)
+  require has_true_bounds(plan, edges, request)
+  require walk.is_round_trip(plan.steps), any step in plan.steps { step.from == start }
 
-  claim is_true(begun, edges, asked)
+  claim walk.is_covering_walk(edges, asked, begun.steps)
+  claim walk.is_marked_truly(edges, begun.steps) and begun.adds_up(edges)
+  claim has_true_bounds(begun, edges, asked)
 
   first = plan.steps.find_where(step => step.from == start) else 0
   prove walk.is_rotation(plan.steps, first, begun.steps)

@@ -71,14 +71,9 @@ pub fn plan_directed<Node: Key + Copy + Owned>(
     walk.is_marked_truly(edges, result.steps) and result.adds_up(edges)
   }
 
+  // No walk is cheaper than the plan's lower bound, and so none is cheaper than an optimal plan.
+  claim if succeeds { plans.has_true_bounds(result, edges, asked) }
   claim if succeeds { result.quality == :optimal or walk.has_several_pieces(edges) }
-  claim if succeeds and result.quality == :optimal { walk.is_cheapest(edges, asked, result.steps) }
-  claim if succeeds { walk.is_lower_bound(edges, asked, result.lower_bound()) }
-  claim if succeeds { result.edge_total <= result.lower_bound() <= result.cost }
-  claim if succeeds { plans.is_true(result, edges, asked) }
-  claim if succeeds { problems.is_good_input(edges, asked) }
-  claim if fails problem { problems.is_true_of(problem, edges, asked) }
-  claim if edges.size > 1 << 28 { fails :too_many_edges }
   claim if succeeds and result.quality == :optimal {
     walk.needs_steps(edges, asked, result.cost, result.steps.size)
   }
@@ -87,13 +82,18 @@ pub fn plan_directed<Node: Key + Copy + Owned>(
     result.repeats().size + result.transits().size <= max_repeats
   }
 
+  // Bad input is refused, and every refusal is true.
+  claim if succeeds { problems.is_good_input(edges, asked) }
+  claim if edges.size > 1 << 28 { fails :too_many_edges }
+  claim if fails problem { problems.is_true_of(problem, edges, asked) }
   claim if fails :too_many_repeats(count) { count > max_repeats }
 
   // Choosing the repeats is the slow part of a plan, so a dead end doesn't wait for it.
   claim if fails :dead_end(_) { flow.cheapest_repeats never called }
 
   // A walk can be far larger than its network, so it's only made if it's going to be returned, and
-  // is within the limit. Several pieces need a draft too, but that's never much larger.
+  // is within the limit. Several pieces need several drafts made too, but none is much larger than
+  // the network.
   claim if fails { walk_with never called }
   claim if fails and not walk.has_several_pieces(edges) { stitch never called }
   claim before walk_with(_, _, _, repeats) { repeats.sum() <= max_repeats }
@@ -157,25 +157,22 @@ pub fn plan_undirected<Node: Key + Copy + Owned>(
     walk.is_marked_truly(edges, result.steps) and result.adds_up(edges)
   }
 
+  // No walk is cheaper than the plan's lower bound, and so none is cheaper than an optimal plan.
+  claim if succeeds { plans.has_true_bounds(result, edges, asked) }
   claim if succeeds and not walk.has_several_pieces(edges) {
     (result.quality == :optimal)
       == (walk.first_required(edges) is none or walk.unbalanced_count(edges, asked) <= exact_limit)
   }
-
-  claim if succeeds and result.quality == :optimal { walk.is_cheapest(edges, asked, result.steps) }
-  claim if succeeds { walk.is_lower_bound(edges, asked, result.lower_bound()) }
-
-  claim if succeeds { result.edge_total <= result.lower_bound() <= result.cost }
 
   // The bound isn't far off, and nor is the plan.
   claim if succeeds and not walk.has_several_pieces(edges) {
     result.repeat_cost() + result.transit_cost() <= 2 * (result.lower_bound() - result.edge_total)
   }
 
-  claim if succeeds { plans.is_true(result, edges, asked) }
+  // Bad input is refused, and every refusal is true.
   claim if succeeds { problems.is_good_input(edges, asked) }
-  claim if fails problem { problems.is_true_of(problem, edges, asked) }
   claim if edges.size > 1 << 28 { fails :too_many_edges }
+  claim if fails problem { problems.is_true_of(problem, edges, asked) }
   claim if fails :too_costly and walk.unbalanced_count(edges, asked) <= exact_limit {
     walk.has_several_pieces(edges) or walk.is_lower_bound(edges, asked, Int.max_value() + 1)
   }

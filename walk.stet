@@ -136,19 +136,6 @@ pub spec fn has_true_repeats<Node>(steps: [Step<Node>]) -> Bool {
   }
 }
 
-// Whether every walk that meets the request costs at least as much as these steps.
-pub spec fn is_cheapest<Node: Equal>(
-  edges: [Edge<Node>],
-  request: Request<Node>,
-  steps: [Step<Node>],
-) -> Bool {
-  every other: List<Step<Node>> {
-    if is_covering_walk(edges, request, other) {
-      steps.sum(step => step.cost) <= other.sum(step => step.cost)
-    }
-  }
-}
-
 // Whether every walk that meets the request costs at least this much.
 pub spec fn is_lower_bound<Node: Equal>(
   edges: [Edge<Node>],
