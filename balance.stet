@@ -60,21 +60,22 @@ fn by_flow(network: Network, request: Request<Int>) -> Balance {
   Balance { repeats, bound: cost, least_steps }
 }
 
-// If `is_exact`, the repeats are meant to meet the bound. Otherwise they're meant to cost at most
-// twice what it adds to the edge total.
-pub fn undirected(network: Network, request: Request<Int>, is_exact: Bool) -> Balance {
+// If `is_paired_exactly`, the repeats are meant to meet the bound. Otherwise they're meant to cost
+// at most twice what it adds to the edge total.
+pub fn undirected(network: Network, request: Request<Int>, is_paired_exactly: Bool) -> Balance {
   claim walk.is_lower_bound(network.edges, request, result.bound)
 
-  shadowed = approach.with_shadow(network, request) else return paired(network, request, is_exact)
-  found = paired(shadowed.network, shadowed.request, is_exact)
+  shadowed =
+    approach.with_shadow(network, request) else return paired(network, request, is_paired_exactly)
+  found = paired(shadowed.network, shadowed.request, is_paired_exactly)
   Balance { ..found, repeats: approach.without_shadow(found.repeats) }
 }
 
-fn paired(network: Network, request: Request<Int>, is_exact: Bool) -> Balance {
+fn paired(network: Network, request: Request<Int>, is_paired_exactly: Bool) -> Balance {
   claim walk.is_lower_bound(network.edges, request, result.bound)
 
   needs = imbalance.of_network(network, request)
-  if is_exact {
+  if is_paired_exactly {
     cheapest = pairing.cheapest_repeats(network, needs)
     nest = ripples.moats(network, needs, cheapest.rest_costs)
     return Balance { repeats: cheapest.repeats, bound: shown_by(nest, network, request) }

@@ -10,7 +10,7 @@
 
 pub module
 
-import ./balance { Balance }
+import ./balance
 import ./job as jobs { Job, flagged_nodes }
 import ./plan as plans
 import ./problem as problems
@@ -114,17 +114,18 @@ pub fn plan_directed<Node: Key + Copy + Owned>(
   bound = Int.of(best.bound) else fail :too_costly
   if bound < walk.edge_total(edges) { panic("no repeat costs less than 0") }
 
-  is_exact = not job.has_several_pieces(edges)
-  repeats = if is_exact {
-    take best.repeats
-  } else {
+  // With one piece, the repeats that balance the nodes make a walk. Several have to be joined too.
+  has_several_pieces = job.has_several_pieces(edges)
+  repeats = if has_several_pieces {
     joining.directed_repeats(job.network, job.request)
+  } else {
+    take best.repeats
   }
 
   cost = job.network.cost_with(repeats)
   repeat_count = repeats.sum()
   step_count = walk.required_count(edges) + repeat_count
-  if is_exact and (cost != bound or step_count != best.least_steps) {
+  if not has_several_pieces and (cost != bound or step_count != best.least_steps) {
     panic("the flow's prices show that its repeats are the cheapest, and the fewest")
   }
 
@@ -136,7 +137,7 @@ pub fn plan_directed<Node: Key + Copy + Owned>(
   steps = walk_with(edges, request, job, repeats)
   if walk.cost_of(steps) != cost or steps.size != step_count { panic("the walk has those repeats") }
 
-  quality: Quality = if is_exact { :optimal } else { :bounded(bound) }
+  quality: Quality = if has_several_pieces { :bounded(bound) } else { :optimal }
   plans.of_steps(edges, steps, quality) else panic("its cost fits in an Int")
 }
 
@@ -182,30 +183,35 @@ pub fn plan_undirected<Node: Key + Copy + Owned>(
   if walk.can_stay(edges, request) { return plans.empty() }
 
   proof jobs.has_same_imbalance(job, edges, request)
-  is_exact = walk.first_required(edges) is none
+  is_paired_exactly = walk.first_required(edges) is none
     or imbalance.of_network(job.network, job.request).nodes.size <= exact_limit
-  Balance { repeats, bound, .. } = balance.undirected(job.network, job.request, is_exact)
+  balanced = balance.undirected(job.network, job.request, is_paired_exactly)
+  bound = balanced.bound
   proof jobs.has_same_bound(job, edges, request, bound, 0)
+  least_extra_cost = bound - walk.edge_total(edges)
+  if least_extra_cost < 0 { panic("no moat is narrower than 0") }
 
-  if job.has_several_pieces(edges) {
-    if bound < walk.edge_total(edges) { panic("no moat is narrower than 0") }
-    joined = walk_with(edges, request, job, joining.undirected_repeats(job.network, job.request))
-    return plans.of_steps(edges, joined, :bounded(Int.of(bound) else fail :too_costly))
-      else fail :too_costly
+  has_several_pieces = job.has_several_pieces(edges)
+  repeats = if has_several_pieces {
+    joining.undirected_repeats(job.network, job.request)
+  } else {
+    take balanced.repeats
   }
 
   steps = walk_with(edges, request, job, repeats)
   excess = walk.cost_of(steps) - bound
-  if is_exact {
-    if excess > 0 { panic("an exact pairing meets its bound") }
-    return plans.of_steps(edges, steps, :optimal) else fail :too_costly
-  }
-
-  if excess > bound - walk.edge_total(edges) {
+  is_optimal = is_paired_exactly and not has_several_pieces
+  if is_optimal and excess > 0 { panic("an exact pairing meets its bound") }
+  if not has_several_pieces and excess > least_extra_cost {
     panic("the forest's repeats cost at most twice its bound")
   }
 
-  quality = Quality.bounded(Int.of(bound) else fail :too_costly)
+  quality: Quality = if is_optimal {
+    :optimal
+  } else {
+    :bounded(Int.of(bound) else fail :too_costly)
+  }
+
   plans.of_steps(edges, steps, quality) else fail :too_costly
 }
 
