@@ -26,10 +26,9 @@ fn has_room_for_a_depot() -> Bool {
   plan.quality == :optimal and plan.cost == 74
 }
 
-fn main() -> u8 {
+fn main() {
   if not has_room_for_a_depot() {
-    Log.line("wrong with 32 unbalanced nodes and a depot that's off the piece")
-    return 1
+    panic("wrong with 32 unbalanced nodes and a depot that's off the piece")
   }
 
   var rng = random.new(1), cases = List<(Sparse, Int)>()
@@ -42,7 +41,7 @@ fn main() -> u8 {
   }
 
   verdicts = cores.map(cases, ((network, unbalanced)) => is_planned_well(network, unbalanced))
-  wrong = verdicts.find(false) else return 0
-  Log.line("wrong with {cases[wrong].1} unbalanced nodes: {cases[wrong].0}")
-  1
+  if verdicts.find(false) is some(wrong) {
+    panic("wrong with {cases[wrong].1} unbalanced nodes: {cases[wrong].0}")
+  }
 }

@@ -8,8 +8,8 @@ import ../tests/every_order { Drawn, menu, town }
 
 const samples = 500
 
-// Returns whether the plans average within 5% of the best, and no bound is above it.
-fn measure(name: Str, draw: fn(edit random.Rng, Int) -> Drawn) -> Bool {
+// Panics unless the plans average within 5% of the best, and no bound is above it.
+fn measure(name: Str, draw: fn(edit random.Rng, Int) -> Drawn) {
   var rng = random.new(1), excesses = List<F64>(), shortfalls = List<F64>()
   while excesses.size < samples {
     required = rng.between(2, 14)
@@ -31,7 +31,10 @@ fn measure(name: Str, draw: fn(edit random.Rng, Int) -> Drawn) -> Bool {
   Console.print(
     "{name}: plans are above the best by {summary(excesses)}, and bounds below it by {summary(shortfalls)}"
   )
-  mean(excesses) <= 5.0 and (excesses + shortfalls).all(gap => gap >= 0.0)
+  if mean(excesses) > 5.0 { panic("the plans are too far above the best") }
+  if not (excesses + shortfalls).all(gap => gap >= 0.0) {
+    panic("the best should be between each plan's bound and its cost")
+  }
 }
 
 fn mean(gaps: [F64]) -> F64 { gaps.sum() / F64(gaps.size) }
@@ -41,12 +44,8 @@ fn summary(gaps: [F64]) -> Text {
   "{mean(gaps).to_fixed(1)}% (at worst {worst.to_fixed(0)}%)"
 }
 
-fn main() -> u8 {
-  verdicts = [
-    measure("undirected towns", (edit rng, required) => town(edit rng, false, required)),
-    measure("directed towns", (edit rng, required) => town(edit rng, true, required)),
-    measure("menus", (edit rng, required) => menu(edit rng, required)),
-  ]
-
-  if verdicts.has(false) { 1 } else { 0 }
+fn main() {
+  measure("undirected towns", (edit rng, required) => town(edit rng, false, required))
+  measure("directed towns", (edit rng, required) => town(edit rng, true, required))
+  measure("menus", (edit rng, required) => menu(edit rng, required))
 }

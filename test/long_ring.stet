@@ -1,21 +1,17 @@
 // Begins the round trip of a ring of a million edges from halfway round.
 
 import postman { Edge, plan_directed }
-import unix
 
-fn processor_time() -> Duration {
-  :ok(user, system, _) = Process.resource_usage() else panic("a process can read its own usage")
-  Duration.from_ms((user + system) / 1000)
-}
+import ../tests/stopwatch { Stopwatch }
 
-fn main() -> u8 {
+fn main() {
   size = 1_000_000
   ring = List.filled_by(size, node => Edge { from: node, to: (node + 1) % size, cost: 1 })
   plan = plan_directed(ring, 0, 0)
 
-  began = processor_time()
+  stopwatch = Stopwatch()
   begun = plan.begun_at(500_000)
-  time = processor_time() - began
+  time = stopwatch.elapsed()
 
   first = begun.steps[0]
   Console.print("{begun.steps.size} steps, from {first.from} to {first.to} first, in {time}")
@@ -23,5 +19,6 @@ fn main() -> u8 {
     and begun.steps.size == size
     and begun.cost == size
     and begun.quality == :optimal
-  if is_right and time <= 1s { 0 } else { 1 }
+  if not is_right { panic("it should be the same ring, from halfway round") }
+  if time > 1s { panic("beginning it elsewhere took too long") }
 }

@@ -2,35 +2,23 @@
 
 import postman { Edge, Problem, plan_directed }
 import random
-import unix
 
 import ../bench/shapes { backward, drawn_form, form, long_line }
+import ../tests/stopwatch { Stopwatch, peak_memory }
 
-type Wrong { what: Text }
-
-Wrong is Shown {
-  fn text(self) -> Text { @what }
-}
-
-// The processor time that the program has taken, and the most memory that it has had.
-fn usage() -> (Duration, Int) {
-  :ok(user, system, peak) = Process.resource_usage() else panic("a process can read its own usage")
-  (Duration.from_ms((user + system) / 1000), peak)
-}
-
-// Why there's no plan. It fails if there is one, or if the refusal is slow or large.
+// Why there's no plan. It panics if there is one, or if the refusal is slow or large.
 fn refusal(call: fn() -> postman.Plan<Int> fails Problem) -> Problem {
-  (began, _) = usage()
+  stopwatch = Stopwatch()
   plan = call() catch problem {
-    (ended, peak) = usage()
-    if ended - began > 5s or peak >= 200_000_000 {
-      fail Wrong { what: "it took {ended - began} and {peak / 1_000_000} MB to say that {problem}" }
+    (time, peak) = (stopwatch.elapsed(), peak_memory())
+    if time > 5s or peak >= 200_000_000 {
+      panic("it took {time} and {peak / 1_000_000} MB to say that {problem}")
     }
 
     return problem
   }
 
-  fail Wrong { what: "there's a plan of {plan.steps.size} steps" }
+  panic("there's a plan of {plan.steps.size} steps")
 }
 
 // A form in which only the ways back are required.
@@ -59,9 +47,7 @@ fn main() {
 
   for (edges, expected) in cases {
     problem = refusal(() => plan_directed(edges, start: 0, finish: 0))
-    if problem != expected {
-      fail Wrong { what: "expected {expected}, and not {problem}" }
-    }
+    if problem != expected { panic("expected {expected}, and not {problem}") }
   }
 
   // The cost alone has to be enough to stop the walk from being made.
@@ -72,18 +58,16 @@ fn main() {
     edges = drawn_form(edit rng, 60_000)
     end: Int? = if rng.chance(0.5) { 0 } else { none }
     problem = refusal(() => plan_directed(edges, end, end, max_repeats: 0))
-    if problem is not :too_many_repeats(_) {
-      fail Wrong { what: "a drawn form has a walk, but {problem}" }
-    }
+    if problem is not :too_many_repeats(_) { panic("a drawn form has a walk, but {problem}") }
   }
 
-  // Most of these have several pieces, and so need two flows.
+  // Most of these have several pieces, and so need three flows or more, and their drafts.
   for _ in 0..20 {
     edges = drawn_form(edit rng, 20_000).map(edge => Edge { ..edge, is_optional: rng.chance(0.5) })
     end: Int? = if rng.chance(0.5) { 0 } else { none }
     problem = refusal(() => plan_directed(edges, end, end, max_repeats: 0))
     if problem is not :too_many_repeats(_) {
-      fail Wrong { what: "a drawn form with optional edges has a walk, but {problem}" }
+      panic("a drawn form with optional edges has a walk, but {problem}")
     }
   }
 }

@@ -9,13 +9,12 @@ fn refusals(edges: [Edge<()>]) -> List<Problem> {
   problems
 }
 
-fn main() -> u8 {
+fn main() {
   // Optional edges count too. The negative costs are the next fault in line, so neither call goes
   // on to make a plan.
   edges = List.filled((1 << 28) + 1, Edge { from: (), to: (), cost: -1, is_optional: true })
   found = refusals(edges) + refusals(edges[1..])
-  if found == [:too_many_edges, :too_many_edges, :negative_cost(0), :negative_cost(0)] { return 0 }
-
-  Log.line("just above the limit and at it, the refusals were {found}")
-  1
+  if found != [:too_many_edges, :too_many_edges, :negative_cost(0), :negative_cost(0)] {
+    panic("just above the limit and at it, the refusals were {found}")
+  }
 }
