@@ -1,13 +1,15 @@
 // Plans round trips of a town of 100,000 streets, of which a random tenth are required.
 
-import postman { Edge, plan_directed, plan_undirected }
+import postman { Edge }
 
 import ../bench/shapes { both_ways, town, with_a_tenth_required }
+import ../tests/case { Case }
 import ../tests/stopwatch { Stopwatch }
 
 fn plan_in_time(edges: [Edge<Int>], is_directed: Bool) {
+  case = Case { edges, is_directed, start: 0, finish: 0 }
   stopwatch = Stopwatch()
-  plan = if is_directed { plan_directed(edges, 0, 0) } else { plan_undirected(edges, 0, 0) }
+  plan = case.plan()
   time = stopwatch.elapsed()
 
   Console.print("{edges.size} edges: {plan.cost}, {plan.quality}, in {time}")

@@ -1,7 +1,8 @@
 import postman { Edge, Plan, StartProblem, plan_directed, plan_undirected }
 import random
 
-import ./model { Case, edges_of, optional_edges_of }
+import ./case { Case }
+import ./model { edges_of, optional_edges_of }
 
 // Each edge is written like "a-b", with its cost.
 fn roads(pairs: [(Str, Int)], is_optional: Bool = false) -> List<Edge<Text>> {
@@ -141,14 +142,6 @@ test "if the way to the depot is free, it's still optimal" {
   expect plan_directed(with_a_drive(0), "d", "d").begun_at("b").quality == :optimal
 }
 
-fn plan(case: Case, exact_limit: postman.ExactLimit) -> Plan<Int> {
-  if case.is_directed {
-    plan_directed(case.edges, case.start, case.finish)
-  } else {
-    plan_undirected(case.edges, case.start, case.finish, exact_limit)
-  }
-}
-
 // Expects `begun` to be the loop of `before` from `start`, and a true plan for a round trip from
 // there.
 fn expect_begun(case: Case, before: Plan<Int>, start: Int, begun: Plan<Int>) {
@@ -159,15 +152,15 @@ fn expect_begun(case: Case, before: Plan<Int>, start: Int, begun: Plan<Int>) {
 
   // An optimal plan's lower bound is its cost.
   round_trip = Case { ..case, start, finish: start }
-  round_trip.expect_valid(begun)
-  expect begun.lower_bound() <= (round_trip.cheapest_cost() else panic("there's a walk"))
+  model.expect_valid(round_trip, begun)
+  expect begun.lower_bound() <= (model.cheapest_cost(round_trip) else panic("there's a walk"))
 }
 
 // The rule in README.md, which goes by the first plan.
 fn expected_quality(case: Case, planned: Plan<Int>, start: Int) -> postman.Quality {
   home = planned.steps[0].from
   is_kept = start == home
-    or Case { ..case, edges: case.required() }.has_node(home)
+    or model.has_node(Case { ..case, edges: model.required_edges(case) }, home)
     or planned.lower_bound() == planned.edge_total
   if is_kept { planned.quality } else { :bounded(planned.edge_total) }
 }
@@ -180,7 +173,7 @@ test "drawn plans, begun again and again, agree with a search of every walk" {
     case = model.with_some_optional(edit rng, case)
     if rng.chance(0.7) { case.finish = case.start }
 
-    planned = plan(case, if rng.chance(0.5) { 0 } else { 24 }) catch _ { continue }
+    planned = case.plan(exact_limit: if rng.chance(0.5) { 0 } else { 24 }) catch _ { continue }
     is_round_trip = planned.steps.first() is some(step) and step.from == planned.steps.last()?.to
     var current = copy planned
     for _ in 0..4 {

@@ -2,7 +2,8 @@ import postman { Edge, Plan, plan_directed }
 import random
 
 import ../bench/shapes { form }
-import ./model { Case, edges_of, optional_edges_of }
+import ./case { Case }
+import ./model { edges_of, optional_edges_of }
 
 type Screen = home | settings | sound
 
@@ -149,20 +150,20 @@ fn expect_exact_limit(case: Case, plan: Plan<Int>) {
 // true reason.
 fn expect_cheapest(case: Case) {
   plan = plan_directed(case.edges, case.start, case.finish) catch e {
-    expect case.cheapest_cost() is none
-    case.expect_true_reason(e)
+    expect model.cheapest_cost(case) is none
+    model.expect_true_reason(case, e)
     return
   }
 
-  case.expect_valid(plan)
-  if case.piece_count() > 1 {
-    case.expect_bounded(plan)
+  model.expect_valid(case, plan)
+  if model.piece_count(case) > 1 {
+    model.expect_bounded(case, plan)
   } else {
-    expect plan.cost == case.cheapest_cost() and plan.quality == :optimal
-    expect cost_with_tolls(plan) == with_tolls(case).cheapest_cost()
+    expect plan.cost == model.cheapest_cost(case) and plan.quality == :optimal
+    expect cost_with_tolls(plan) == model.cheapest_cost(with_tolls(case))
   }
 
-  expect case.has_walk(ways_back: 0)
+  expect model.has_walk(case, ways_back: 0)
   expect_exact_limit(case, plan)
 }
 
@@ -189,11 +190,11 @@ test "a larger network has a plan exactly when it has a walk" (seed: u32) {
   node_count = rng.between(10, 60)
   case = model.random_case(edit rng, true, node_count, rng.between(0, 6 * node_count))
   plan = plan_directed(case.edges, case.start, case.finish) catch problem {
-    expect problem is :dead_end(_) and not case.has_walk(ways_back: 0)
+    expect problem is :dead_end(_) and not model.has_walk(case, ways_back: 0)
     return
   }
 
-  case.expect_valid(plan)
+  model.expect_valid(case, plan)
 }
 
 // The plan with tolls can be the judge, since its cost is checked to be the least.

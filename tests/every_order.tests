@@ -1,4 +1,5 @@
-import ./model { Case }
+import ./case { Case }
+import ./model
 
 test "the true cost is what a search of every walk finds" (seed: u32) {
   var rng = random.new(seed)
@@ -10,5 +11,5 @@ test "the true cost is what a search of every walk finds" (seed: u32) {
   }
 
   Drawn { edges, is_directed, start, finish, .. } = drawn
-  expect drawn.cheapest_cost() == Case { edges, is_directed, start, finish }.cheapest_cost()
+  expect drawn.cheapest_cost() == model.cheapest_cost(Case { edges, is_directed, start, finish })
 }

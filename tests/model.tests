@@ -4,7 +4,7 @@ import graph
 import postman { Edge, Plan, Problem }
 import random
 
-pub data Case { edges: List<Edge<Int>>, is_directed: Bool, start: Int?, finish: Int? }
+import ./case { Case }
 
 pub fn edges_of(triples: [(Int, Int, Int)]) -> List<Edge<Int>> {
   triples.map(((from, to, cost)) => Edge { from, to, cost })
@@ -14,15 +14,17 @@ pub fn optional_edges_of(triples: [(Int, Int, Int)]) -> List<Edge<Int>> {
   triples.map(((from, to, cost)) => Edge { from, to, cost, is_optional: true })
 }
 
-pub fn Case.has_node(self, node: Int) -> Bool {
-  @edges.any(edge => edge.from == node or edge.to == node)
+pub fn has_node(case: Case, node: Int) -> Bool {
+  case.edges.any(edge => edge.from == node or edge.to == node)
 }
 
-pub fn Case.required(self) -> List<Edge<Int>> { @edges.filter(edge => not edge.is_optional) }
+pub fn required_edges(case: Case) -> List<Edge<Int>> {
+  case.edges.filter(edge => not edge.is_optional)
+}
 
 // How many connected pieces the required edges form, taken alone.
-pub fn Case.piece_count(self) -> Int {
-  required = @required()
+pub fn piece_count(case: Case) -> Int {
+  required = required_edges(case)
   var firsts = List<Int>()
   for edge in required {
     if not firsts.any(first => leads(required, first, edge.from, true)) { firsts.push(edge.from) }
@@ -34,23 +36,23 @@ pub fn Case.piece_count(self) -> Int {
 // The least that any covering walk costs, or none if there isn't one. It searches every walk, by
 // where it has got to and the set of required edges that it has travelled, so it's only for a few
 // of those.
-pub fn Case.cheapest_cost(self) -> Int? {
+pub fn cheapest_cost(case: Case) -> Int? {
   var frontier = Heap<(Int, Int, Int)>(), seen = Set<(Int, Int)>(), bits = List<Int>(), all = 0
-  for edge in @edges {
+  for edge in case.edges {
     bit = if edge.is_optional { 0 } else { all + 1 }
     bits.push(bit)
     all |= bit
     for node in [edge.from, edge.to] {
-      if (@start else node) == node { frontier.push((0, node, 0), (a, b) => a < b) }
+      if (case.start else node) == node { frontier.push((0, node, 0), (a, b) => a < b) }
     }
   }
 
   while frontier.pop((a, b) => a < b) is some((cost, here, travelled)) {
-    if travelled == all and (@finish else here) == here { return cost }
+    if travelled == all and (case.finish else here) == here { return cost }
     if not seen.add((here, travelled)) { continue }
 
-    for number, edge in @edges {
-      if edge.from != here and (@is_directed or edge.to != here) { continue }
+    for number, edge in case.edges {
+      if edge.from != here and (case.is_directed or edge.to != here) { continue }
       there = if edge.from == here { edge.to } else { edge.from }
       frontier.push((cost + edge.cost, there, travelled | bits[number]), (a, b) => a < b)
     }
@@ -61,81 +63,84 @@ pub fn Case.cheapest_cost(self) -> Int? {
 
 // Expects the plan to be a covering walk whose marks and costs are right, and which takes no
 // undirected edge more than twice.
-pub fn Case.expect_valid(self, plan: Plan<Int>) {
-  var here = @start else plan.steps.first()?.from else @finish, trips = List.filled(@edges.size, 0)
+pub fn expect_valid(case: Case, plan: Plan<Int>) {
+  var here = case.start else plan.steps.first()?.from else case.finish
+  var trips = List.filled(case.edges.size, 0)
   for step in plan.steps {
-    edge = @edges[step.edge]
+    edge = case.edges[step.edge]
     expect step.from == here and step.cost == edge.cost
     expect (step.from, step.to) == (edge.from, edge.to)
-      or (not @is_directed and (step.to, step.from) == (edge.from, edge.to))
+      or (not case.is_directed and (step.to, step.from) == (edge.from, edge.to))
     expect (step.visit == :transit) == edge.is_optional
     expect (step.visit == :first) == (not edge.is_optional and trips[step.edge] == 0)
     trips[step.edge] += 1
     here = step.to
   }
 
-  expect (@finish else here) == here
-  for number, edge in @edges {
+  expect (case.finish else here) == here
+  for number, edge in case.edges {
     expect edge.is_optional or trips[number] > 0
-    expect @is_directed or trips[number] <= 2
+    expect case.is_directed or trips[number] <= 2
   }
 
-  expect plan.repeats().size + plan.transits().size == plan.steps.size - @required().size
-  expect plan.transits() == plan.steps.filter(step => @edges[step.edge].is_optional)
-  expect plan.edge_total == @required().sum(edge => edge.cost)
+  expect plan.repeats().size + plan.transits().size == plan.steps.size - required_edges(case).size
+  expect plan.transits() == plan.steps.filter(step => case.edges[step.edge].is_optional)
+  expect plan.edge_total == required_edges(case).sum(edge => edge.cost)
   expect plan.repeat_cost() == plan.repeats().sum(step => step.cost)
   expect plan.transit_cost() == plan.transits().sum(step => step.cost)
   expect plan.cost == plan.edge_total + plan.repeat_cost() + plan.transit_cost()
   expect plan.edge_total <= plan.lower_bound() <= plan.cost
 }
 
-pub fn Case.expect_bounded(self, plan: Plan<Int>) {
-  cheapest = @cheapest_cost() else panic("there's a plan, but no walk")
+pub fn expect_bounded(case: Case, plan: Plan<Int>) {
+  cheapest = cheapest_cost(case) else panic("there's a plan, but no walk")
   expect plan.quality is :bounded(_) and plan.lower_bound() <= cheapest <= plan.cost
 }
 
 // Whether any edges join a node to the first required edge, or if there's none, to the start.
-fn Case.is_joined(self, node: Int) -> Bool {
-  leads(@edges, @required().first()?.from else @start else node, node, true)
+fn is_joined(case: Case, node: Int) -> Bool {
+  leads(case.edges, required_edges(case).first()?.from else case.start else node, node, true)
 }
 
 // Expects a refusal to name something that's really wrong.
-pub fn Case.expect_true_reason(self, problem: Problem) {
+pub fn expect_true_reason(case: Case, problem: Problem) {
   expect match problem {
-    :unknown_start => @start is some(node) and not @has_node(node)
-    :unknown_finish => @finish is some(node) and not @has_node(node)
+    :unknown_start => case.start is some(node) and not has_node(case, node)
+    :unknown_finish => case.finish is some(node) and not has_node(case, node)
     :disconnected(edge) =>
-      @edges.find_where(each => not each.is_optional and not @is_joined(each.to)) == edge
-    :start_cut_off => @start is some(node) and not @is_joined(node)
-    :finish_cut_off => @finish is some(node) and not @is_joined(node)
-    :dead_end(edge) => @is_directed
-      and not leads(@edges, @edges[edge].to, @edges[edge].from, false)
-      and @needs_way_back(edge)
-      and @blames_the_ends_first(@edges[edge])
+      case.edges.find_where(each => not each.is_optional and not is_joined(case, each.to)) == edge
+    :start_cut_off => case.start is some(node) and not is_joined(case, node)
+    :finish_cut_off => case.finish is some(node) and not is_joined(case, node)
+    :dead_end(edge) => case.is_directed
+      and not leads(case.edges, case.edges[edge].to, case.edges[edge].from, false)
+      and needs_way_back(case, edge)
+      and blames_the_ends_first(case, case.edges[edge])
     else => false
   }
 }
 
 // If the start can't reach all that the walk needs, the edge has to be out of its reach. Otherwise,
 // if a required edge can't reach the finish, this one can't.
-fn Case.blames_the_ends_first(self, blamed: Edge<Int>) -> Bool {
-  if @start is some(start) {
-    needed = @required().map(edge => edge.from) + [@finish else start]
-    if needed.any(node => not leads(@edges, start, node, false)) {
-      return not leads(@edges, start, blamed.from, false)
+fn blames_the_ends_first(case: Case, blamed: Edge<Int>) -> Bool {
+  if case.start is some(start) {
+    needed = required_edges(case).map(edge => edge.from) + [case.finish else start]
+    if needed.any(node => not leads(case.edges, start, node, false)) {
+      return not leads(case.edges, start, blamed.from, false)
     }
   }
 
-  finish = @finish else return true
-  @required().all(edge => leads(@edges, edge.to, finish, false))
-    or not leads(@edges, blamed.to, finish, false)
+  finish = case.finish else return true
+  required_edges(case).all(edge => leads(case.edges, edge.to, finish, false))
+    or not leads(case.edges, blamed.to, finish, false)
 }
 
 // Whether a way back from this edge is what makes a directed walk possible. A network with several
 // faults needs ways back from other edges too, so this tries every set of those.
-pub fn Case.needs_way_back(self, edge: Size) -> Bool {
-  for set in 0..1 << @edges.size {
-    if not @has_walk(ways_back: set) and @has_walk(ways_back: set | (1 << edge)) { return true }
+fn needs_way_back(case: Case, edge: Size) -> Bool {
+  for set in 0..1 << case.edges.size {
+    if not has_walk(case, ways_back: set) and has_walk(case, ways_back: set | (1 << edge)) {
+      return true
+    }
   }
 
   false
@@ -144,23 +149,25 @@ pub fn Case.needs_way_back(self, edge: Size) -> Bool {
 // Whether there'd be a directed walk if the edges in the set `ways_back` could be taken backward.
 // There is if the start leads to the finish, each required edge can lie between them, and of any
 // two, one can come after the other.
-pub fn Case.has_walk(self, ways_back: Int) -> Bool {
+pub fn has_walk(case: Case, ways_back: Int) -> Bool {
   // Each node has a bit for each node that it leads to.
-  node_count = (@edges.map(edge => max(edge.from, edge.to)).max() else 0) + 1
+  node_count = (case.edges.map(edge => max(edge.from, edge.to)).max() else 0) + 1
   var reach = List.filled_by(node_count, node => 1 << node)
   for _ in 0..node_count {
-    for number, edge in @edges {
+    for number, edge in case.edges {
       reach[edge.from] |= reach[edge.to]
       if has_bit(ways_back, number) { reach[edge.to] |= reach[edge.from] }
     }
   }
 
-  if @start is some(start) and not has_bit(reach[start], @finish else start) { return false }
+  if case.start is some(start) and not has_bit(reach[start], case.finish else start) {
+    return false
+  }
 
-  required = @required()
+  required = required_edges(case)
   for number, edge in required {
-    if not has_bit(reach[@start else edge.from], edge.from) { return false }
-    if not has_bit(reach[edge.to], @finish else edge.to) { return false }
+    if not has_bit(reach[case.start else edge.from], edge.from) { return false }
+    if not has_bit(reach[edge.to], case.finish else edge.to) { return false }
     for other in required[..number] {
       if not has_bit(reach[edge.to], other.from) and not has_bit(reach[other.to], edge.from) {
         return false

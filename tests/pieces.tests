@@ -1,20 +1,13 @@
-import postman { Edge, Plan, Problem, plan_directed, plan_undirected }
+import postman { Edge, plan_directed }
 import random
 
 import ../bench/shapes { form }
-import ./model { Case, edges_of, optional_edges_of }
-
-fn plan(case: Case) -> Plan<Int> fails Problem {
-  if case.is_directed {
-    plan_directed(case.edges, case.start, case.finish)
-  } else {
-    plan_undirected(case.edges, case.start, case.finish)
-  }
-}
+import ./case { Case }
+import ./model { edges_of, optional_edges_of }
 
 test "a plan for two pieces is bounded, even if it's directed" {
   edges = edges_of([(0, 1, 1), (2, 3, 1)]) + optional_edges_of([(1, 2, 10), (3, 0, 10)])
-  found = plan(Case { edges, is_directed: each(true, false), start: 0, finish: 0 })
+  found = Case { edges, is_directed: each(true, false), start: 0, finish: 0 }.plan()
   expect found.cost == 22 and found.quality is :bounded(2..=22)
 }
 
@@ -43,10 +36,10 @@ test "the limits go by the walk that was found, and not by its bound" {
   edges = edges_of([(0, 0, 1), (1, 1, 2)]) + optional_edges_of([(0, 1, cost), (1, 0, cost)])
   case = Case { edges, is_directed: each(true, false), start: 0, finish: 0 }
   if cost == half {
-    expect plan(case) fails :too_costly
+    expect case.plan() fails :too_costly
     expect plan_directed(edges, 0, 0, max_repeats: 1) fails :too_costly
   } else {
-    expect plan(case).cost == Int.max_value()
+    expect case.plan().cost == Int.max_value()
     expect plan_directed(edges, 0, 0, max_repeats: 1) fails :too_many_repeats(2)
   }
 }
@@ -56,7 +49,7 @@ test "a walk that's too long to reorder is still planned, if the limit allows" {
   expect plan_directed(edges, 0, 0, max_repeats: 19_901) fails :too_many_repeats(19_902)
 
   found = plan_directed(edges, 0, 0, max_repeats: 19_902)
-  Case { edges, is_directed: true, start: 0, finish: 0 }.expect_valid(found)
+  model.expect_valid(Case { edges, is_directed: true, start: 0, finish: 0 }, found)
 }
 
 // Most edges lead onward, so a directed walk has to go through many districts in the right order.
@@ -79,13 +72,13 @@ test "a larger network has a plan exactly when it has a walk" (seed: u32) {
   start: Int? = if rng.chance(0.5) { 0 } else { none }
   finish: Int? = if rng.chance(0.5) { node_count - 1 } else { none }
   case = Case { edges, is_directed: each(true, false), start, finish }
-  found = plan(case) catch problem {
-    expect problem is :dead_end(_) and case.is_directed and not case.has_walk(ways_back: 0)
+  found = case.plan() catch problem {
+    expect problem is :dead_end(_) and case.is_directed and not model.has_walk(case, ways_back: 0)
     return
   }
 
-  case.expect_valid(found)
-  expect case.piece_count() <= 1 or found.quality is :bounded(_)
+  model.expect_valid(case, found)
+  expect model.piece_count(case) <= 1 or found.quality is :bounded(_)
 }
 
 // The pieces are loops along a road, which has ways back that are cheap and short, and a few that
@@ -109,7 +102,7 @@ test "a very costly edge isn't taken if no walk needs it" (seed: u32) {
   }
 
   edges = edges_of(loops) + optional_edges_of(road)
-  expect plan(Case { edges, is_directed: each(true, false), start: 0, finish: none }).cost
+  expect Case { edges, is_directed: each(true, false), start: 0, finish: none }.plan().cost
     < 1_000_000
 }
 
@@ -124,5 +117,5 @@ test "a plan can be any number of times the best" {
     + edges_of([(3, 4, 0), (1, 2, 0), (2, 2, 0), (0, 0, 0)])
 
   case = Case { edges, is_directed: true, start: 0, finish: none }
-  expect case.cheapest_cost() == 2 and plan(case).cost == cost
+  expect model.cheapest_cost(case) == 2 and case.plan().cost == cost
 }

@@ -1,14 +1,7 @@
-import postman { Edge, Plan, Problem, plan_directed, plan_undirected }
+import postman { Problem }
 
-import ./model { Case, edges_of, optional_edges_of }
-
-fn plan(case: Case, max_repeats: Int = postman.default_max_repeats) -> Plan<Int> fails Problem {
-  if case.is_directed {
-    plan_directed(case.edges, case.start, case.finish, max_repeats)
-  } else {
-    plan_undirected(case.edges, case.start, case.finish)
-  }
-}
+import ./case { Case }
+import ./model { edges_of, optional_edges_of }
 
 test "of any set of faults, the first in NOTES.md's order is reported" {
   is_directed = each(true, false)
@@ -41,53 +34,53 @@ test "of any set of faults, the first in NOTES.md's order is reported" {
 
   case = Case { edges, is_directed, start, finish }
   expected = faults.first_where(fault => fault.0)?.1
-  accepted = plan(case, max_repeats) catch problem {
+  accepted = case.plan(max_repeats) catch problem {
     expect problem == expected
     return
   }
 
   expect expected is none
-  case.expect_valid(accepted)
+  model.expect_valid(case, accepted)
 }
 
 test "of several edges with the same fault, the first is named" {
   is_directed = each(true, false)
   negative = edges_of([(0, 1, 1), (1, 0, -1), (0, 0, -9)])
-  expect plan(Case {
+  expect Case {
     edges: negative,
     is_directed,
     start: none,
     finish: none,
-  }) fails :negative_cost(1)
+  }.plan() fails :negative_cost(1)
 
   apart = edges_of([(0, 1, 1), (1, 0, 1), (2, 2, 1), (3, 3, 1)])
-  expect plan(Case { edges: apart, is_directed, start: none, finish: none }) fails :disconnected(2)
+  expect Case { edges: apart, is_directed, start: none, finish: none }.plan() fails :disconnected(2)
 }
 
 test "only required edges and given ends have to be connected" {
   is_directed = each(true, false)
   edges = optional_edges_of([(8, 9, 1)]) + edges_of([(0, 1, 1), (2, 3, 1)])
   case = Case { edges, is_directed, start: none, finish: none }
-  expect plan(case) fails :disconnected(2)
-  expect plan(Case { ..case, start: 8, finish: 9 }) fails :disconnected(2)
+  expect case.plan() fails :disconnected(2)
+  expect Case { ..case, start: 8, finish: 9 }.plan() fails :disconnected(2)
 
   one_piece = Case { ..case, edges: edges[..2] }
-  expect plan(one_piece).steps.size == 1 and plan(one_piece).cost == 1
-  expect plan(Case { ..one_piece, start: 8, finish: 7 }) fails :unknown_finish
-  expect plan(Case { ..one_piece, start: 8, finish: 9 }) fails :start_cut_off
+  expect one_piece.plan().steps.size == 1 and one_piece.plan().cost == 1
+  expect Case { ..one_piece, start: 8, finish: 7 }.plan() fails :unknown_finish
+  expect Case { ..one_piece, start: 8, finish: 9 }.plan() fails :start_cut_off
 
   // A directed walk from 1 would meet a dead end too.
-  expect plan(Case { ..one_piece, start: each(0, 1), finish: 9 }) fails :finish_cut_off
+  expect Case { ..one_piece, start: each(0, 1), finish: 9 }.plan() fails :finish_cut_off
 
   negative = optional_edges_of([(8, 9, -1)]) + edges[1..2]
-  expect plan(Case { ..case, edges: negative }) fails :negative_cost(0)
+  expect Case { ..case, edges: negative }.plan() fails :negative_cost(0)
 }
 
 test "with no required edge, the finish has to be joined to the start" {
   edges = optional_edges_of([(0, 1, 1), (2, 3, 1)])
   case = Case { edges, is_directed: each(true, false), start: 2, finish: 1 }
-  expect plan(case) fails :finish_cut_off
-  expect plan(Case { ..case, start: 7, finish: none }) fails :unknown_start
+  expect case.plan() fails :finish_cut_off
+  expect Case { ..case, start: 7, finish: none }.plan() fails :unknown_start
 }
 
 fn message(problem: Problem) -> Text { "{problem}" }
@@ -111,6 +104,6 @@ test "an optional edge that no walk needs may be apart, lead nowhere or be very 
   edges = spare + edges_of([(0, 1, 1)]) + optional_edges_of([(1, 2, 1), (2, 0, 1)])
   (end, undirected, directed) = each((none, 1, 1), (some(0), 2, 3), (some(2), 3, 3))
   case = Case { edges, is_directed: each(true, false), start: end, finish: end }
-  case.expect_valid(plan(case))
-  expect plan(case).cost == if case.is_directed { directed } else { undirected }
+  model.expect_valid(case, case.plan())
+  expect case.plan().cost == if case.is_directed { directed } else { undirected }
 }

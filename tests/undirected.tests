@@ -1,7 +1,8 @@
 import postman { Edge, plan_undirected }
 import random
 
-import ./model { Case, edges_of, optional_edges_of }
+import ./case { Case }
+import ./model { edges_of, optional_edges_of }
 
 test "the bridges of Königsberg need one repeat, or two for a round trip" {
   bridges: List<Edge<Text>> = [
@@ -77,28 +78,29 @@ test "a bounded plan is too costly if its own walk is, though the cheapest would
 // bound and its own. With several pieces, both are bounded.
 fn expect_both_plans(case: Case) {
   exact = plan_undirected(case.edges, case.start, case.finish) catch e {
-    expect case.cheapest_cost() is none
-    case.expect_true_reason(e)
+    expect model.cheapest_cost(case) is none
+    model.expect_true_reason(case, e)
     return
   }
 
-  cheapest = case.cheapest_cost() else panic("there's a plan, but no walk")
-  case.expect_valid(exact)
+  cheapest = model.cheapest_cost(case) else panic("there's a plan, but no walk")
+  model.expect_valid(case, exact)
   rough = plan_undirected(case.edges, case.start, case.finish, exact_limit: 0)
-  case.expect_valid(rough)
-  if case.piece_count() > 1 {
-    for plan in [exact, rough] { case.expect_bounded(plan) }
+  model.expect_valid(case, rough)
+  if model.piece_count(case) > 1 {
+    for plan in [exact, rough] { model.expect_bounded(case, plan) }
     return
   }
 
   expect exact.cost == cheapest and exact.quality == :optimal
   expect rough.lower_bound() <= cheapest <= rough.cost
-  expect (rough.quality == :optimal) == (unbalanced_count(case) == 0 or case.piece_count() == 0)
+  expect (rough.quality == :optimal)
+    == (unbalanced_count(case) == 0 or model.piece_count(case) == 0)
   expect rough.cost - rough.edge_total <= 2 * (rough.lower_bound() - rough.edge_total)
 }
 
 fn unbalanced_count(case: Case) -> Int {
-  var ends = case.required().flat_map(edge => [edge.from, edge.to])
+  var ends = model.required_edges(case).flat_map(edge => [edge.from, edge.to])
   for end in [case.start, case.finish] { ends.push(end else continue) }
   Set.of(ends).count(node => ends.count(end => end == node) % 2 == 1)
 }
@@ -116,7 +118,7 @@ test "a larger plan is valid, and its repeats are within twice the bound" (seed:
   var rng = random.new(seed)
   case = model.random_case(edit rng, false, rng.between(40, 120), rng.between(0, 120))
   plan = plan_undirected(case.edges, case.start, case.finish, exact_limit: 8)
-  case.expect_valid(plan)
+  model.expect_valid(case, plan)
   least_repeat_cost = plan.lower_bound() - plan.edge_total
   expect least_repeat_cost <= plan.repeat_cost() <= 2 * least_repeat_cost
 }
@@ -181,12 +183,12 @@ test "a district's two plans agree, wherever the ends are" (seed: u32) {
     case = model.with_one_piece(edit rng, drawn, rng.between(1, 14))
     count = unbalanced_count(case)
     exact = plan_undirected(case.edges, case.start, case.finish, exact_limit: count)
-    case.expect_valid(exact)
+    model.expect_valid(case, exact)
     expect exact.quality == :optimal
     if count == 0 { continue }
 
     rough = plan_undirected(case.edges, case.start, case.finish, exact_limit: count - 1)
-    case.expect_valid(rough)
+    model.expect_valid(case, rough)
     expect rough.quality is :bounded(_) and rough.lower_bound() <= exact.cost <= rough.cost
   }
 }
