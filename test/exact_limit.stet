@@ -5,13 +5,14 @@ import cores
 import postman { Edge, plan_undirected }
 import random
 
-import ../tests/few_cycles { Sparse }
+import ../tests/case { Case }
+import ../tests/few_cycles
 
 // At the limit, the plan has to be the cheapest. With a limit of one less, it has to be bounded.
-fn is_planned_well(network: Sparse, unbalanced: Int) -> Bool {
-  cheapest = network.cheapest_cost()
-  exact = plan_undirected(network.edges, network.start, network.finish, unbalanced)
-  rough = plan_undirected(network.edges, network.start, network.finish, unbalanced - 1)
+fn is_planned_well(case: Case, unbalanced: Int) -> Bool {
+  cheapest = few_cycles.cheapest_cost(case)
+  exact = case.plan(exact_limit: unbalanced)
+  rough = case.plan(exact_limit: unbalanced - 1)
   exact.quality == :optimal
     and exact.cost == cheapest
     and rough.quality != :optimal
@@ -31,7 +32,7 @@ fn main() {
     panic("wrong with 32 unbalanced nodes and a depot that's off the piece")
   }
 
-  var rng = random.new(1), cases = List<(Sparse, Int)>()
+  var rng = random.new(1), cases = List<(Case, Int)>()
   for unbalanced in 1..=32 {
     for free_ends in unbalanced % 2..=2 by 2 {
       for _ in 0..if unbalanced <= 24 { 10 } else { 1 } {
@@ -40,7 +41,7 @@ fn main() {
     }
   }
 
-  verdicts = cores.map(cases, ((network, unbalanced)) => is_planned_well(network, unbalanced))
+  verdicts = cores.map(cases, ((case, unbalanced)) => is_planned_well(case, unbalanced))
   if verdicts.find(false) is some(wrong) {
     panic("wrong with {cases[wrong].1} unbalanced nodes: {cases[wrong].0}")
   }

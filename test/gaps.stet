@@ -1,29 +1,25 @@
 // Measures how far plans for several pieces, and their bounds, are from the true best. README.md
 // has what this prints.
 
-import postman { plan_directed, plan_undirected }
 import random
 
-import ../tests/every_order { Drawn, menu, town }
+import ../tests/case { Case }
+import ../tests/every_order { small_menu, small_town }
 
 const samples = 500
 
 // Panics unless the plans average within 5% of the best, and no bound is above it.
-fn measure(name: Str, draw: fn(edit random.Rng, Int) -> Drawn) {
+fn measure(name: Str, draw: fn(edit random.Rng, Int) -> Case) {
   var rng = random.new(1), excesses = List<F64>(), shortfalls = List<F64>()
   while excesses.size < samples {
     required = rng.between(2, 14)
-    drawn = draw(edit rng, required)
-    plan = if drawn.is_directed {
-      plan_directed(drawn.edges, drawn.start, drawn.finish)
-    } else {
-      plan_undirected(drawn.edges, drawn.start, drawn.finish, exact_limit: 32)
-    }
+    case = draw(edit rng, required)
+    plan = case.plan(exact_limit: 32)
 
     // With so few edges, only a plan for several pieces is bounded.
     if plan.quality is :optimal { continue }
 
-    best = drawn.cheapest_cost()
+    best = every_order.cheapest_cost(case)
     excesses.push(100.0 * F64(plan.cost - best) / F64(best))
     shortfalls.push(100.0 * F64(best - plan.lower_bound()) / F64(best))
   }
@@ -45,7 +41,7 @@ fn summary(gaps: [F64]) -> Text {
 }
 
 fn main() {
-  measure("undirected towns", (edit rng, required) => town(edit rng, false, required))
-  measure("directed towns", (edit rng, required) => town(edit rng, true, required))
-  measure("menus", (edit rng, required) => menu(edit rng, required))
+  measure("undirected towns", (edit rng, required) => small_town(edit rng, false, required))
+  measure("directed towns", (edit rng, required) => small_town(edit rng, true, required))
+  measure("menus", (edit rng, required) => small_menu(edit rng, required))
 }

@@ -24,9 +24,9 @@ fn main() {
   // Reordering can't move the whole of a walk this long, so it has to be drafted in the best order.
   var rng = random.new(1)
   for _ in 0..30 {
-    drawn = drawn_wizard(edit rng, 30_000)
-    cost = plan_directed(drawn.edges, drawn.start, drawn.finish).cost
-    Console.print("a drawn wizard: {cost}, where the best is {drawn.cheapest_cost}")
-    if cost != drawn.cheapest_cost { panic("a drawn wizard should get its best walk") }
+    (case, cheapest_cost) = drawn_wizard(edit rng, 30_000)
+    cost = case.plan().cost
+    Console.print("a drawn wizard: {cost}, where the best is {cheapest_cost}")
+    if cost != cheapest_cost { panic("a drawn wizard should get its best walk") }
   }
 }

@@ -16,3 +16,8 @@ pub fn Case.plan(
     postman.plan_undirected(@edges, @start, @finish, exact_limit)
   }
 }
+
+// The nodes have to be numbered from 0.
+pub fn Case.node_count(self) -> Int {
+  (@edges.map(edge => max(edge.from, edge.to)).max() else 0) + 1
+}

@@ -1,22 +1,15 @@
-// Towns and menus that have few required edges, and the true cost of their cheapest walks. That's
-// found by trying every order for those edges, with shortest paths between them.
+// Small towns and menus that have few required edges, and the true cost of their cheapest walks.
+// That's found by trying every order for those edges, with shortest paths between them.
 
 import postman { Edge }
 import random
 
-// The nodes are 0..node_count, and each has to lead to every other.
-pub data Drawn {
-  node_count: Int,
-  edges: List<Edge<Int>>,
-  is_directed: Bool,
-  start: Int?,
-  finish: Int?,
-}
+import ./case { Case }
 
 const far = 1 << 60
 
 // A grid of streets. If it's directed, half of those that run north are one-way.
-pub fn town(edit rng: random.Rng, is_directed: Bool, required: Int) -> Drawn {
+pub fn small_town(edit rng: random.Rng, is_directed: Bool, required: Int) -> Case {
   (width, height) = (rng.between(3, 7), rng.between(4, 7))
   var edges = List<Edge<Int>>()
   for node in 0..width * height {
@@ -47,7 +40,7 @@ fn add_street(
 }
 
 // A tree of screens, each with a way back or a way home, and some shortcuts.
-pub fn menu(edit rng: random.Rng, required: Int) -> Drawn {
+pub fn small_menu(edit rng: random.Rng, required: Int) -> Case {
   screens = rng.between(10, 45)
   cost_limit = if rng.chance(0.5) { 1 } else { 9 }
   var pairs = List<(Int, Int)>()
@@ -68,52 +61,60 @@ fn with_request(
   take edges: List<Edge<Int>>,
   is_directed: Bool,
   required: Int,
-) -> Drawn {
+) -> Case {
   rng.shuffle(edit edges)
   for number in required..edges.size { edges[number].is_optional = true }
   rng.shuffle(edit edges)
 
   ends: List<Int?> = [none, 0, 0, rng.below(node_count)]
-  Drawn { node_count, edges, is_directed, start: ends[rng.below(4)], finish: ends[rng.below(4)] }
+  Case { edges, is_directed, start: ends[rng.below(4)], finish: ends[rng.below(4)] }
 }
 
-pub fn Drawn.cheapest_cost(self) -> Int {
-  distances = @distances()
-  required = @edges.filter(edge => not edge.is_optional)
+// Each node has to lead to every other.
+pub fn cheapest_cost(case: Case) -> Int {
+  node_count = case.node_count()
+  distances = distances_in(case)
+  required = case.edges.filter(edge => not edge.is_optional)
 
   // For each set of required edges, the least that it costs to travel those and be at each node.
-  var costs = List.filled(1 << required.size, List.filled(@node_count, far))
-  costs[0] = if @start is some(start) { distances[start] } else { List.filled(@node_count, 0) }
+  var costs = List.filled(1 << required.size, List.filled(node_count, far))
+  costs[0] = if case.start is some(start) { distances[start] } else { List.filled(node_count, 0) }
   for set in 0..costs.size {
     for number, edge in required {
       next = set | (1 << number)
       if next == set { continue }
 
-      for node in 0..@node_count {
+      for node in 0..node_count {
         forward = costs[set][edge.from] + distances[edge.to][node]
-        backward = if @is_directed { far } else { costs[set][edge.to] + distances[edge.from][node] }
+        backward = if case.is_directed {
+          far
+        } else {
+          costs[set][edge.to] + distances[edge.from][node]
+        }
+
         costs[next][node] = min(costs[next][node], edge.cost + min(forward, backward))
       }
     }
   }
 
   ends = costs[costs.size - 1]
-  if @finish is some(finish) { ends[finish] } else { ends.min() else panic("there are nodes") }
+  if case.finish is some(finish) { ends[finish] } else { ends.min() else panic("there are nodes") }
 }
 
-fn Drawn.distances(self) -> List<List<Int>> {
+fn distances_in(case: Case) -> List<List<Int>> {
+  node_count = case.node_count()
   var distances = List.filled_by(
-    @node_count,
-    from => List.filled_by(@node_count, to => if from == to { 0 } else { far }),
+    node_count,
+    from => List.filled_by(node_count, to => if from == to { 0 } else { far }),
   )
-  for Edge { from, to, cost, .. } in @edges {
+  for Edge { from, to, cost, .. } in case.edges {
     distances[from][to] = min(distances[from][to], cost)
-    if not @is_directed { distances[to][from] = distances[from][to] }
+    if not case.is_directed { distances[to][from] = distances[from][to] }
   }
 
-  for via in 0..@node_count {
-    for from in 0..@node_count {
-      for to in 0..@node_count {
+  for via in 0..node_count {
+    for from in 0..node_count {
+      for to in 0..node_count {
         distances[from][to] = min(distances[from][to], distances[from][via] + distances[via][to])
       }
     }

@@ -151,7 +151,7 @@ fn needs_way_back(case: Case, edge: Size) -> Bool {
 // two, one can come after the other.
 pub fn has_walk(case: Case, ways_back: Int) -> Bool {
   // Each node has a bit for each node that it leads to.
-  node_count = (case.edges.map(edge => max(edge.from, edge.to)).max() else 0) + 1
+  node_count = case.node_count()
   var reach = List.filled_by(node_count, node => 1 << node)
   for _ in 0..node_count {
     for number, edge in case.edges {
@@ -215,7 +215,7 @@ pub fn with_some_optional(edit rng: random.Rng, take case: Case) -> Case {
   share = rng.float()
   for edit edge in case.edges { edge.is_optional = rng.chance(share) }
   if rng.chance(0.2) {
-    apart = (case.edges.map(edge => max(edge.from, edge.to)).max() else 0) + 1
+    apart = case.node_count()
     edge = Edge { from: apart, to: apart + 1, cost: rng.below(9), is_optional: true }
     case.edges.insert(rng.between(0, case.edges.size), edge)
   }

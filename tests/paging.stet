@@ -4,14 +4,14 @@ import postman { Edge }
 import random
 
 import ../bench/shapes { backward, wizard }
-
-pub data Drawn { edges: List<Edge<Int>>, start: Int?, finish: Int?, cheapest_cost: Int }
+import ./case { Case }
 
 // For each page, what it costs to get there from page 0, and the least that it costs to get back.
 type Distances { out: List<Int>, back: List<Int> }
 
-// Each end is either free, or at page 0, or anywhere. The edges may be shuffled, or run backward.
-pub fn drawn_wizard(edit rng: random.Rng, pages: Int) -> Drawn {
+// Returns a wizard and the cost of its cheapest walk. Each end is either free, or at page 0, or
+// anywhere. The edges may be shuffled, or run backward.
+pub fn drawn_wizard(edit rng: random.Rng, pages: Int) -> (Case, Int) {
   limits = List.filled_by(3, _ => 10.pow(rng.below(3) * rng.below(7)))
   var edges = wizard(pages)
   for number in 0..edges.size { edges[number].cost = rng.between(0, limits[number % 3]) }
@@ -25,9 +25,12 @@ pub fn drawn_wizard(edit rng: random.Rng, pages: Int) -> Drawn {
 
   if rng.chance(0.5) { rng.shuffle(edit edges) }
   if rng.chance(0.3) {
-    Drawn { edges: backward(edges), start: finish, finish: start, cheapest_cost }
+    (
+      Case { edges: backward(edges), is_directed: true, start: finish, finish: start },
+      cheapest_cost,
+    )
   } else {
-    Drawn { edges, start, finish, cheapest_cost }
+    (Case { edges, is_directed: true, start, finish }, cheapest_cost)
   }
 }
 

@@ -65,8 +65,7 @@ test "ten wizards that share their home are each paged through once" {
 test "a wizard gets its best walk, whatever its costs, its order and its ends" (seed: u32) {
   var rng = random.new(seed)
   for pages in [rng.between(1, 20), rng.between(200, 300)] {
-    drawn = drawn_wizard(edit rng, pages)
-    plan = plan_directed(drawn.edges, drawn.start, drawn.finish, max_repeats: 3 * pages + 3)
-    expect plan.cost == drawn.cheapest_cost
+    (case, cheapest_cost) = drawn_wizard(edit rng, pages)
+    expect case.plan(max_repeats: 3 * pages + 3).cost == cheapest_cost
   }
 }
