@@ -40,9 +40,9 @@ pub fn Job.new<Node: Key + Copy + Owned>(edges: [Edge<Node>], request: Request<N
 
   (network, numbers) = networks.numbered(edges)
   if network.first_detached_edge() is some(edge) {
-    is_detached = network.attached_to(network.edges[edge].from)
-    attached = flagged_nodes(numbers, is_detached.map(flag => not flag))
-    if edges[edge].is_optional or not traps.shows_disconnected(attached, edges, edge) {
+    is_in_its_part = network.attached_to(network.edges[edge].from)
+    other_parts = flagged_nodes(numbers, is_in_its_part.map(flag => not flag))
+    if edges[edge].is_optional or not traps.shows_disconnected(other_parts, edges, edge) {
       panic("no edge joins one connected part to another")
     }
 

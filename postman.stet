@@ -92,8 +92,8 @@ pub fn plan_directed<Node: Key + Copy + Owned>(
   claim if fails :dead_end(_) { flow.cheapest_repeats never called }
 
   // A walk can be far larger than its network, so it's only made if it's going to be returned, and
-  // is within the limit. Several pieces need several drafts made too, but none is much larger than
-  // the network.
+  // is within the limit. With several pieces, a walk is also made of each draft that's opened or
+  // reordered, but none of those is much larger than the network.
   claim if fails { walk_with never called }
   claim if fails and not walk.has_several_pieces(edges) { stitch never called }
   claim before walk_with(_, _, _, repeats) { repeats.sum() <= max_repeats }

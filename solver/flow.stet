@@ -17,6 +17,9 @@
 //
 // Sending along paths takes as long as the walk is, which can be far longer than the network. So
 // before the first round whose paths are long, the solver starts again, and sends in *bulk*.
+//
+// A free end would let each round send next to nothing. So it's *pinned* to one node while the flow
+// is found, and then moved to where it's cheapest.
 
 part bulk, pinning
 
@@ -74,9 +77,12 @@ type LongPaths {}
 pub fn cheapest_repeats(network: Network, request: Request<Int>) -> Flow {
   ends = with_pinned_ends(network, request)
   plain_rounds = network.edges.size.isqrt()
-  pinned = solve(network, ends, plain_rounds, (edit solver) => solver.run_round(() => {
-    fail LongPaths {}
-  })) catch LongPaths(_) {
+  pinned = solve(
+    network,
+    ends,
+    plain_rounds,
+    (edit solver) => solver.run_round(give_up),
+  ) catch LongPaths(_) {
     solve_in_bulk(network, ends, plain_rounds)
   }
 
@@ -148,6 +154,10 @@ fn Solver.is_balanced(self) -> Bool { @surpluses.all(surplus => surplus == 0) }
 
 // A search from the surpluses only finds paths for those that are the nearest to some shortage.
 // Taking turns with a search from the shortages keeps the others from waiting in line.
+//
+// `before_long_paths` says what to do if the round's paths are long. It's `give_up` while the
+// solver can still start again in bulk, and `carry_on` if too little is left to send for that to
+// pay. It's a function and not a flag, so that a round which carries on can't fail.
 fn Solver.run_round<E>(edit self, before_long_paths: fn() fails E) fails E {
   @rounds += 1
   for heading in Heading.all {
@@ -158,6 +168,10 @@ fn Solver.run_round<E>(edit self, before_long_paths: fn() fails E) fails E {
     }
   }
 }
+
+fn give_up() fails LongPaths { fail LongPaths {} }
+
+fn carry_on() {}
 
 // Whether sending along paths could take far longer than the search did. No path to a node has more
 // edges than the node's rank.

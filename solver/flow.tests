@@ -158,7 +158,7 @@ test "a long walk's flow is as good as that of the paths" (seed: u32) {
 }
 
 fn solve_by_paths(network: Network, request: Request<Int>, plain_rounds: Int) -> Solver {
-  solve(network, request, plain_rounds, (edit solver) => solver.run_round(() => {}))
+  solve(network, request, plain_rounds, (edit solver) => solver.run_round(carry_on))
 }
 
 // The repeats' cost and their number.

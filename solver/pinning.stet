@@ -36,9 +36,7 @@ fn with_freed_ends(network: Network, request: Request<Int>, take pinned: Solver)
   lowest = prices.min() else panic("there are nodes")
   solver.prices = prices + [highest, lowest]
 
-  while not solver.is_balanced() {
-    solver.run_round(() => {})
-  }
+  while not solver.is_balanced() { solver.run_round(carry_on) }
 
   solver
 }

@@ -61,7 +61,7 @@ fn main() {
     if problem is not :too_many_repeats(_) { panic("a drawn form has a walk, but {problem}") }
   }
 
-  // Most of these have several pieces, and so need three flows or more, and their drafts.
+  // Most of these have several pieces, and so need a flow for the bound and two for each draft.
   for _ in 0..20 {
     edges = drawn_form(edit rng, 20_000).map(edge => Edge { ..edge, is_optional: rng.chance(0.5) })
     end: Int? = if rng.chance(0.5) { 0 } else { none }
