@@ -27,7 +27,7 @@ const transitions: List<Edge<Screen>> = [
 fn print_plan<Node: Shown>(title: Str, plan: Plan<Node>) {
   Console.print(title)
   for step in plan.steps {
-    mark = if step.visit == :repeat { " (repeat)" } else { "" }
+    mark = if step.visit == :first { "" } else { " ({step.visit})" }
     Console.print("  {step.from} -> {step.to}{mark}")
   }
 
@@ -36,7 +36,9 @@ fn print_plan<Node: Shown>(title: Str, plan: Plan<Node>) {
     :bounded(bound) => "No walk costs less than {bound}."
   }
 
-  Console.print("  {plan.edge_total} + {plan.repeat_cost()} for repeats = {plan.cost}. {verdict}")
+  var sum = "{plan.edge_total} + {plan.repeat_cost()} for repeats"
+  if plan.transit_cost() > 0 { sum.add(" + {plan.transit_cost()} for transits") }
+  Console.print("  {sum} = {plan.cost}. {verdict}")
 }
 
 fn main() {

@@ -38,3 +38,23 @@ test "the demo prints three plans" {
 
     """
 }
+
+test "a plan's transits are marked, and counted in its sum" {
+  lanes: List<Edge<Text>> = [
+    Edge { from: "Depot", to: "Farm", cost: 500 },
+    Edge { from: "Farm", to: "Depot", cost: 200, is_optional: true },
+  ]
+
+  var stdout = FakeStdout.new()
+  with Console = edit stdout {
+    print_plan("Plowing:", postman.plan_directed(lanes, start: "Depot", finish: "Depot"))
+  }
+
+  expect stdout.out.utf8_lossy() == """
+    Plowing:
+      Depot -> Farm
+      Farm -> Depot (transit)
+      500 + 0 for repeats + 200 for transits = 700. No walk is cheaper.
+
+    """
+}
