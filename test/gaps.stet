@@ -1,5 +1,5 @@
 // Measures how far plans for several pieces, and their bounds, are from the true best. README.md
-// has what this prints.
+// sums up what this prints.
 
 import random
 
